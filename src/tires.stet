@@ -1,0 +1,80 @@
+// A tire as a mechanic measured it, and what can be told from that without knowing where it is.
+import json { Json }
+
+pub type Millimeters = Decimal(2)
+pub type Depth = Millimeters where it >= 0
+pub type Diameter = Millimeters where it > 0
+pub type Kilograms = Int where it > 0
+
+// The depth of each groove, in order from one shoulder to the other.
+pub type Grooves = List<Depth> where it.size > 0, "needs at least one groove"
+
+// A plugged or patched hole in the tread, or a reinforced repair of the casing.
+pub type Repair = puncture | section
+
+// A serial number is kept in capitals and without spaces, so that a tire that was typed in two ways
+// can't count as two tires.
+pub type Serial { spelling: Text }
+
+pub Serial is Shown, FromText {
+  misfit = "must be a serial number, in ASCII letters, digits or punctuation"
+
+  fn text(self) -> Text { @spelling }
+
+  fn read(text: Str) -> Serial? {
+    spelling = text.replace(" ", "").upper_ascii()
+    if spelling.is_empty() or spelling.bytes.any(byte => byte is not '!'..='~') { return none }
+    Serial { spelling }
+  }
+}
+
+// Repairs and retreads have no defaults, since a forgotten one could put a tire where it's banned.
+pub data Tire is Json {
+  serial: Serial,
+  grooves_mm: Grooves,
+  diameter_mm: Diameter,
+  repairs: List<Repair>,
+  is_retread: Bool,
+  single_rating_kg: Kilograms,
+  dual_rating_kg: Kilograms?,  // A tire that has none isn't made to run in a pair.
+}
+
+// Returns the depth of the shallowest groove, which is the tread that the tire has left.
+pub fn Tire.tread(self) -> Depth {
+  claim @grooves_mm.has(result)
+  claim every groove in @grooves_mm { result <= groove }
+
+  @grooves_mm.min() else panic("a tire has a groove")
+}
+
+// Returns how much deeper the deepest groove is than the shallowest.
+pub fn Tire.groove_gap(self) -> Depth {
+  claim @grooves_mm.has(@tread() + result)
+  claim every groove in @grooves_mm { groove <= @tread() + result }
+
+  deepest = @grooves_mm.max() else panic("a tire has a groove")
+  deepest - @tread()
+}
+
+// The part of the tread that has worn fastest.
+pub type Wear = center | both_shoulders | one_shoulder | irregular
+
+// Returns none if the grooves are within `allowed_gap` of each other.
+pub fn Tire.uneven_wear(self, allowed_gap: Depth) -> Wear? {
+  claim (result is none) == (@groove_gap() <= allowed_gap)
+
+  gap = @groove_gap()
+  if gap <= allowed_gap { return none }
+
+  // A groove is worn if it's nearer to the shallowest than to the deepest.
+  shallowest = @tread()
+  deepest = shallowest + gap
+  var worn_bands = @grooves_mm.map(groove => groove - shallowest < deepest - groove)
+  worn_bands.dedup()
+  match worn_bands {
+    [false, true, false] => :center
+    [true, false, true] => :both_shoulders
+    [_, _] => :one_shoulder
+    else => :irregular
+  }
+}
