@@ -1,4 +1,6 @@
 // Sound equipment, for tests to start from.
+import ./buses { Axle, Wheels }
+import ./fleet { Limits, Role, TireLimits }
 import ./tires { Diameter, Grooves, Serial, Tire }
 
 pub fn serial(text: Str) -> Serial { Serial.read(text) else panic("that's a serial number") }
@@ -13,4 +15,31 @@ pub fn tire(name: Str, grooves_mm: Grooves = [12, 12, 12], diameter_mm: Diameter
     single_rating_kg: 3500,
     dual_rating_kg: 3000,
   }
+}
+
+const rear_limits = TireLimits {
+  min_tread_mm: 1.6,
+  watch_tread_mm: 3,
+  max_punctures: 2,
+  max_sections: 1,
+  allows_retreads: true,
+}
+
+pub const limits = Limits {
+  steer: TireLimits {
+    min_tread_mm: 3.2,
+    watch_tread_mm: 5,
+    max_punctures: 1,
+    max_sections: 0,
+    allows_retreads: false,
+  },
+  drive: rear_limits,
+  trailing: TireLimits { ..rear_limits, min_tread_mm: 2 },
+  uneven_wear_mm: 2,
+}
+
+// Makes an axle that puts 3,000 kg on each of its two or four tires.
+pub fn axle(role: Role, tires: [Tire?]) -> Axle {
+  wheels: Wheels = if tires.size == 2 { :single } else { :dual }
+  Axle { role, wheels, load_kg: 3000 * tires.size, diameter_mm: none, tires: copy tires }
 }

@@ -1,0 +1,39 @@
+// What can be wrong with a bus's tires, and how serious each thing is.
+import ./buses { DiameterRange }
+import ./tires { Depth, Diameter, Kilograms, Repair, Wear }
+
+pub type Verdict = fit | watch | off_the_road
+
+// What's asked of a bus: that it may run, even if it's on watch, or that it has no fault at all.
+pub type Standard = passes | fit
+
+pub fn Standard.allows(self, verdict: Verdict) -> Bool {
+  match verdict {
+    :fit => true
+    :watch => self is :passes
+    :off_the_road => false
+  }
+}
+
+pub type Fault =
+  | worn_out(tread: Depth, limit: Depth)
+  | low_tread(tread: Depth, limit: Depth)
+  | uneven_wear(wear: Wear, gap: Depth, limit: Depth)
+  | too_many_repairs(repair: Repair, count: Size, limit: Size)
+  | retread_banned
+  | not_rated_for_pairs
+  | overloaded(rating: Kilograms, share: Kilograms)
+  | wrong_diameter(diameter: Diameter, range: DiameterRange)
+
+// Returns the best verdict that a bus with this fault can get.
+pub fn Fault.verdict(self) -> Verdict {
+  match self {
+    :low_tread(_, _) | :uneven_wear(_, _, _) => :watch
+    :worn_out(_, _) | :too_many_repairs(_, _, _) | :retread_banned => :off_the_road
+    :not_rated_for_pairs | :overloaded(_, _) | :wrong_diameter(_, _) => :off_the_road
+  }
+}
+
+pub fn Standard.allows_all(self, faults: [Fault]) -> Bool {
+  faults.all(fault => @allows(fault.verdict()))
+}
