@@ -17,3 +17,16 @@ pub data Axle is Json {
   diameter_mm: DiameterRange?,  // the tires that it takes, if that's limited
   tires: List<Tire?>,           // from left to right, with none for an empty position
 } where tires.size == wheels.count, "needs 2 tires if its wheels are single, and 4 if they're dual"
+
+// Returns the wheels that run side by side, as indexes into `tires`.
+pub fn Axle.pairs(self) -> List<(Size, Size)> {
+  match @wheels {
+    :single => []
+    :dual => [(0, 1), (2, 3)]
+  }
+}
+
+// The axles are in order from the front. If the first didn't have to steer, a slip in its role
+// would let worn tires through.
+pub type Axles = List<Axle>
+  where it.size > 0 and it[0].role == :steer, "must begin with an axle whose role is steer"

@@ -1,9 +1,135 @@
 // Checks tires against a fleet's limits.
-import ./buses { Axle }
-import ./faults { Fault, Standard }
-import ./fleet { Limits, TireLimits }
+import ./buses { Axle, Axles }
+import ./faults { Fault, Finding, Mismatch, Standard, Verdict }
+import ./fleet { Limits, Neighbors, TireLimits }
 import ./standards
-import ./tires { Repair, Tire }
+import ./tires { Depth, Measure, Repair, Tire }
+
+// `findings` has a list for each axle.
+pub data Judgment { verdict: Verdict, findings: List<List<Finding>> }
+
+pub fn check_bus(axles: Axles, limits: Limits) -> Judgment {
+  claim (result.verdict != :off_the_road) == standards.bus_meets(axles, limits, :passes)
+  claim (result.verdict == :fit) == standards.bus_meets(axles, limits, :fit)
+
+  // A bus that may run has a tire on every wheel, and never steers on a groove that's too shallow.
+  claim if result.verdict != :off_the_road {
+    (every axle in axles { not axle.tires.has(none) }) and every mounted in axles[0].tires {
+      mounted is some(tire)
+        and every groove in tire.grooves_mm { groove >= limits.steer.min_tread_mm }
+    }
+  }
+
+  findings = axles.map(axle => check_axle(axle, limits))
+  verdict: Verdict = if findings.all(found => Standard.fit.allows_findings(found)) {
+    :fit
+  } else if findings.all(found => Standard.passes.allows_findings(found)) {
+    :watch
+  } else {
+    :off_the_road
+  }
+
+  Judgment { verdict, findings }
+}
+
+// Returns what's wrong with an axle's tires, one by one, in pairs and all together.
+pub fn check_axle(axle: Axle, limits: Limits) -> List<Finding> {
+  claim every standard: Standard {
+    standard.allows_findings(result) == standards.axle_meets(axle, limits, standard)
+  }
+
+  tire_findings(axle, limits) + pair_findings(axle, limits) + spread_findings(axle, limits)
+}
+
+fn tire_findings(axle: Axle, limits: Limits) -> List<Finding> {
+  claim every standard: Standard {
+    standard.allows_findings(result) == standards.every_tire_meets(axle, limits, standard)
+  }
+
+  var findings = List<Finding>()
+  for wheel, mounted in axle.tires {
+    faults: List<Fault> = match mounted {
+      some(tire) => check_tire(tire, axle, limits)
+      none => [:no_tire]
+    }
+
+    findings += at_wheels([wheel], faults)
+  }
+
+  findings
+}
+
+fn pair_findings(axle: Axle, limits: Limits) -> List<Finding> {
+  claim every standard: Standard {
+    standard.allows_findings(result) == standards.pairs_match(axle, limits, standard)
+  }
+
+  var findings = List<Finding>()
+  for (left, right) in axle.pairs() {
+    if axle.tires[left] is some(a) and axle.tires[right] is some(b) {
+      findings += at_wheels([left, right], check_pair(a, b, limits))
+    }
+  }
+
+  findings
+}
+
+// For each measure, only the two tires that differ most are reported.
+fn spread_findings(axle: Axle, limits: Limits) -> List<Finding> {
+  claim every standard: Standard {
+    standard.allows_findings(result) == standards.whole_axle_matches(axle, limits, standard)
+  }
+
+  var findings = List<Finding>()
+  for measure in Measure.all {
+    (wheels, gap) = widest_gap(axle.tires, measure)
+    if gap_fault(:axle, measure, gap, limits) is some(fault) {
+      findings.push(Finding { wheels, fault })
+    }
+  }
+
+  findings
+}
+
+// Returns the two wheels whose tires differ most, and by how much. If none differ, there are no
+// such wheels.
+fn widest_gap(tires: [Tire?], measure: Measure) -> (List<Size>, Depth) {
+  var wheels = List<Size>(), widest: Depth = 0
+  for right in 0..tires.size {
+    for left in 0..right {
+      if tires[left] is some(a) and tires[right] is some(b) and a.gap_to(b, measure) > widest {
+        wheels = [left, right]
+        widest = a.gap_to(b, measure)
+      }
+    }
+  }
+
+  (wheels, widest)
+}
+
+fn at_wheels(wheels: [Size], faults: [Fault]) -> List<Finding> {
+  faults.map(fault => Finding { wheels: copy wheels, fault })
+}
+
+// Returns what's wrong with running two tires side by side at one end of a dual axle.
+pub fn check_pair(a: Tire, b: Tire, limits: Limits) -> List<Fault> {
+  claim every standard: Standard {
+    standard.allows_all(result) == standards.tires_match(a, b, limits.pair, standard)
+  }
+
+  Measure.all.filter_map(measure => gap_fault(:pair, measure, a.gap_to(b, measure), limits))
+}
+
+fn gap_fault(among: Neighbors, measure: Measure, gap: Depth, limits: Limits) -> Fault? {
+  tolerance = limits.tolerance(among, measure)
+  if gap > tolerance.max {
+    :mismatched(Mismatch { among, measure, gap, limit: tolerance.max })
+  } else if gap > tolerance.watch {
+    :nearly_mismatched(Mismatch { among, measure, gap, limit: tolerance.watch })
+  } else {
+    none
+  }
+}
 
 // Returns what's wrong with a tire, or would be, on this axle. Its neighbors aren't looked at.
 pub fn check_tire(tire: Tire, axle: Axle, limits: Limits) -> List<Fault> {

@@ -1,6 +1,6 @@
 // Sound equipment, for tests to start from.
 import ./buses { Axle, Wheels }
-import ./fleet { Limits, Role, TireLimits }
+import ./fleet { Limits, Matching, Role, TireLimits, Tolerance }
 import ./tires { Diameter, Grooves, Serial, Tire }
 
 pub fn serial(text: Str) -> Serial { Serial.read(text) else panic("that's a serial number") }
@@ -36,6 +36,14 @@ pub const limits = Limits {
   drive: rear_limits,
   trailing: TireLimits { ..rear_limits, min_tread_mm: 2 },
   uneven_wear_mm: 2,
+  pair: Matching {
+    diameter_mm: Tolerance { watch: 4, max: 6 },
+    tread_mm: Tolerance { watch: 2, max: 3 },
+  },
+  axle: Matching {
+    diameter_mm: Tolerance { watch: 10, max: 13 },
+    tread_mm: Tolerance { watch: 4, max: 5 },
+  },
 }
 
 // Makes an axle that puts 3,000 kg on each of its two or four tires.

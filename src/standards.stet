@@ -2,7 +2,7 @@
 // the checks, which are proved to agree with them.
 import ./buses { Axle }
 import ./faults { Standard }
-import ./fleet { Limits }
+import ./fleet { Limits, Matching }
 import ./tires { Tire }
 
 pub spec fn tire_meets(tire: Tire, axle: Axle, limits: Limits, standard: Standard) -> Bool {
@@ -29,4 +29,47 @@ pub spec fn carries_its_share(tire: Tire, axle: Axle) -> Bool {
     :single => 2 * tire.single_rating_kg >= axle.load_kg
     :dual => tire.dual_rating_kg is some(rating) and 4 * rating >= axle.load_kg
   }
+}
+
+pub spec fn tires_match(a: Tire, b: Tire, matching: Matching, standard: Standard) -> Bool {
+  diameter_gap = max(a.diameter_mm - b.diameter_mm, b.diameter_mm - a.diameter_mm)
+  tread_gap = max(a.tread() - b.tread(), b.tread() - a.tread())
+  match standard {
+    :passes => diameter_gap <= matching.diameter_mm.max and tread_gap <= matching.tread_mm.max
+    :fit => diameter_gap <= matching.diameter_mm.watch and tread_gap <= matching.tread_mm.watch
+  }
+}
+
+// An empty position is a fault of its own, and not a mismatch.
+pub spec fn wheels_match(a: Tire?, b: Tire?, matching: Matching, standard: Standard) -> Bool {
+  if a is some(one) and b is some(other) { tires_match(one, other, matching, standard) }
+}
+
+pub spec fn every_tire_meets(axle: Axle, limits: Limits, standard: Standard) -> Bool {
+  every mounted in axle.tires {
+    mounted is some(tire) and tire_meets(tire, axle, limits, standard)
+  }
+}
+
+pub spec fn pairs_match(axle: Axle, limits: Limits, standard: Standard) -> Bool {
+  if axle.wheels is :dual {
+    wheels_match(axle.tires[0], axle.tires[1], limits.pair, standard)
+      and wheels_match(axle.tires[2], axle.tires[3], limits.pair, standard)
+  }
+}
+
+pub spec fn whole_axle_matches(axle: Axle, limits: Limits, standard: Standard) -> Bool {
+  every a in axle.tires {
+    every b in axle.tires { wheels_match(a, b, limits.axle, standard) }
+  }
+}
+
+pub spec fn axle_meets(axle: Axle, limits: Limits, standard: Standard) -> Bool {
+  every_tire_meets(axle, limits, standard)
+    and pairs_match(axle, limits, standard)
+    and whole_axle_matches(axle, limits, standard)
+}
+
+pub spec fn bus_meets(axles: [Axle], limits: Limits, standard: Standard) -> Bool {
+  every axle in axles { axle_meets(axle, limits, standard) }
 }

@@ -56,6 +56,20 @@ pub fn Tire.groove_gap(self) -> Depth {
   deepest - @tread()
 }
 
+// The measurements in which neighboring tires have to match.
+pub type Measure = diameter | tread
+
+pub fn Tire.measured(self, measure: Measure) -> Depth {
+  match measure {
+    :diameter => @diameter_mm
+    :tread => @tread()
+  }
+}
+
+pub fn Tire.gap_to(self, other: Tire, measure: Measure) -> Depth {
+  (@measured(measure) - other.measured(measure)).abs()
+}
+
 // The part of the tread that has worn fastest.
 pub type Wear = center | both_shoulders | one_shoulder | irregular
 
