@@ -1,0 +1,49 @@
+// Everything that was measured for one bus: the tires on it, and the spares that it could be given.
+import json { Json }
+import ./buses { Axle, Axles }
+import ./tires { Serial, Tire }
+
+pub type Inspection { pub readonly axles: Axles, pub readonly spares: List<Tire> }
+  // No tire is in two places.
+  claim (mounted_tires(@axles) + @spares).all_distinct(tire => tire.serial)
+
+pub data RepeatedSerial { serial: Serial }
+
+pub RepeatedSerial is Shown {
+  fn text(self) -> Text { "serial number {@serial} appears more than once" }
+}
+
+pub fn Inspection.new(take axles: Axles, take spares: List<Tire>) -> Inspection {
+  claim succeeds == (mounted_tires(axles) + spares).all_distinct(tire => tire.serial)
+  claim if succeeds { result.axles == axles and result.spares == spares }
+
+  if repeated_serial(mounted_tires(axles) + spares) is some(serial) {
+    fail RepeatedSerial { serial }
+  }
+
+  Inspection { axles, spares }
+}
+
+data Sheet is Json { axles: Axles, spares: List<Tire> = [] }
+
+// Reads an inspection from JSON. A misspelled field is an error, since it may be a limit.
+pub fn read(source: [u8]) -> Inspection {
+  Sheet { axles, spares } = json.decode_strict<Sheet>(source)
+  Inspection(axles, spares)
+}
+
+pub fn mounted_tires(axles: [Axle]) -> List<Tire> {
+  axles.flat_map(axle => axle.tires.filter_map(mounted => mounted))
+}
+
+// Returns a serial number that two of the tires have, if there is one.
+pub fn repeated_serial(tires: [Tire]) -> Serial? {
+  claim (result is none) == tires.all_distinct(tire => tire.serial)
+
+  var seen = Set<Serial>()
+  for tire in tires {
+    if not seen.add(tire.serial) { return tire.serial }
+  }
+
+  none
+}

@@ -1,0 +1,41 @@
+import ./samples { axle, serial, tire }
+
+test "a tire can't be in two places" {
+  front = axle(:steer, [tire("A"), tire("B")])
+  expect Inspection([front], [tire("C")]).spares == [tire("C")]
+  expect Inspection([front], [tire("b")]) fails RepeatedSerial { serial: serial("B") }
+  expect Inspection([front], [tire("C"), tire("C")]) fails RepeatedSerial { .. }
+  expect Inspection([front, axle(:drive, [none, tire("A")])], []) fails RepeatedSerial { .. }
+}
+
+const sheet = """
+  \{"axles": [\{"role": "steer", "wheels": "single", "load_kg": 6000, "tires": [null, \{
+    "serial": "a", "grooves_mm": [12, 12.0, 12.00], "diameter_mm": 1000, "repairs": [],
+    "is_retread": false, "single_rating_kg": 3500, "dual_rating_kg": 3000
+  }]}]}
+  """
+
+test "an inspection is read from JSON" {
+  expect read(sheet) == Inspection([axle(:steer, [none, tire("A")])], [])
+}
+
+fn complaint(right: Str, wrong: Str) -> Text {
+  _ = read(sheet.replace(right, wrong)) catch e { return "{e}" }
+  "accepted"
+}
+
+test "a slip in the entry is refused, with its place" {
+  expect complaint("steer", "drive") == `"axles": must begin with an axle whose role is steer`
+  expect complaint(`"single"`, `"dual"`)
+    == `"axles[0]": needs 2 tires if its wheels are single, and 4 if they're dual`
+  expect complaint("12, 12.0, 12.00", "")
+    == `"axles[0].tires[1].grooves_mm": needs at least one groove`
+  expect complaint("12.00", "-1") == `"axles[0].tires[1].grooves_mm[2]": must be at least 0`
+  expect complaint("12.00", "3.199")
+    == `"axles[0].tires[1].grooves_mm[2]": must have at most 2 digits after the point`
+  expect complaint("6000", "0") == `"axles[0].load_kg": must be at least 1`
+  expect complaint(`"a"`, `" "`)
+    == `"axles[0].tires[1].serial": must be a serial number, in ASCII letters, digits or punctuation`
+  expect complaint(`"is_retread": false,`, "") == `"axles[0].tires[1].is_retread": is needed`
+  expect complaint("dual_rating_kg", "dual_rating").contains("dual_rating isn't allowed here")
+}
