@@ -51,3 +51,6 @@ pub fn Limits.tolerance(self, among: Neighbors, measure: Measure) -> Tolerance {
     :tread => matching.tread_mm
   }
 }
+
+// Reads limits from JSON.
+pub fn read(source: [u8]) -> Limits { json.decode_strict<Limits>(source) }
