@@ -30,3 +30,6 @@ pub fn Axle.pairs(self) -> List<(Size, Size)> {
 // would let worn tires through.
 pub type Axles = List<Axle>
   where it.size > 0 and it[0].role == :steer, "must begin with an axle whose role is steer"
+
+// A wheel position. Both numbers count from 0: `axle` from the front, and `wheel` from the left.
+pub data Position { axle: Size, wheel: Size }

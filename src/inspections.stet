@@ -24,6 +24,13 @@ pub fn Inspection.new(take axles: Axles, take spares: List<Tire>) -> Inspection 
   Inspection { axles, spares }
 }
 
+// Says whether this very tire, with these measurements, is on the bus or among the spares.
+pub fn Inspection.has(self, tire: Tire) -> Bool {
+  claim result == (@spares.has(tire) or any axle in @axles { axle.tires.has(tire) })
+
+  @spares.has(tire) or @axles.any(axle => axle.tires.has(tire))
+}
+
 data Sheet is Json { axles: Axles, spares: List<Tire> = [] }
 
 // Reads an inspection from JSON. A misspelled field is an error, since it may be a limit.
