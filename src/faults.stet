@@ -1,6 +1,6 @@
 // What can be wrong with a bus's tires, and how serious each thing is.
 import ./buses { DiameterRange }
-import ./fleet { Neighbors }
+import ./fleet { Neighbors, Tolerance }
 import ./tires { Depth, Diameter, Kilograms, Measure, Repair, Wear }
 
 pub type Verdict = fit | watch | off_the_road
@@ -13,6 +13,14 @@ pub fn Standard.allows(self, verdict: Verdict) -> Bool {
     :fit => true
     :watch => self is :passes
     :off_the_road => false
+  }
+}
+
+// Returns the most that neighbors may differ by.
+pub fn Standard.max_gap(self, tolerance: Tolerance) -> Depth {
+  match self {
+    :passes => tolerance.max
+    :fit => tolerance.watch
   }
 }
 

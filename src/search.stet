@@ -1,0 +1,212 @@
+// Finds the fewest changes that bring a bus up to a standard. It only proposes, and plans.stet
+// decides.
+//
+// This is a branch and bound. Each branch lists the tires that each position may still take. The
+// cheapest way to give every position its own tire, ignoring neighbors, is an assignment problem.
+// If its answer has no mismatch, that's the best in the branch. Otherwise the branch is split in
+// two, so that neither half allows that mismatch again. Splitting by a measurement, and not a tire
+// at a time, rules out a whole rack of similar spares at once.
+import graph
+import ./buses { Position }
+import ./checks
+import ./faults { Standard }
+import ./fleet { Limits, Neighbors }
+import ./inspections { Inspection }
+import ./plans { Change }
+import ./tires { Depth, Measure, Tire }
+
+// An index into `Search.stock`.
+type TireIndex = Size
+
+// For each slot, the tires that it may still take.
+type Candidates = List<List<TireIndex>>
+
+// A wheel position, with the tire that it has now, and which tires would put it on watch.
+type Slot { position: Position, current: TireIndex?, is_on_watch: List<Bool> }
+
+// The tires in two slots may differ by at most `max_gap`.
+type Link { a: Size, b: Size, measure: Measure, max_gap: Depth }
+
+type Search { stock: List<Tire>, slots: List<Slot>, links: List<Link> }
+
+// Returns none only if there's no way to do it in `max_changes` changes.
+pub fn fewest_changes(
+  inspection: Inspection,
+  limits: Limits,
+  standard: Standard,
+  max_changes: Size,
+) -> List<Change>? {
+  (search, candidates) = prepare(inspection, limits, standard)
+  lineup = try search.best_lineup(candidates, max_changes)
+  var changes = List<Change>()
+  for index, slot in search.slots {
+    if slot.current != lineup[index] {
+      changes.push(Change { position: slot.position, tire: search.stock[lineup[index]] })
+    }
+  }
+
+  changes
+}
+
+fn prepare(inspection: Inspection, limits: Limits, standard: Standard) -> (Search, Candidates) {
+  stock = inspections.mounted_tires(inspection.axles) + inspection.spares
+  var slots = List<Slot>(), links = List<Link>(), candidates: Candidates = []
+  for index, axle in inspection.axles {
+    first = slots.size
+    for (left, right) in axle.pairs() {
+      links += links_between(first + left, first + right, :pair, limits, standard)
+    }
+
+    faults = stock.map(tire => checks.check_tire(tire, axle, limits))
+    var allowed = List<TireIndex>()
+    for tire, found in faults {
+      if standard.allows_all(found) { allowed.push(tire) }
+    }
+
+    for wheel, mounted in axle.tires {
+      for left in 0..wheel {
+        links += links_between(first + left, first + wheel, :axle, limits, standard)
+      }
+
+      candidates.push(allowed)
+      slots.push(Slot {
+        position: Position { axle: index, wheel },
+        current: stock.find_where(tire => mounted == tire),
+        is_on_watch: faults.map(found => not found.is_empty()),
+      })
+    }
+  }
+
+  (Search { stock, slots, links }, candidates)
+}
+
+fn links_between(
+  a: Size,
+  b: Size,
+  among: Neighbors,
+  limits: Limits,
+  standard: Standard,
+) -> List<Link> {
+  Measure.all.map(measure => {
+    Link { a, b, measure, max_gap: standard.max_gap(limits.tolerance(among, measure)) }
+  })
+}
+
+// Returns a tire for each slot.
+fn Search.best_lineup(self, take start: Candidates, max_changes: Size) -> List<TireIndex>? {
+  var best: List<TireIndex>? = none, budget: Int = max_changes
+  var branches: List<Candidates> = [start]
+  while branches.pop() is some(branch) {
+    candidates = @narrowed(branch) else continue
+    lineup = @cheapest_lineup(candidates) else continue
+    changes = @count_changes(lineup)
+    if changes > budget { continue }
+    if @links.first_where(link => @is_broken(link, lineup)) is some(link) {
+      (first, second) = @split(candidates, link, lineup)
+      branches.push(second)
+      branches.push(first)
+    } else {
+      best = lineup
+      budget = changes - 1
+    }
+  }
+
+  best
+}
+
+fn Search.measured(self, tire: TireIndex, measure: Measure) -> Depth {
+  @stock[tire].measured(measure)
+}
+
+fn Search.is_broken(self, link: Link, lineup: [TireIndex]) -> Bool {
+  @stock[lineup[link.a]].gap_to(@stock[lineup[link.b]], link.measure) > link.max_gap
+}
+
+fn Search.count_changes(self, lineup: [TireIndex]) -> Size {
+  var count = 0
+  for index, slot in @slots {
+    if slot.current != lineup[index] { count += 1 }
+  }
+
+  count
+}
+
+// Drops each tire that's too large or too small for all of a neighbor's candidates. Returns none if
+// that leaves a slot with nothing.
+fn Search.narrowed(self, take candidates: Candidates) -> Candidates? {
+  loop {
+    before = candidates.sum(tires => tires.size)
+    for link in @links {
+      for (slot, neighbor) in [(link.a, link.b), (link.b, link.a)] {
+        values = candidates[neighbor].map(tire => @measured(tire, link.measure))
+        low = try values.min()
+        high = try values.max()
+        candidates[slot].retain(tire => {
+          value = @measured(tire, link.measure)
+          low - value <= link.max_gap and value - high <= link.max_gap
+        })
+      }
+    }
+
+    if candidates.sum(tires => tires.size) == before { return candidates }
+  }
+}
+
+// Gives each slot a different one of its candidates, with the fewest changes, and then with the
+// fewest tires to watch. Returns none if there aren't enough to go around.
+fn Search.cheapest_lineup(self, candidates: Candidates) -> List<TireIndex>? {
+  forbidden = u32.max_value()
+  change_cost = u32(@slots.size + 1)  // It outweighs a tire to watch in every slot.
+  var costs = List.filled(@slots.size * @stock.size, forbidden)
+  for index, slot in @slots {
+    for tire in candidates[index] {
+      costs[index * @stock.size + tire] = (if slot.current == tire { 0 } else { change_cost })
+        + (if slot.is_on_watch[tire] { 1 } else { 0 })
+    }
+  }
+
+  var lineup = List<TireIndex>()
+  for index, assigned in graph.min_cost_assignment(@slots.size, @stock.size, costs) {
+    tire = Int(try assigned)
+    if costs[index * @stock.size + tire] == forbidden { return none }
+    lineup.push(tire)
+  }
+
+  lineup
+}
+
+// Splits a branch whose lineup breaks a link. Every lineup is in exactly one half.
+fn Search.split(
+  self,
+  candidates: Candidates,
+  link: Link,
+  lineup: [TireIndex],
+) -> (Candidates, Candidates) {
+  // Whether a tire stays where it is decides the cost, so that's settled first.
+  for slot in [link.a, link.b] {
+    if @slots[slot].current is some(current)
+        and candidates[slot].size > 1
+        and candidates[slot].has(current) {
+      return partition(candidates, slot, tire => tire == current)
+    }
+  }
+
+  // The smaller tire's slot either takes one that's within reach of the larger tire, or it doesn't.
+  a = @measured(lineup[link.a], link.measure)
+  b = @measured(lineup[link.b], link.measure)
+  slot = if a < b { link.a } else { link.b }
+  excess = (a - b).abs() - link.max_gap
+  cutoff = min(a, b) + excess.div(2, :down)
+  partition(candidates, slot, tire => @measured(tire, link.measure) > cutoff)
+}
+
+fn partition(
+  candidates: Candidates,
+  slot: Size,
+  goes_first: fn(TireIndex) -> Bool,
+) -> (Candidates, Candidates) {
+  var first = copy candidates, second = copy candidates
+  first[slot].retain(tire => goes_first(tire))
+  second[slot].retain(tire => not goes_first(tire))
+  (first, second)
+}
