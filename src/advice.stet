@@ -1,0 +1,40 @@
+// The library's main call, which judges a bus and looks for a plan that improves its verdict.
+import ./checks { Judgment }
+import ./faults { Verdict }
+import ./fleet { Limits }
+import ./inspections { Inspection }
+import ./plans { Change, Plan }
+import ./search
+import ./standards
+
+// `plan` is none if the bus is fit, or if no swaps and spares would improve its verdict.
+pub data Advice { judgment: Judgment, plan: Plan? }
+
+pub fn advise(inspection: Inspection, limits: Limits) -> Advice {
+  spec verdict = result.judgment.verdict
+
+  claim (verdict != :off_the_road) == standards.bus_meets(inspection.axles, limits, :passes)
+  claim (verdict == :fit) == standards.bus_meets(inspection.axles, limits, :fit)
+
+  // What's claimed of every Plan is then true of this bus, under these limits.
+  claim if result.plan is some(plan) { plan.inspection == inspection and plan.limits == limits }
+
+  judgment = checks.check_bus(inspection.axles, limits)
+  changes = propose(inspection, limits, judgment.verdict)
+    else return Advice { judgment, plan: none }
+  plan = Plan(inspection, limits, changes) catch _ { panic("the search's changes fail the check") }
+  Advice { judgment, plan }
+}
+
+fn propose(inspection: Inspection, limits: Limits, verdict: Verdict) -> List<Change>? {
+  every_wheel = inspection.axles.sum(axle => axle.tires.size)
+  match verdict {
+    :fit => none
+    :watch => search.fewest_changes(inspection, limits, :fit, every_wheel)
+    :off_the_road => {
+      // Getting back on the road comes first, but the same amount of work may leave the bus fit.
+      passing = try search.fewest_changes(inspection, limits, :passes, every_wheel)
+      search.fewest_changes(inspection, limits, :fit, passing.size) else passing
+    }
+  }
+}

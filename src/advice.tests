@@ -1,0 +1,72 @@
+import ./buses { Axles }
+import ./faults { Standard }
+import ./model
+import ./samples { axle, limits, tire }
+import ./tires { Tire }
+
+// Returns the plan's changes, each as "axle.wheel=serial", and its verdict.
+fn outline(axles: Axles, spares: List<Tire>) -> Text {
+  plan = advise(Inspection(axles, spares), limits).plan else return "no plan"
+  changes = plan.changes.map(
+    change => "{change.position.axle}.{change.position.wheel}={change.tire.serial}"
+  )
+  "{changes.join(" ")}: {plan.judgment.verdict.name}"
+}
+
+test "a fit bus is left alone" {
+  expect outline([axle(:steer, [tire("A", [6]), tire("B", [6])])], [tire("S"), tire("T")])
+    == "no plan"
+}
+
+test "a tire that can't steer is swapped to the rear" {
+  front = axle(:steer, [tire("A", [3]), tire("B", [6])])
+  rear = axle(:drive, [tire("C", [4]), tire("D", [4]), tire("E", [4]), tire("F", [5])])
+  expect outline([front, rear], []) == "0.0=F 1.3=A: fit"
+}
+
+test "a spare that can't steer frees a rear tire that can" {
+  front = axle(:steer, [none, tire("B")])
+  rear = axle(:drive, [Tire { ..tire("C"), is_retread: true }, tire("D")])
+  expect outline([front, rear], [Tire { ..tire("S"), is_retread: true }]) == "0.0=D 1.1=S: fit"
+}
+
+test "a good tire comes off too, if no spare matches it" {
+  front = axle(:steer, [tire("A", [2]), tire("B", [5])])
+  expect outline([front], [tire("S")]) == "no plan"
+  expect outline([front], [tire("S"), tire("T")]) is "0.0=S 0.1=T: fit" | "0.0=T 0.1=S: fit"
+}
+
+test "one spare doesn't fill two positions" {
+  expect outline([axle(:steer, [none, none])], [tire("S")]) == "no plan"
+  expect outline([axle(:steer, [none, none])], []) == "no plan"
+}
+
+test "mending one axle isn't offered while another fails" {
+  front = axle(:steer, [tire("A", [2]), tire("B")])
+  expect outline([front, axle(:drive, [tire("C"), tire("D", [1])])], [tire("S")]) == "no plan"
+}
+
+test "the better spare is chosen, even if the bus stays on watch" {
+  axles = [axle(:steer, [none, tire("B", [6])]), axle(:drive, [tire("C", [2]), tire("D", [2])])]
+  expect outline(axles, [tire("S", [4]), tire("T", [6]), tire("U", [4])]) == "0.0=T: watch"
+}
+
+test "a plan is the shortest that improves the verdict, and reaches fit if one as short does" {
+  set_time_limit(120s)
+  for seed in 1000..2000 {
+    inspection = model.small_inspection(seed)
+    Advice { judgment, plan } = advise(inspection, limits)
+    expect (judgment.verdict == :fit) == model.is_possible(inspection, limits, :fit, 0)
+    expect (judgment.verdict != :off_the_road) == model.is_possible(inspection, limits, :passes, 0)
+
+    goal: Standard = if judgment.verdict is :off_the_road { :passes } else { :fit }
+    if plan is some(found) {
+      count = found.changes.size
+      expect count > 0 and goal.allows(found.judgment.verdict)
+      expect not model.is_possible(inspection, limits, goal, count - 1)
+      expect (found.judgment.verdict == :fit) == model.is_possible(inspection, limits, :fit, count)
+    } else {
+      expect judgment.verdict == :fit or not model.is_possible(inspection, limits, goal, 8)
+    }
+  }
+}
