@@ -33,3 +33,12 @@ pub type Axles = List<Axle>
 
 // A wheel position. Both numbers count from 0: `axle` from the front, and `wheel` from the left.
 pub data Position { axle: Size, wheel: Size }
+
+// Returns none if no axle has this tire.
+pub fn position_of(axles: [Axle], tire: Tire) -> Position? {
+  for axle in 0..axles.size {
+    if axles[axle].tires.find(tire) is some(wheel) { return Position { axle, wheel } }
+  }
+
+  none
+}

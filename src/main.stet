@@ -5,12 +5,12 @@
 import cli
 import io
 import system
-import ./checks
+import ./advice
 import ./fleet
 import ./inspections
 import ./report
 
-// Judges the tires on a bus.
+// Judges the tires on a bus, and plans swaps or spares that would improve its verdict.
 data Options {
   bus: cli.FileOrDash,  // the bus's tires and spares, in JSON, or - for standard input
   limits: cli.File,     // the fleet's limits, in JSON
@@ -29,10 +29,10 @@ fn main() -> u8 {
     return complain(2, "bus: {e}")
   }
 
-  judgment = checks.check_bus(inspection.axles, limits)
-  io.write_stdout(report.judgment_text(inspection.axles, judgment)) catch e {
+  answer = advice.advise(inspection, limits)
+  io.write_stdout(report.advice_text(inspection.axles, answer)) catch e {
     return complain(3, "the report is incomplete: {e}")
   }
 
-  if judgment.verdict is :off_the_road { 1 } else { 0 }
+  if answer.judgment.verdict is :off_the_road { 1 } else { 0 }
 }

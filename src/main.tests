@@ -20,6 +20,15 @@ test "a bus that's off the road exits with 1" with scenarios {
     result = run_command("--limits limits bus")
     expect result.exit_code == 1 and result.stderr == ""
     expect result.stdout.starts_with("OFF THE ROAD\n  off the road  1L (A101) ")
+    expect result.stdout.ends_with("""
+      Plan, for 3 wheels:
+        At 1L, mount B202 from 2LI. A101 goes to 2RO.
+        At 2LI, mount spare S301. B202 goes to 1L.
+        At 2RO, mount A101 from 1L. B204 leaves the bus.
+
+      Afterward: FIT
+
+      """)
   })
 }
 

@@ -1,16 +1,65 @@
 // Puts the library's answers into words for a mechanic.
 import unicode
-import ./buses { Axle }
+import ./advice { Advice }
+import ./buses { Axle, Position }
 import ./checks { Judgment }
 import ./faults { Fault, Mismatch, Verdict }
+import ./plans { Change, Plan }
 import ./tires { Millimeters, Wear }
+
+// Returns the whole report. `axles` are those that the advice is about.
+pub fn advice_text(axles: [Axle], advice: Advice) -> Text {
+  judged = judgment_text(axles, advice.judgment)
+  if advice.plan is some(plan) { return "{judged}\n{plan_text(plan)}" }
+  match advice.judgment.verdict {
+    :fit => judged
+    :watch => "{judged}\nNo plan: the bus may run, but no swaps or spares would make it fit.\n"
+    :off_the_road => "{judged}\nNo plan: no swaps or spares would get the whole bus to pass.\n"
+  }
+}
+
+// Returns the steps, and the judgment of the bus once they're all done.
+pub fn plan_text(plan: Plan) -> Text {
+  var text = "Plan, for {plan.changes.size.with_noun("wheel", "wheels")}:\n"
+  for change in plan.changes {
+    if step_text(plan, change) is some(step) { text.add("  {step}\n") }
+  }
+
+  "{text}\nAfterward: {judgment_text(plan.after, plan.judgment)}"
+}
+
+// Two tires that trade places make one step, so this returns none for the later of their changes.
+fn step_text(plan: Plan, change: Change) -> Text? {
+  axles = plan.inspection.axles
+  at = change.position
+  outgoing = axles[at.axle].tires[at.wheel]
+  source = buses.position_of(axles, change.tire)
+  if source is some(from) and plan.after[from.axle].tires[from.wheel] == outgoing {
+    if (from.axle, from.wheel) < (at.axle, at.wheel) { return none }
+    return "Swap {wheel_text(axles, at)} with {wheel_text(axles, from)}."
+  }
+
+  incoming = match source {
+    some(from) => "{change.tire.serial} from {position_text(axles, from)}"
+    none => "spare {change.tire.serial}"
+  }
+
+  place = position_text(axles, at)
+  removed = outgoing else return "At {place}, mount {incoming}."
+  fate = match buses.position_of(plan.after, removed) {
+    some(to) => "goes to {position_text(axles, to)}"
+    none => "leaves the bus"
+  }
+
+  "At {place}, mount {incoming}. {removed.serial} {fate}."
+}
 
 // Returns the verdict, and then a line for each fault.
 pub fn judgment_text(axles: [Axle], judgment: Judgment) -> Text {
   var rows = List<List<Text>>()
-  for index, findings in judgment.findings {
+  for axle, findings in judgment.findings {
     for finding in findings {
-      wheels = finding.wheels.map(wheel => wheel_text(axles, index, wheel)).join(", ")
+      wheels = finding.wheels.map(wheel => wheel_text(axles, Position { axle, wheel })).join(", ")
       rows.push(["  {verdict_text(finding.fault.verdict())}", wheels, fault_text(finding.fault)])
     }
   }
@@ -25,18 +74,18 @@ table verdict_text(verdict: Verdict) -> Str {
 }
 
 // Names a position as in 2LO, which is the second axle's left outer wheel.
-fn position_text(axles: [Axle], index: Size, wheel: Size) -> Text {
-  side = match axles[index].wheels {
-    :single => ["L", "R"][wheel]
-    :dual => ["LO", "LI", "RI", "RO"][wheel]
+fn position_text(axles: [Axle], at: Position) -> Text {
+  side = match axles[at.axle].wheels {
+    :single => ["L", "R"][at.wheel]
+    :dual => ["LO", "LI", "RI", "RO"][at.wheel]
   }
 
-  "{index + 1}{side}"
+  "{at.axle + 1}{side}"
 }
 
-fn wheel_text(axles: [Axle], index: Size, wheel: Size) -> Text {
-  position = position_text(axles, index, wheel)
-  if axles[index].tires[wheel] is some(tire) { "{position} ({tire.serial})" } else { position }
+fn wheel_text(axles: [Axle], at: Position) -> Text {
+  position = position_text(axles, at)
+  if axles[at.axle].tires[at.wheel] is some(tire) { "{position} ({tire.serial})" } else { position }
 }
 
 fn fault_text(fault: Fault) -> Text {

@@ -7,6 +7,7 @@ code=0
 "$PROGRAM" --limits "$examples/limits.json" "$examples/bus.json" > out || code=$?
 test "$code" = 1
 test "$(head -n 1 out)" = "OFF THE ROAD"
+test "$(tail -n 1 out)" = "Afterward: FIT"
 
 code=0
 echo '{' | "$PROGRAM" --limits "$examples/limits.json" - > out 2> err || code=$?
