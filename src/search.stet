@@ -7,7 +7,7 @@
 // two, so that neither half allows that mismatch again. Splitting by a measurement, and not a tire
 // at a time, rules out a whole rack of similar spares at once.
 import graph
-import ./buses { Position }
+import ./buses { Axle, Position }
 import ./checks
 import ./faults { Standard }
 import ./fleet { Limits, Neighbors }
@@ -21,13 +21,21 @@ type TireIndex = Size
 // For each slot, the tires that it may still take.
 type Candidates = List<List<TireIndex>>
 
+// A part of the search that's still to do, and the axle whose mismatch it came from.
+type Branch { candidates: Candidates, split_axle: Size }
+
 // A wheel position, with the tire that it has now, and which tires would put it on watch.
 type Slot { position: Position, current: TireIndex?, is_on_watch: List<Bool> }
 
 // The tires in two slots may differ by at most `max_gap`.
 type Link { a: Size, b: Size, measure: Measure, max_gap: Depth }
 
-type Search { stock: List<Tire>, slots: List<Slot>, links: List<Link> }
+type Search {
+  stock: List<Tire>,
+  slots: List<Slot>,
+  links: List<Link>,
+  floors: List<Size>,  // for each axle, a number of changes that it can't do without
+}
 
 // Returns none only if there's no way to do it in `max_changes` changes.
 pub fn fewest_changes(
@@ -36,22 +44,37 @@ pub fn fewest_changes(
   standard: Standard,
   max_changes: Size,
 ) -> List<Change>? {
-  (search, candidates) = prepare(inspection, limits, standard)
+  stock = inspections.mounted_tires(inspection.axles) + inspection.spares
+
+  // An axle needs at least the changes that it would if it had the pick of every tire. Without that
+  // bound, each way to mend one axle would be tried with each way to mend the others.
+  var floors = List<Size>()
+  for axle in inspection.axles {
+    (alone, start) = prepare([axle], [0], stock, limits, standard)
+    floors.push(alone.count_changes(try alone.best_lineup(start, max_changes)))
+  }
+
+  (search, candidates) = prepare(inspection.axles, floors, stock, limits, standard)
   lineup = try search.best_lineup(candidates, max_changes)
   var changes = List<Change>()
   for index, slot in search.slots {
     if slot.current != lineup[index] {
-      changes.push(Change { position: slot.position, tire: search.stock[lineup[index]] })
+      changes.push(Change { position: slot.position, tire: stock[lineup[index]] })
     }
   }
 
   changes
 }
 
-fn prepare(inspection: Inspection, limits: Limits, standard: Standard) -> (Search, Candidates) {
-  stock = inspections.mounted_tires(inspection.axles) + inspection.spares
+fn prepare(
+  axles: [Axle],
+  floors: [Size],
+  stock: [Tire],
+  limits: Limits,
+  standard: Standard,
+) -> (Search, Candidates) {
   var slots = List<Slot>(), links = List<Link>(), candidates: Candidates = []
-  for index, axle in inspection.axles {
+  for index, axle in axles {
     first = slots.size
     for (left, right) in axle.pairs() {
       links += links_between(first + left, first + right, :pair, limits, standard)
@@ -77,7 +100,7 @@ fn prepare(inspection: Inspection, limits: Limits, standard: Standard) -> (Searc
     }
   }
 
-  (Search { stock, slots, links }, candidates)
+  (Search { stock: copy stock, slots, links, floors: copy floors }, candidates)
 }
 
 fn links_between(
@@ -95,24 +118,42 @@ fn links_between(
 // Returns a tire for each slot.
 fn Search.best_lineup(self, take start: Candidates, max_changes: Size) -> List<TireIndex>? {
   var best: List<TireIndex>? = none, budget: Int = max_changes
-  var branches: List<Candidates> = [start]
+  var branches: List<Branch> = [Branch { candidates: start, split_axle: 0 }]
+
+  // The axle with the most dead ends is split first. If it can't be mended, that's then found once,
+  // and not again for each way to mend the others.
+  var dead_ends = List.filled(@floors.size, 0)
   while branches.pop() is some(branch) {
-    candidates = @narrowed(branch) else continue
-    lineup = @cheapest_lineup(candidates) else continue
-    changes = @count_changes(lineup)
-    if changes > budget { continue }
-    if @links.first_where(link => @is_broken(link, lineup)) is some(link) {
+    (candidates, lineup) = @relax(branch.candidates, budget) else {
+      dead_ends[branch.split_axle] += 1
+      continue
+    }
+
+    broken = @links.filter(link => @is_broken(link, lineup))
+    if broken.max_by(link => dead_ends[@axle_of(link)]) is some(link) {
       (first, second) = @split(candidates, link, lineup)
-      branches.push(second)
-      branches.push(first)
+      branches.push(Branch { candidates: second, split_axle: @axle_of(link) })
+      branches.push(Branch { candidates: first, split_axle: @axle_of(link) })
     } else {
       best = lineup
-      budget = changes - 1
+      budget = @count_changes(lineup) - 1
     }
   }
 
   best
 }
+
+// Narrows a branch, and finds its cheapest lineup if neighbors are ignored. Returns none if that
+// shows that it has no good lineup within the budget.
+fn Search.relax(self, branch: Candidates, budget: Int) -> (Candidates, List<TireIndex>)? {
+  candidates = try @narrowed(branch)
+  if @least_changes(candidates) > budget { return none }
+  lineup = try @cheapest_lineup(candidates)
+  if @count_changes(lineup) > budget { return none }
+  (candidates, lineup)
+}
+
+fn Search.axle_of(self, link: Link) -> Size { @slots[link.a].position.axle }
 
 fn Search.measured(self, tire: TireIndex, measure: Measure) -> Depth {
   @stock[tire].measured(measure)
@@ -129,6 +170,18 @@ fn Search.count_changes(self, lineup: [TireIndex]) -> Size {
   }
 
   count
+}
+
+// No lineup of these candidates has fewer changes than this.
+fn Search.least_changes(self, candidates: Candidates) -> Size {
+  var forced = List.filled(@floors.size, 0)
+  for index, slot in @slots {
+    if not candidates[index].any(tire => slot.current == tire) { forced[slot.position.axle] += 1 }
+  }
+
+  var total = 0
+  for axle, floor in @floors { total += max(floor, forced[axle]) }
+  total
 }
 
 // Drops each tire that's too large or too small for all of a neighbor's candidates. Returns none if
