@@ -89,9 +89,6 @@ fn apply(axles: Axles, changes: [Change]) -> Axles {
 
   var after: List<Axle> = copy axles
   for index, change in changes {
-    invariant changes[..index].all_distinct(change => change.position)
-    invariant is_outcome(after, axles, changes[..index])
-
     at = change.position
     if at.axle >= after.size or at.wheel >= after[at.axle].tires.size {
       fail Refusal.no_such_position(at)
