@@ -40,6 +40,13 @@ pub fn read(source: [u8]) -> Inspection {
 }
 
 pub fn mounted_tires(axles: [Axle]) -> List<Tire> {
+  // No mounted tire is left out, so a serial number that's on two wheels is in the result twice.
+  claim every serial: Serial {
+    result.count(tire => tire.serial == serial) == axles.sum(
+      axle => axle.tires.count(mounted => mounted is some(tire) and tire.serial == serial)
+    )
+  }
+
   axles.flat_map(axle => axle.tires.filter_map(mounted => mounted))
 }
 
