@@ -12,3 +12,13 @@
 4. A plan uses each serial number at most once, and only tires that are on the bus or among the spares.
 5. A plan is offered only if the whole bus passes afterward.
 6. If swaps and spares can get a bus back on the road, I'm given a plan, and no other plan changes fewer wheels.
+
+## Other rules that a user would notice
+- A measurement that's exactly at a limit is within it.
+- A bus that's off the road gets the shortest plan that passes, even if a longer one would leave it fit. If one that's just as short leaves it fit, that's chosen.
+- A bus on watch gets a plan only if that leaves it fit. A fit bus gets none.
+- A plan may move or take off a good tire, to find its neighbor a match.
+- Tires are treated as interchangeable apart from their measurements. Rims, direction of rotation, pressure and age aren't considered, and diameters aren't compared between axles.
+- For diameter and for tread, a whole axle reports only the two tires that differ most.
+- Serial numbers are visible ASCII. Case and spaces are ignored, and they're printed in capitals without spaces.
+- Input gets no verdict if it repeats a serial number, has an unknown field, leaves out a field that isn't optional, or has a length with more than two places. Nothing is rounded or assumed.
