@@ -76,7 +76,7 @@ pub fn wheels_to_change(bus_json: Str, limits_json: Str) -> Int? {
 ## What's proved, and what isn't
 **Proved,** for every input:
 - A tire's tread is its shallowest groove, and every groove has to meet the minimum.
-- The verdict is off the road exactly when one of the limits above is broken, and fit exactly when there's nothing to watch either. src/standards.stet states those rules.
+- The verdict is off the road exactly when one of the reasons for that above applies, and fit exactly when there is no reason for watch either. src/standards.stet states those rules.
 - An inspection is refused if a serial number appears twice.
 
 **Checked on every call,** with a proof that no plan can get past the check: a plan fills every wheel position, uses each serial number at most once, uses only tires from the bus and its spares, and leaves the whole bus passing. The search that proposes plans isn't proved. If it ever proposed a bad one, the program would stop with an error.

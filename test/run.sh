@@ -14,3 +14,10 @@ echo '{' | "$PROGRAM" --limits "$examples/limits.json" - > out 2> err || code=$?
 test "$code" = 2
 test ! -s out
 grep -q '^tirefit: bus: ' err
+
+# A report that's lost mustn't look like a verdict. Not every system has a device that's always full.
+if [ -w /dev/full ]; then
+  code=0
+  "$PROGRAM" --limits "$examples/limits.json" "$examples/bus.json" > /dev/full 2> err || code=$?
+  test "$code" = 3
+fi
