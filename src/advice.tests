@@ -1,5 +1,4 @@
 import ./buses { Axles }
-import ./faults { Standard }
 import ./model
 import ./samples { axle, limits, tire }
 import ./tires { Tire }
@@ -51,22 +50,25 @@ test "the better spare is chosen, even if the bus stays on watch" {
   expect outline(axles, [tire("S", [4]), tire("T", [6]), tire("U", [4])]) == "0.0=T: watch"
 }
 
+fn expect_best_advice(inspection: Inspection, fleet_limits: Limits) {
+  Advice { judgment, plan } = advise(inspection, fleet_limits)
+  to_pass = model.fewest_changes(inspection, fleet_limits, :passes)
+  to_be_fit = model.fewest_changes(inspection, fleet_limits, :fit)
+  expect (judgment.verdict == :fit) == (to_be_fit == 0)
+  expect (judgment.verdict != :off_the_road) == (to_pass == 0)
+
+  expect plan?.changes.size == match judgment.verdict {
+    :fit => none
+    :watch => to_be_fit
+    :off_the_road => to_pass
+  }
+
+  if plan is some(found) {
+    expect found.judgment.verdict == if to_be_fit == found.changes.size { :fit } else { :watch }
+  }
+}
+
 test "a plan is the shortest that improves the verdict, and reaches fit if one as short does" {
   set_time_limit(120s)
-  for seed in 1000..2000 {
-    inspection = model.small_inspection(seed)
-    Advice { judgment, plan } = advise(inspection, limits)
-    expect (judgment.verdict == :fit) == model.is_possible(inspection, limits, :fit, 0)
-    expect (judgment.verdict != :off_the_road) == model.is_possible(inspection, limits, :passes, 0)
-
-    goal: Standard = if judgment.verdict is :off_the_road { :passes } else { :fit }
-    if plan is some(found) {
-      count = found.changes.size
-      expect count > 0 and goal.allows(found.judgment.verdict)
-      expect not model.is_possible(inspection, limits, goal, count - 1)
-      expect (found.judgment.verdict == :fit) == model.is_possible(inspection, limits, :fit, count)
-    } else {
-      expect judgment.verdict == :fit or not model.is_possible(inspection, limits, goal, 8)
-    }
-  }
+  for seed in 1000..2000 { expect_best_advice(model.small_inspection(seed), limits) }
 }

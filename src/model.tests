@@ -22,6 +22,7 @@ fn suits(tire: Tire, axle: Axle, limits: Limits, standard: Standard) -> Bool {
     and tire.repairs.count(repair => repair == :section) <= own.max_sections
     and (own.allows_retreads or not tire.is_retread)
     and rating * axle.tires.size >= axle.load_kg
+    and (axle.diameter_mm.map(range => range.min <= tire.diameter_mm <= range.max) else true)
   is_good = shallowest(tire) >= own.watch_tread_mm
     and tire.grooves_mm.all(groove => groove - shallowest(tire) <= limits.uneven_wear_mm)
   is_legal and (is_good or standard is :passes)
@@ -36,50 +37,67 @@ fn are_alike(a: Tire, b: Tire, matching: Matching, standard: Standard) -> Bool {
   }
 }
 
-// Tries every free tire on every position that's left, with at most `budget` more changes. `placed`
-// has the tires that were chosen for the first of these axles.
-fn can_finish(
-  axles: [Axle],
-  placed: [Tire],
-  free: [Tire],
-  limits: Limits,
-  standard: Standard,
-  budget: Int,
-) -> Bool {
-  axle = axles.first() else return true
-  wheel = placed.size
-  if wheel == axle.tires.size {
-    return can_finish(axles[1..], [], free, limits, standard, budget)
-  }
+// A set of tires, with a bit for each one in the stock.
+type TireSet = Int
 
-  is_second_of_pair = axle.tires.size == 4 and wheel % 2 == 1
-  free.any(tire => {
-    left = if axle.tires[wheel] == tire { budget } else { budget - 1 }
-    left >= 0
-      and suits(tire, axle, limits, standard)
-      and placed.all(other => are_alike(tire, other, limits.axle, standard))
-      and (not is_second_of_pair or are_alike(tire, placed[wheel - 1], limits.pair, standard))
-      and can_finish(
-        axles,
-        placed + [tire],
-        free.filter(other => other != tire),
-        limits,
-        standard,
-        left,
-      )
-  })
+// For each set of tires that would do, the fewest changes that it takes.
+type Ways = Map<TireSet, Int>
+
+fn keep_fewest(edit ways: Ways, used: TireSet, changes: Int) {
+  ways[used] = min(changes, ways.get(used) else changes)
 }
 
-// Says whether any lineup that changes at most `budget` positions meets the standard.
-pub fn is_possible(
-  inspection: Inspection,
-  limits: Limits,
-  standard: Standard,
-  budget: Int,
-) -> Bool {
+// Tries every tire on every wheel of one axle.
+fn ways_to_fill(axle: Axle, stock: [Tire], limits: Limits, standard: Standard) -> Ways {
+  suitable = List.filled_by(stock.size, i => i).filter(i => suits(stock[i], axle, limits, standard))
+  var rows: List<List<Int>> = [[]]
+  for wheel in 0..axle.tires.size {
+    is_second_of_pair = axle.tires.size == 4 and wheel % 2 == 1
+    rows = rows.flat_map(row => {
+      suitable
+        .filter(i => {
+          not row.has(i)
+            and row.all(other => are_alike(stock[i], stock[other], limits.axle, standard))
+            and (not is_second_of_pair
+              or are_alike(stock[i], stock[row[wheel - 1]], limits.pair, standard))
+        })
+        .map(i => row + [i])
+    })
+  }
+
+  var ways = Ways()
+  for row in rows {
+    var changes = 0
+    for wheel, i in row {
+      if axle.tires[wheel] != stock[i] { changes += 1 }
+    }
+
+    keep_fewest(edit ways, row.sum(i => 1 << i), changes)
+  }
+
+  ways
+}
+
+// Returns the fewest positions that any lineup which meets the standard changes, or none if there's
+// no such lineup. Axles only affect each other by the tires that they use up, so every way to fill
+// an axle is tried with every set of tires that would fill those before it.
+pub fn fewest_changes(inspection: Inspection, limits: Limits, standard: Standard) -> Int? {
   var stock = copy inspection.spares
   for axle in inspection.axles { stock += axle.tires.filter_map(mounted => mounted) }
-  can_finish(inspection.axles, [], stock, limits, standard, budget)
+
+  var so_far = Ways.of_pairs([(0, 0)])
+  for axle in inspection.axles {
+    var next = Ways()
+    for taken, more in ways_to_fill(axle, stock, limits, standard) {
+      for used, changes in so_far {
+        if (used & taken) == 0 { keep_fewest(edit next, used | taken, changes + more) }
+      }
+    }
+
+    so_far = next
+  }
+
+  so_far.values().min()
 }
 
 // The measurements fall on both sides of the sample limits, and often exactly on them.

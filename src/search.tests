@@ -4,21 +4,28 @@ import ./plans { Plan }
 import ./samples { limits, tire }
 import ./tires { Millimeters }
 
+// Compares the search with trying every lineup, and returns the number of changes that they need.
+fn agreed_length(inspection: Inspection, fleet_limits: Limits, standard: Standard) -> Int? {
+  every_wheel = inspection.axles.sum(axle => axle.tires.size)
+  found = fewest_changes(inspection, fleet_limits, standard, every_wheel)
+  expect found?.size == model.fewest_changes(inspection, fleet_limits, standard)
+
+  changes = try found
+  expect standard.allows(Plan(inspection, fleet_limits, changes).judgment.verdict)
+  expect fewest_changes(inspection, fleet_limits, standard, changes.size)?.size == changes.size
+  if changes.size > 0 {
+    expect fewest_changes(inspection, fleet_limits, standard, changes.size - 1) is none
+  }
+
+  changes.size
+}
+
 test "the search needs as few changes as trying every lineup does" {
   set_time_limit(120s)
   var lengths_seen = Set<Int?>()
   for seed in 0..1000 {
-    inspection = model.small_inspection(seed)
     for standard in Standard.all {
-      found = fewest_changes(inspection, limits, standard, 8)
-      _ = lengths_seen.add(found?.size)
-      if found is some(changes) {
-        expect standard.allows(Plan(inspection, limits, changes).judgment.verdict)
-        expect not model.is_possible(inspection, limits, standard, changes.size - 1)
-        expect fewest_changes(inspection, limits, standard, changes.size)?.size == changes.size
-      } else {
-        expect not model.is_possible(inspection, limits, standard, 8)
-      }
+      _ = lengths_seen.add(agreed_length(model.small_inspection(seed), limits, standard))
     }
   }
 
@@ -32,14 +39,7 @@ test "the search agrees with the model under any tolerances" (
   axle: Matching,
   standard: Standard,
 ) {
-  inspection = model.small_inspection(seed)
-  odd_limits = Limits { ..limits, pair, axle }
-  found = fewest_changes(inspection, odd_limits, standard, 8)
-  if found is some(changes) {
-    expect standard.allows(Plan(inspection, odd_limits, changes).judgment.verdict)
-  }
-
-  expect not model.is_possible(inspection, odd_limits, standard, (found?.size else 9) - 1)
+  _ = agreed_length(model.small_inspection(seed), Limits { ..limits, pair, axle }, standard)
 }
 
 test "the largest measurements don't overflow" {
