@@ -2,6 +2,7 @@ import ./buses { Axles }
 import ./model
 import ./samples { axle, limits, tire }
 import ./tires { Tire }
+import ./varied
 
 // Returns the plan's changes, each as "axle.wheel=serial", and its verdict.
 fn outline(axles: Axles, spares: List<Tire>) -> Text {
@@ -50,7 +51,8 @@ test "the better spare is chosen, even if the bus stays on watch" {
   expect outline(axles, [tire("S", [4]), tire("T", [6]), tire("U", [4])]) == "0.0=T: watch"
 }
 
-fn expect_best_advice(inspection: Inspection, fleet_limits: Limits) {
+// Returns the advice, once it has been compared with trying every lineup.
+fn best_advice(inspection: Inspection, fleet_limits: Limits) -> Advice {
   Advice { judgment, plan } = advise(inspection, fleet_limits)
   to_pass = model.fewest_changes(inspection, fleet_limits, :passes)
   to_be_fit = model.fewest_changes(inspection, fleet_limits, :fit)
@@ -66,9 +68,30 @@ fn expect_best_advice(inspection: Inspection, fleet_limits: Limits) {
   if plan is some(found) {
     expect found.judgment.verdict == if to_be_fit == found.changes.size { :fit } else { :watch }
   }
+
+  Advice { judgment, plan }
 }
 
 test "a plan is the shortest that improves the verdict, and reaches fit if one as short does" {
   set_time_limit(120s)
-  for seed in 1000..2000 { expect_best_advice(model.small_inspection(seed), limits) }
+  for seed in 1000..2000 { _ = best_advice(model.small_inspection(seed), limits) }
+}
+
+test "the advice is the best on buses of up to 10 wheels, under every rule" {
+  set_time_limit(120s)
+  var outcomes = Set<(Verdict, Verdict?)>()
+  for seed in 1500..3000 {
+    (inspection, fleet_limits) = varied.bus(seed)
+    Advice { judgment, plan } = best_advice(inspection, fleet_limits)
+    _ = outcomes.add((judgment.verdict, plan?.judgment.verdict))
+  }
+
+  // Each verdict came without a plan, and with a plan for each better verdict.
+  expect outcomes.size == 6
+}
+
+// `stet test --for` keeps trying new seeds here.
+test "the advice is the best for any seed" (seed: u32) {
+  (inspection, fleet_limits) = varied.bus(seed)
+  _ = best_advice(inspection, fleet_limits)
 }

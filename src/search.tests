@@ -3,6 +3,7 @@ import ./model
 import ./plans { Plan }
 import ./samples { limits, tire }
 import ./tires { Millimeters }
+import ./varied
 
 // Compares the search with trying every lineup, and returns the number of changes that they need.
 fn agreed_length(inspection: Inspection, fleet_limits: Limits, standard: Standard) -> Int? {
@@ -31,6 +32,20 @@ test "the search needs as few changes as trying every lineup does" {
 
   // The generated buses include hopeless ones, sound ones and ones that need long plans.
   expect lengths_seen.has_all(Set<Int?>.of([none, 0, 1, 2, 3, 4, 5, 6]))
+}
+
+test "the search agrees with the model on buses of up to 10 wheels, under every rule" {
+  set_time_limit(120s)
+  var articulated_lengths = Set<Int?>()
+  for seed in 0..1500 {
+    (inspection, fleet_limits) = varied.bus(seed)
+    for standard in Standard.all {
+      length = agreed_length(inspection, fleet_limits, standard)
+      if inspection.axles.sum(axle => axle.tires.size) == 10 { _ = articulated_lengths.add(length) }
+    }
+  }
+
+  expect articulated_lengths.has_all(Set<Int?>.of([none, 0, 1, 2, 3, 4, 5, 6, 7]))
 }
 
 test "the search agrees with the model under any tolerances" (
