@@ -1,5 +1,6 @@
 // Checks tires against a fleet's limits.
 import ./buses { Axle, Axles }
+import ./diagnosis { once_if }
 import ./faults { Fault, Finding, Mismatch, Standard, Verdict }
 import ./fleet { Limits, Neighbors, TireLimits }
 import ./standards
@@ -117,6 +118,10 @@ pub fn check_pair(a: Tire, b: Tire, limits: Limits) -> List<Fault> {
     standard.allows_all(result) == standards.tires_match(a, b, limits.pair, standard)
   }
 
+  claim every fault: Fault {
+    result.count_of(fault) == once_if(diagnosis.neighbors_have(fault, a, b, :pair, limits))
+  }
+
   Measure.all.filter_map(measure => gap_fault(:pair, measure, a.gap_to(b, measure), limits))
 }
 
@@ -135,6 +140,10 @@ fn gap_fault(among: Neighbors, measure: Measure, gap: Depth, limits: Limits) -> 
 pub fn check_tire(tire: Tire, axle: Axle, limits: Limits) -> List<Fault> {
   claim every standard: Standard {
     standard.allows_all(result) == standards.tire_meets(tire, axle, limits, standard)
+  }
+
+  claim every fault: Fault {
+    result.count_of(fault) == once_if(diagnosis.tire_has(fault, tire, axle, limits))
   }
 
   own = limits.for_role(axle.role)

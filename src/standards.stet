@@ -2,16 +2,19 @@
 // the checks, which are proved to agree with them.
 import ./buses { Axle }
 import ./faults { Standard }
-import ./fleet { Limits, Matching }
+import ./fleet { Limits, Matching, TireLimits }
 import ./tires { Tire }
 
-pub spec fn tire_meets(tire: Tire, axle: Axle, limits: Limits, standard: Standard) -> Bool {
-  own = match axle.role {
+pub spec fn limits_on(axle: Axle, limits: Limits) -> TireLimits {
+  match axle.role {
     :steer => limits.steer
     :drive => limits.drive
     :trailing => limits.trailing
   }
+}
 
+pub spec fn tire_meets(tire: Tire, axle: Axle, limits: Limits, standard: Standard) -> Bool {
+  own = limits_on(axle, limits)
   (every groove in tire.grooves_mm { groove >= own.min_tread_mm })
     and tire.repairs.count(repair => repair == :puncture) <= own.max_punctures
     and tire.repairs.count(repair => repair == :section) <= own.max_sections

@@ -1,0 +1,84 @@
+// Which faults tires have, with which numbers and on which wheels. Like standards.stet, this never
+// runs, and the checks are proved to agree with it.
+import ./buses { Axle }
+import ./faults { Fault, Mismatch }
+import ./fleet { Limits, Matching, Neighbors, Tolerance }
+import ./standards
+import ./tires { Measure, Millimeters, Tire }
+
+// How many times a fault is to be listed.
+pub spec fn once_if(is_present: Bool) -> Int { Int(is_present) }
+
+pub spec fn tire_has(fault: Fault, tire: Tire, axle: Axle, limits: Limits) -> Bool {
+  own = standards.limits_on(axle, limits)
+  match fault {
+    :worn_out(tread, limit) => tread == tire.tread() and tread < limit and limit == own.min_tread_mm
+    :low_tread(tread, limit) => {
+      tread == tire.tread() and own.min_tread_mm <= tread < limit and limit == own.watch_tread_mm
+    }
+    :uneven_wear(wear, gap, limit) => {
+      gap == tire.groove_gap()
+        and gap > limit
+        and limit == limits.uneven_wear_mm
+        and tire.uneven_wear(limit) == wear
+    }
+    :too_many_repairs(kind, count, limit) => {
+      count == tire.repairs.count(repair => repair == kind)
+        and count > limit
+        and limit == match kind {
+          :puncture => own.max_punctures
+          :section => own.max_sections
+        }
+    }
+    :retread_banned => tire.is_retread and not own.allows_retreads
+    :not_rated_for_pairs => axle.wheels is :dual and tire.dual_rating_kg is none
+    :overloaded(rating, share) => {
+      // The share is the least whole load that, on every wheel, would carry the axle's.
+      rating < share and match axle.wheels {
+        :single => tire.single_rating_kg == rating and 0 <= 2 * share - axle.load_kg < 2
+        :dual => tire.dual_rating_kg == rating and 0 <= 4 * share - axle.load_kg < 4
+      }
+    }
+    :wrong_diameter(diameter, range) => {
+      diameter == tire.diameter_mm
+        and axle.diameter_mm == range
+        and (diameter < range.min or diameter > range.max)
+    }
+    :no_tire | :mismatched(_) | :nearly_mismatched(_) => false
+  }
+}
+
+pub spec fn differ_by(a: Tire, b: Tire, measure: Measure) -> Millimeters {
+  match measure {
+    :diameter => max(a.diameter_mm - b.diameter_mm, b.diameter_mm - a.diameter_mm)
+    :tread => max(a.tread() - b.tread(), b.tread() - a.tread())
+  }
+}
+
+spec fn tolerance_for(mismatch: Mismatch, limits: Limits) -> Tolerance {
+  match (mismatch.among, mismatch.measure) {
+    (:pair, :diameter) => limits.pair.diameter_mm
+    (:pair, :tread) => limits.pair.tread_mm
+    (:axle, :diameter) => limits.axle.diameter_mm
+    (:axle, :tread) => limits.axle.tread_mm
+  }
+}
+
+pub spec fn neighbors_have(
+  fault: Fault,
+  a: Tire,
+  b: Tire,
+  among: Neighbors,
+  limits: Limits,
+) -> Bool {
+  :mismatched(mismatch) | :nearly_mismatched(mismatch) = fault else return false
+  tolerance = tolerance_for(mismatch, limits)
+  mismatch.among == among
+    and mismatch.gap == differ_by(a, b, mismatch.measure)
+    and mismatch.gap > mismatch.limit
+    and if fault is :mismatched(_) {
+      mismatch.limit == tolerance.max
+    } else {
+      mismatch.limit == tolerance.watch and mismatch.gap <= tolerance.max
+    }
+}
