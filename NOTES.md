@@ -19,6 +19,6 @@
 - A bus on watch gets a plan only if that leaves it fit. A fit bus gets none.
 - A plan may move or take off a good tire, to find its neighbor a match.
 - Tires are treated as interchangeable apart from their measurements. Rims, direction of rotation, pressure and age aren't considered, and diameters aren't compared between axles.
-- For diameter and for tread, a whole axle reports only the two tires that differ most.
+- For diameter and for tread, a whole axle reports only the two tires that differ most, and in a tie, the leftmost two.
 - Serial numbers are visible ASCII. Case and spaces are ignored, and they're printed in capitals without spaces.
 - Input gets no verdict if it repeats a serial number, has an unknown field, leaves out a field that isn't optional, or has a length with more than two places. Nothing is rounded or assumed.

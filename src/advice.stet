@@ -1,5 +1,6 @@
 // The library's main call, which judges a bus and looks for a plan that improves its verdict.
 import ./checks { Judgment }
+import ./diagnosis
 import ./faults { Verdict }
 import ./fleet { Limits }
 import ./inspections { Inspection }
@@ -15,6 +16,7 @@ pub fn advise(inspection: Inspection, limits: Limits) -> Advice {
 
   claim (verdict != :off_the_road) == standards.bus_meets(inspection.axles, limits, :passes)
   claim (verdict == :fit) == standards.bus_meets(inspection.axles, limits, :fit)
+  claim diagnosis.is_bus_diagnosis(result.judgment.findings, inspection.axles, limits)
 
   // What's claimed of every Plan is then true of this bus, under these limits.
   claim if result.plan is some(plan) { plan.inspection == inspection and plan.limits == limits }

@@ -12,6 +12,7 @@ pub data Judgment { verdict: Verdict, findings: List<List<Finding>> }
 pub fn check_bus(axles: Axles, limits: Limits) -> Judgment {
   claim (result.verdict != :off_the_road) == standards.bus_meets(axles, limits, :passes)
   claim (result.verdict == :fit) == standards.bus_meets(axles, limits, :fit)
+  claim diagnosis.is_bus_diagnosis(result.findings, axles, limits)
 
   // A bus that may run has a tire on every wheel, and never steers on a groove that's too shallow.
   claim if result.verdict != :off_the_road {
@@ -39,7 +40,22 @@ pub fn check_axle(axle: Axle, limits: Limits) -> List<Finding> {
     standard.allows_findings(result) == standards.axle_meets(axle, limits, standard)
   }
 
+  claim diagnosis.is_axle_diagnosis(result, axle, limits)
+
+  // A mechanic is sent to each wheel that's empty or has a bad tire, and no good tire is condemned.
+  claim every wheel in 0..axle.tires.size {
+    condemns(result, wheel) != standards.wheel_meets(axle.tires[wheel], axle, limits, :passes)
+  }
+
   tire_findings(axle, limits) + pair_findings(axle, limits) + spread_findings(axle, limits)
+}
+
+spec fn condemns(findings: [Finding], wheel: Int) -> Bool {
+  any finding in findings {
+    finding.wheels.size == 1
+      and finding.wheels[0] == wheel
+      and finding.fault.verdict() == :off_the_road
+  }
 }
 
 fn tire_findings(axle: Axle, limits: Limits) -> List<Finding> {
@@ -47,8 +63,31 @@ fn tire_findings(axle: Axle, limits: Limits) -> List<Finding> {
     standard.allows_findings(result) == standards.every_tire_meets(axle, limits, standard)
   }
 
+  claim every finding: Finding {
+    result.count_of(finding) == once_if(diagnosis.wheel_has(finding, axle, limits))
+  }
+
+  claim every wheel in 0..axle.tires.size {
+    condemns(result, wheel) != standards.wheel_meets(axle.tires[wheel], axle, limits, :passes)
+  }
+
   var findings = List<Finding>()
   for wheel, mounted in axle.tires {
+    invariant every standard: Standard {
+      standard.allows_findings(findings)
+        == every done in axle.tires[..wheel] { standards.wheel_meets(done, axle, limits, standard) }
+    }
+
+    invariant every finding: Finding {
+      findings.count_of(finding)
+        == once_if(diagnosis.wheel_has(finding, axle, limits) and finding.wheels[0] < wheel)
+    }
+
+    invariant every other in 0..axle.tires.size {
+      condemns(findings, other)
+        == (other < wheel and not standards.wheel_meets(axle.tires[other], axle, limits, :passes))
+    }
+
     faults: List<Fault> = match mounted {
       some(tire) => check_tire(tire, axle, limits)
       none => [:no_tire]
@@ -64,6 +103,12 @@ fn pair_findings(axle: Axle, limits: Limits) -> List<Finding> {
   claim every standard: Standard {
     standard.allows_findings(result) == standards.pairs_match(axle, limits, standard)
   }
+
+  claim every finding: Finding {
+    result.count_of(finding) == once_if(diagnosis.pair_has(finding, axle, limits))
+  }
+
+  claim every finding in result { finding.wheels.size == 2 }
 
   var findings = List<Finding>()
   for (left, right) in axle.pairs() {
@@ -81,6 +126,12 @@ fn spread_findings(axle: Axle, limits: Limits) -> List<Finding> {
     standard.allows_findings(result) == standards.whole_axle_matches(axle, limits, standard)
   }
 
+  claim every finding: Finding {
+    result.count_of(finding) == once_if(diagnosis.whole_axle_has(finding, axle, limits))
+  }
+
+  claim every finding in result { finding.wheels.size == 2 }
+
   var findings = List<Finding>()
   for measure in Measure.all {
     (wheels, gap) = widest_gap(axle.tires, measure)
@@ -95,9 +146,24 @@ fn spread_findings(axle: Axle, limits: Limits) -> List<Finding> {
 // Returns the two wheels whose tires differ most, and by how much. If none differ, there are no
 // such wheels.
 fn widest_gap(tires: [Tire?], measure: Measure) -> (List<Size>, Depth) {
+  claim diagnosis.none_differ_more(tires, measure, result.1)
+  claim result.1 == 0 or diagnosis.are_first_to_differ(result.0, tires, measure, result.1)
+
   var wheels = List<Size>(), widest: Depth = 0
   for right in 0..tires.size {
+    invariant diagnosis.none_differ_more(tires[..right], measure, widest)
+    invariant widest == 0 or diagnosis.are_first_to_differ(wheels, tires, measure, widest)
+
     for left in 0..right {
+      invariant diagnosis.none_differ_more(tires[..right], measure, widest)
+      invariant every i in 0..left {
+        if tires[i] is some(a) and tires[right] is some(b) {
+          diagnosis.differ_by(a, b, measure) <= widest
+        }
+      }
+
+      invariant widest == 0 or diagnosis.are_first_to_differ(wheels, tires, measure, widest)
+
       if tires[left] is some(a) and tires[right] is some(b) and a.gap_to(b, measure) > widest {
         wheels = [left, right]
         widest = a.gap_to(b, measure)
@@ -109,6 +175,11 @@ fn widest_gap(tires: [Tire?], measure: Measure) -> (List<Size>, Depth) {
 }
 
 fn at_wheels(wheels: [Size], faults: [Fault]) -> List<Finding> {
+  claim every finding: Finding {
+    result.count_of(finding)
+      == if finding.wheels == wheels { faults.count_of(finding.fault) } else { 0 }
+  }
+
   faults.map(fault => Finding { wheels: copy wheels, fault })
 }
 

@@ -90,6 +90,11 @@ test "two good pairs can still differ too much for one axle" {
     == [Finding { wheels: [1, 3], fault: :mismatched(mismatch(:axle, :diameter, 14, 13)) }]
 }
 
+test "of tires that differ equally on an axle, the leftmost are named" {
+  expect check_axle(drive_axle(each([1000, 1000, 1014, 1014], [1014, 1014, 1000, 1000])), limits)
+    == [Finding { wheels: [0, 2], fault: :mismatched(mismatch(:axle, :diameter, 14, 13)) }]
+}
+
 test "an empty position doesn't hide the faults of the others" {
   expect check_axle(axle(:drive, [none, tire("A", [1]), tire("B"), none]), limits) == [
     Finding { wheels: [0], fault: :no_tire },

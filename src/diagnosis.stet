@@ -1,7 +1,7 @@
 // Which faults tires have, with which numbers and on which wheels. Like standards.stet, this never
 // runs, and the checks are proved to agree with it.
 import ./buses { Axle }
-import ./faults { Fault, Mismatch }
+import ./faults { Fault, Finding, Mismatch }
 import ./fleet { Limits, Matching, Neighbors, Tolerance }
 import ./standards
 import ./tires { Measure, Millimeters, Tire }
@@ -81,4 +81,77 @@ pub spec fn neighbors_have(
     } else {
       mismatch.limit == tolerance.watch and mismatch.gap <= tolerance.max
     }
+}
+
+pub spec fn wheel_has(finding: Finding, axle: Axle, limits: Limits) -> Bool {
+  [wheel] = finding.wheels else return false
+  wheel < axle.tires.size and match axle.tires[wheel] {
+    some(tire) => tire_has(finding.fault, tire, axle, limits)
+    none => finding.fault is :no_tire
+  }
+}
+
+pub spec fn pair_has(finding: Finding, axle: Axle, limits: Limits) -> Bool {
+  [left, right] = finding.wheels else return false
+  axle.wheels is :dual
+    and (left, right) is (0, 1) | (2, 3)
+    and axle.tires[left] is some(a)
+    and axle.tires[right] is some(b)
+    and neighbors_have(finding.fault, a, b, :pair, limits)
+}
+
+pub spec fn none_differ_more(tires: [Tire?], measure: Measure, gap: Millimeters) -> Bool {
+  every a in tires {
+    every b in tires {
+      if a is some(one) and b is some(other) { differ_by(one, other, measure) <= gap }
+    }
+  }
+}
+
+// The tires on these two wheels differ by `gap`, and any two that are further left differ by less.
+pub spec fn are_first_to_differ(
+  wheels: [Size],
+  tires: [Tire?],
+  measure: Measure,
+  gap: Millimeters,
+) -> Bool {
+  [left, right] = wheels else return false
+  left < right < tires.size
+    and tires[left] is some(a)
+    and tires[right] is some(b)
+    and differ_by(a, b, measure) == gap
+    and every j in 0..=right {
+      every i in 0..j {
+        if (j < right or i < left) and tires[i] is some(one) and tires[j] is some(other) {
+          differ_by(one, other, measure) < gap
+        }
+      }
+    }
+}
+
+pub spec fn whole_axle_has(finding: Finding, axle: Axle, limits: Limits) -> Bool {
+  [left, right] = finding.wheels else return false
+  :mismatched(mismatch) | :nearly_mismatched(mismatch) = finding.fault else return false
+  left < right < axle.tires.size
+    and axle.tires[left] is some(a)
+    and axle.tires[right] is some(b)
+    and neighbors_have(finding.fault, a, b, :axle, limits)
+    and none_differ_more(axle.tires, mismatch.measure, mismatch.gap)
+    and are_first_to_differ(finding.wheels, axle.tires, mismatch.measure, mismatch.gap)
+}
+
+// `findings` has each fault of the axle once, on the wheels that it's about, and nothing else.
+pub spec fn is_axle_diagnosis(findings: [Finding], axle: Axle, limits: Limits) -> Bool {
+  every finding: Finding {
+    findings.count_of(finding) == once_if(
+      wheel_has(finding, axle, limits)
+        or pair_has(finding, axle, limits)
+        or whole_axle_has(finding, axle, limits)
+    )
+  }
+}
+
+pub spec fn is_bus_diagnosis(findings: [List<Finding>], axles: [Axle], limits: Limits) -> Bool {
+  findings.size == axles.size
+    and every index, axle in axles { is_axle_diagnosis(findings[index], axle, limits) }
 }

@@ -2,6 +2,7 @@
 // proposes the changes doesn't have to be trusted.
 import ./buses { Axle, Axles, Position }
 import ./checks { Judgment }
+import ./diagnosis
 import ./fleet { Limits }
 import ./inspections { Inspection }
 import ./standards
@@ -32,6 +33,9 @@ pub type Plan {
   claim standards.bus_meets(@after, @limits, :passes)
   claim @judgment.verdict != :off_the_road
   claim (@judgment.verdict == :fit) == standards.bus_meets(@after, @limits, :fit)
+
+  // What's left to watch afterward is all listed.
+  claim diagnosis.is_bus_diagnosis(@judgment.findings, @after, @limits)
 
 pub type Refusal =
   | no_such_position(Position)

@@ -48,10 +48,12 @@ pub spec fn wheels_match(a: Tire?, b: Tire?, matching: Matching, standard: Stand
   if a is some(one) and b is some(other) { tires_match(one, other, matching, standard) }
 }
 
+pub spec fn wheel_meets(mounted: Tire?, axle: Axle, limits: Limits, standard: Standard) -> Bool {
+  mounted is some(tire) and tire_meets(tire, axle, limits, standard)
+}
+
 pub spec fn every_tire_meets(axle: Axle, limits: Limits, standard: Standard) -> Bool {
-  every mounted in axle.tires {
-    mounted is some(tire) and tire_meets(tire, axle, limits, standard)
-  }
+  every mounted in axle.tires { wheel_meets(mounted, axle, limits, standard) }
 }
 
 pub spec fn pairs_match(axle: Axle, limits: Limits, standard: Standard) -> Bool {
