@@ -50,6 +50,17 @@ pub fn Plan.new(inspection: Inspection, limits: Limits, changes: [Change]) -> Pl
     result.inspection == inspection and result.limits == limits and result.changes == changes
   }
 
+  // Changes are never refused if the bus that they give has all that's claimed of a Plan.
+  claim every outcome: Axles {
+    if changes.all_distinct(change => change.position)
+        and is_outcome(outcome, inspection.axles, changes)
+        and (every change in changes { inspection.has(change.tire) })
+        and inspections.mounted_tires(outcome).all_distinct(tire => tire.serial)
+        and standards.bus_meets(outcome, limits, :passes) {
+      succeeds
+    }
+  }
+
   for change in changes {
     if not inspection.has(change.tire) { fail Refusal.unknown_tire(change.tire.serial) }
   }
@@ -89,6 +100,13 @@ spec fn is_outcome(after: [Axle], before: [Axle], changes: [Change]) -> Bool {
 fn apply(axles: Axles, changes: [Change]) -> Axles {
   claim if succeeds {
     changes.all_distinct(change => change.position) and is_outcome(result, axles, changes)
+  }
+
+  // No other bus is an outcome of these changes.
+  claim every outcome: Axles {
+    if changes.all_distinct(change => change.position) and is_outcome(outcome, axles, changes) {
+      succeeds and result == outcome
+    }
   }
 
   var after: List<Axle> = copy axles

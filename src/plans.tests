@@ -1,4 +1,4 @@
-import ./samples { axle, limits, tire }
+import ./samples { axle, limits, serial, tire }
 
 fn retread(name: Str) -> Tire { Tire { ..tire(name), is_retread: true } }
 
@@ -26,18 +26,21 @@ test "a swap or a spare that mends the bus is accepted" {
 }
 
 test "a tire can't be used twice, or moved without another taking its place" {
-  expect propose([put(0, 0, tire("S")), put(1, 1, tire("S"))]) fails :used_twice(_)
-  expect propose([put(0, 0, tire("C"))]) fails :used_twice(_)
+  expect propose([put(0, 0, tire("S")), put(1, 1, tire("S"))]) fails Refusal.used_twice(serial("S"))
+  expect propose([put(0, 0, tire("C"))]) fails Refusal.used_twice(serial("C"))
 }
 
 test "a tire can't be made up, or given better measurements" {
-  expect propose([put(0, 0, tire("X"))]) fails :unknown_tire(_)
-  expect propose([put(0, 0, tire("A"))]) fails :unknown_tire(_)
+  expect propose([put(0, 0, tire("X"))]) fails Refusal.unknown_tire(serial("X"))
+  expect propose([put(0, 0, tire("A"))]) fails Refusal.unknown_tire(serial("A"))
 }
 
 test "each change needs a position of its own" {
-  expect propose([each(put(0, 2, tire("S")), put(2, 0, tire("S")))]) fails :no_such_position(_)
-  expect propose([put(0, 0, tire("C")), put(0, 0, tire("S"))]) fails :changed_twice(_)
+  stray = each(put(0, 2, tire("S")), put(2, 0, tire("S")))
+  expect propose([stray]) fails Refusal.no_such_position(stray.position)
+  expect propose([put(0, 0, tire("C")), put(0, 0, tire("S"))]) fails Refusal.changed_twice(
+    Position { axle: 0, wheel: 0 }
+  )
 }
 
 test "changes that leave a fault, or cause one elsewhere, are refused" {
