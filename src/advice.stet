@@ -21,10 +21,21 @@ pub fn advise(inspection: Inspection, limits: Limits) -> Advice {
   // What's claimed of every Plan is then true of this bus, under these limits.
   claim if result.plan is some(plan) { plan.inspection == inspection and plan.limits == limits }
 
+  // Nobody is told to work on a fit bus, or to do work that leaves the verdict as it was.
+  claim if verdict == :fit { result.plan is none }
+  claim if result.plan is some(plan) {
+    not plan.changes.is_empty() and match verdict {
+      :fit => false
+      :watch => plan.judgment.verdict == :fit
+      :off_the_road => plan.judgment.verdict != :off_the_road
+    }
+  }
+
   judgment = checks.check_bus(inspection.axles, limits)
   changes = propose(inspection, limits, judgment.verdict)
     else return Advice { judgment, plan: none }
   plan = Plan(inspection, limits, changes) catch _ { panic("the search's changes fail the check") }
+  if plan.judgment.verdict == judgment.verdict { panic("the search's changes don't help") }
   Advice { judgment, plan }
 }
 
