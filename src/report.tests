@@ -1,9 +1,11 @@
 import ./checks
 import ./buses { Axles, DiameterRange }
+import ./fleet { Limits }
 import ./inspections { Inspection }
 import ./model
 import ./samples { axle, limits, tire }
 import ./tires { Tire }
+import ./varied
 
 test "a fit bus takes one word" {
   axles = [axle(:steer, [tire("A"), tire("B")])]
@@ -71,43 +73,152 @@ test "the report says when there's no plan" {
     .ends_with("No plan: the bus may run, but no swaps or spares would make it fit.\n")
 }
 
+// Returns each wheel position, by the name that the README gives it.
+fn positions(axles: [Axle]) -> Map<Text, Position> {
+  var named = Map<Text, Position>()
+  for axle in 0..axles.size {
+    sides: List<Text> = if axles[axle].wheels is :single {
+      ["L", "R"]
+    } else {
+      ["LO", "LI", "RI", "RO"]
+    }
+
+    for wheel, side in sides { named["{axle + 1}{side}"] = Position { axle, wheel } }
+  }
+
+  named
+}
+
 // Returns the serial number on each position, by the position's name.
 fn serials(axles: [Axle]) -> Map<Text, Text> {
   var mounted = Map<Text, Text>()
-  for index, axle in axles {
-    sides: List<Text> = if axle.tires.size == 2 { ["L", "R"] } else { ["LO", "LI", "RI", "RO"] }
-    for wheel, tire in axle.tires {
-      if tire is some(found) { mounted["{index + 1}{sides[wheel]}"] = "{found.serial}" }
-    }
+  for name, at in positions(axles) {
+    if axles[at.axle].tires[at.wheel] is some(tire) { mounted[name] = "{tire.serial}" }
   }
 
   mounted
 }
 
-test "following the printed steps gives the bus that was checked" {
-  for seed in 0..300 {
-    inspection = model.small_inspection(seed)
-    plan = advice.advise(inspection, limits).plan else continue
-    before = serials(inspection.axles)
-    var mounted = copy before
-    for line in plan_text(plan).lines() {
-      match line.replace(",", "").replace(".", "").words().list() {
-        ["Swap", a, _, "with", b, _] => {
-          mounted[a] = before.get(b) else panic("a swap needs two tires")
-          mounted[b] = before.get(a) else panic("a swap needs two tires")
-        }
-        ["At", to, "mount", "spare", serial, ..] => {
-          expect inspection.spares.any(spare => "{spare.serial}" == serial)
-          mounted[to] = serial
-        }
-        ["At", to, "mount", serial, "from", from, ..] => {
-          expect before.get(from) == serial
-          mounted[to] = serial
-        }
-        else => {}
-      }
-    }
+// What a mechanic has been told to do. A plan says twice where a moved tire goes: where it comes
+// off, and where it's mounted.
+type Job {
+  mounts: Map<Text, Text> = Map(),     // the serial number to mount on each position
+  removals: Map<Text, Text?> = Map(),  // where each tire that comes off goes, or none if it leaves
+  kinds: Set<Text> = Set(),            // the kinds of sentence that were read
+}
 
-    expect mounted == serials(plan.after)
+fn Job.mount(edit self, kind: Str, serial: Str, to: Str) {
+  expect not @mounts.has(to)
+  @mounts[to] = serial
+  _ = @kinds.add(kind)
+}
+
+fn Job.remove(edit self, kind: Str, serial: Str, to: Text?) {
+  expect not @removals.has(serial)
+  @removals[serial] = to
+  _ = @kinds.add(kind)
+}
+
+// Reads every word of a step, and expects each tire to be where the step says that it is.
+fn Job.read_step(edit self, step: Str, inspection: Inspection) {
+  before = serials(inspection.axles)
+  (first, second) = step.trim().trim_suffix(".").cut_text(". ")
+  var at: Text = ""
+  match first.replace(",", "").words().list() {
+    ["Swap", a, named_a, "with", b, named_b] => {
+      expect named_a == "({before[a]})" and named_b == "({before[b]})" and second is none
+      for (from, to) in [(a, b), (b, a)] {
+        @mount("swap", before[from], to)
+        @remove("swap", before[from], copy to)
+      }
+
+      return
+    }
+    ["At", to, "mount", "spare", serial] => {
+      expect inspection.spares.any(spare => "{spare.serial}" == serial)
+      @mount("spare", serial, to)
+      at = to
+    }
+    ["At", to, "mount", serial, "from", from] => {
+      expect before.get(from) == serial
+      @mount("from", serial, to)
+      at = to
+    }
+    else => panic("can't follow {step}")
   }
+
+  fate = (second else "").words().list()
+  expect fate.first() == before.get(at)
+  match fate {
+    [] => _ = @kinds.add("was empty")
+    [serial, "goes", "to", to] => @remove("goes to", serial, copy to)
+    [serial, "leaves", "the", "bus"] => @remove("leaves", serial, none)
+    else => panic("can't follow {step}")
+  }
+}
+
+// Returns the bus once the job is done.
+fn Job.carry_out(self, inspection: Inspection) -> Inspection {
+  stock = inspections.mounted_tires(inspection.axles) + inspection.spares
+  var axles: List<Axle> = copy inspection.axles
+  for name, serial in @mounts {
+    at = positions(axles)[name]
+    axles[at.axle].tires[at.wheel] = stock.first_where(tire => "{tire.serial}" == serial)
+  }
+
+  // A tire that comes off ends up where the mechanic was told that it would.
+  after = serials(axles)
+  for serial, to in @removals {
+    expect after.keys().filter(name => after[name] == serial) == [to].filter_map(name => name)
+  }
+
+  Inspection(axles, [])
+}
+
+fn verdict_by_model(inspection: Inspection, fleet_limits: Limits) -> Str {
+  if model.fewest_changes(inspection, fleet_limits, :fit) == 0 { return "FIT" }
+  if model.fewest_changes(inspection, fleet_limits, :passes) == 0 {
+    "WATCH"
+  } else {
+    "OFF THE ROAD"
+  }
+}
+
+// Does what the report says, and returns the kinds of sentence in its plan.
+fn follow_report(inspection: Inspection, fleet_limits: Limits) -> Set<Text> {
+  answer = advice.advise(inspection, fleet_limits)
+  text = advice_text(inspection.axles, answer)
+  expect text.lines()[0] == verdict_by_model(inspection, fleet_limits)
+  expect text.contains("\nPlan, for ") == (answer.plan is not none)
+  plan = answer.plan else return Set()
+
+  [_, steps, afterward] = text.split_text("\n\n").list() else panic("a plan has three parts")
+  var job = Job {}
+  for step in steps.lines()[1..] { job.read_step(step, inspection) }
+  expect steps.lines()[0] == "Plan, for {job.mounts.size.with_noun("wheel", "wheels")}:"
+
+  done = job.carry_out(inspection)
+  expect done.axles == plan.after
+
+  verdict = verdict_by_model(done, fleet_limits)
+  expect afterward.lines()[0] == "Afterward: {verdict}"
+  expect afterward
+    == "Afterward: {judgment_text(done.axles, checks.check_bus(done.axles, fleet_limits))}"
+  job.kinds.union(Set<Text>.of([verdict]))
+}
+
+test "following the printed steps gives the bus that was checked, and the verdict that was promised" {
+  set_time_limit(120s)
+  var kinds = Set<Text>()
+  for seed in 0..300 {
+    kinds.add_all(follow_report(model.small_inspection(seed), limits))
+  }
+
+  for seed in 0..500 {
+    (inspection, fleet_limits) = varied.bus(seed)
+    kinds.add_all(follow_report(inspection, fleet_limits))
+  }
+
+  expect kinds
+    == Set<Text>.of(["swap", "spare", "from", "was empty", "goes to", "leaves", "FIT", "WATCH"])
 }
