@@ -18,6 +18,7 @@
 - A bus that's off the road gets the shortest plan that passes, even if a longer one would leave it fit. If one that's just as short leaves it fit, that's chosen.
 - A bus on watch gets a plan only if that leaves it fit. A fit bus gets none.
 - A plan may move or take off a good tire, to find its neighbor a match.
+- Changes of your own don't have to be the fewest, or improve the verdict, as long as the bus passes afterward. One that names a tire that's already in place is counted, and printed as "leave it where it is".
 - Tires are treated as interchangeable apart from their measurements. Rims, direction of rotation, pressure and age aren't considered, and diameters aren't compared between axles.
 - For diameter and for tread, a whole axle reports only the two tires that differ most, and in a tie, the leftmost two.
 - Serial numbers are visible ASCII. Case and spaces are ignored, and they're printed in capitals without spaces.

@@ -33,6 +33,9 @@ fn step_text(plan: Plan, change: Change) -> Text? {
   axles = plan.inspection.axles
   at = change.position
   outgoing = axles[at.axle].tires[at.wheel]
+  place = position_text(axles, at)
+  if outgoing == change.tire { return "At {place}, leave {change.tire.serial} where it is." }
+
   source = buses.position_of(axles, change.tire)
   if source is some(from) and plan.after[from.axle].tires[from.wheel] == outgoing {
     if (from.axle, from.wheel) < (at.axle, at.wheel) { return none }
@@ -44,7 +47,6 @@ fn step_text(plan: Plan, change: Change) -> Text? {
     none => "spare {change.tire.serial}"
   }
 
-  place = position_text(axles, at)
   removed = outgoing else return "At {place}, mount {incoming}."
   fate = match buses.position_of(plan.after, removed) {
     some(to) => "goes to {position_text(axles, to)}"

@@ -222,3 +222,14 @@ test "following the printed steps gives the bus that was checked, and the verdic
   expect kinds
     == Set<Text>.of(["swap", "spare", "from", "was empty", "goes to", "leaves", "FIT", "WATCH"])
 }
+
+test "a mechanic's own plan may name a tire that's already in place" {
+  inspection = Inspection([axle(:steer, [tire("A"), none])], [tire("S")])
+  changes = [
+    Change { position: Position { axle: 0, wheel: 0 }, tire: tire("A") },
+    Change { position: Position { axle: 0, wheel: 1 }, tire: tire("S") },
+  ]
+
+  expect plan_text(Plan(inspection, limits, changes))
+    == "Plan, for 2 wheels:\n  At 1L, leave A where it is.\n  At 1R, mount spare S.\n\nAfterward: FIT\n"
+}
