@@ -4,10 +4,27 @@ import ./buses { Axle }
 import ./faults { Fault, Finding, Mismatch }
 import ./fleet { Limits, Matching, Neighbors, Tolerance }
 import ./standards
-import ./tires { Measure, Millimeters, Tire }
+import ./tires { Measure, Millimeters, Tire, Wear }
 
 // How many times a fault is to be listed.
 pub spec fn once_if(is_present: Bool) -> Int { Int(is_present) }
+
+// A groove is worn if it's shallower than halfway between the shallowest and the deepest.
+pub spec fn is_worn(groove: Millimeters, tire: Tire) -> Bool {
+  2 * (groove - tire.tread()) < tire.groove_gap()
+}
+
+// Names the pattern by how often the grooves change between worn and not, across the tread.
+pub spec fn wear_of(tire: Tire) -> Wear {
+  grooves = tire.grooves_mm
+  edges = range_list(1, grooves.size)
+    .count(i => is_worn(grooves[i - 1], tire) != is_worn(grooves[i], tire))
+  match edges {
+    1 => :one_shoulder
+    2 => if is_worn(grooves[0], tire) { :both_shoulders } else { :center }
+    else => :irregular
+  }
+}
 
 pub spec fn tire_has(fault: Fault, tire: Tire, axle: Axle, limits: Limits) -> Bool {
   own = standards.limits_on(axle, limits)
@@ -20,7 +37,7 @@ pub spec fn tire_has(fault: Fault, tire: Tire, axle: Axle, limits: Limits) -> Bo
       gap == tire.groove_gap()
         and gap > limit
         and limit == limits.uneven_wear_mm
-        and tire.uneven_wear(limit) == wear
+        and wear == wear_of(tire)
     }
     :too_many_repairs(kind, count, limit) => {
       count == tire.repairs.count(repair => repair == kind)

@@ -1,5 +1,6 @@
 // A tire as a mechanic measured it, and what can be told from that without knowing where it is.
 import json { Json }
+import ./diagnosis
 
 pub type Millimeters = Decimal(2)
 pub type Depth = Millimeters where it >= 0
@@ -76,6 +77,7 @@ pub type Wear = center | both_shoulders | one_shoulder | irregular
 // Returns none if the grooves are within `allowed_gap` of each other.
 pub fn Tire.uneven_wear(self, allowed_gap: Depth) -> Wear? {
   claim (result is none) == (@groove_gap() <= allowed_gap)
+  claim if result is some(wear) { wear == diagnosis.wear_of(self) }
 
   gap = @groove_gap()
   if gap <= allowed_gap { return none }
@@ -84,6 +86,14 @@ pub fn Tire.uneven_wear(self, allowed_gap: Depth) -> Wear? {
   shallowest = @tread()
   deepest = shallowest + gap
   var worn_bands = @grooves_mm.map(groove => groove - shallowest < deepest - groove)
+  spec worn = worn_bands
+  prove every i in 0..worn.size { worn[i] == diagnosis.is_worn(@grooves_mm[i], self) }
+  proof bands_alternate(worn)
+  proof count_same(
+    range_list(1, worn.size),
+    i => worn[i - 1] != worn[i],
+    i => diagnosis.is_worn(@grooves_mm[i - 1], self) != diagnosis.is_worn(@grooves_mm[i], self),
+  )
   worn_bands.dedup()
   match worn_bands {
     [false, true, false] => :center
@@ -91,4 +101,17 @@ pub fn Tire.uneven_wear(self, allowed_gap: Depth) -> Wear? {
     [_, _] => :one_shoulder
     else => :irregular
   }
+}
+
+// There's one more band than there are edges between bands.
+proof fn bands_alternate(worn: [Bool]) {
+  require worn.size > 0
+
+  spec bands = worn.deduped()
+
+  claim bands.size == 1 + range_list(1, worn.size).count(i => worn[i - 1] != worn[i])
+  claim bands[0] == worn[0] and bands[bands.size - 1] == worn[worn.size - 1]
+  claim every i in 1..bands.size { bands[i - 1] != bands[i] }
+
+  if worn.size > 1 { bands_alternate(worn[..worn.size - 1]) }
 }
