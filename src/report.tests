@@ -4,7 +4,7 @@ import ./fleet { Limits }
 import ./inspections { Inspection }
 import ./model
 import ./samples { axle, limits, tire }
-import ./tires { Tire }
+import ./tires { Grooves, Tire }
 import ./varied
 
 test "a fit bus takes one word" {
@@ -232,4 +232,43 @@ test "a mechanic's own plan may name a tire that's already in place" {
 
   expect plan_text(Plan(inspection, limits, changes))
     == "Plan, for 2 wheels:\n  At 1L, leave A where it is.\n  At 1R, mount spare S.\n\nAfterward: FIT\n"
+}
+
+test "each pattern of wear comes with its own cause, and hundredths aren't rounded" {
+  (grooves, words): (Grooves, Str) = each(
+    ([12, 9.95, 12], "worn in the center, so check for overinflation"),
+    ([9.95, 12, 9.95], "worn on both shoulders, so check for underinflation"),
+    ([9.95, 12, 12], "worn on one shoulder, so check the alignment"),
+    ([9.95, 12, 9.95, 12], "worn irregularly, so check the balance and suspension"),
+  )
+
+  expect report_on([axle(:steer, [tire("A", grooves), tire("B", [10])])], []).lines()[1]
+    == "  watch  1L (A)  grooves differ by 2.05 mm (watch above 2 mm): {words}"
+}
+
+test "every fault gets a line, with its seriousness, its wheels and their serial numbers" {
+  for seed in 0..500 {
+    (inspection, fleet_limits) = varied.bus(seed)
+    named = positions(inspection.axles)
+    mounted = serials(inspection.axles)
+    judgment = checks.check_bus(inspection.axles, fleet_limits)
+
+    var expected = List<List<Text>>()
+    for axle, findings in judgment.findings {
+      for finding in findings {
+        wheels = named.keys()
+          .filter(name => named[name].axle == axle and finding.wheels.has(named[name].wheel))
+          .map(name => if mounted.get(name) is some(serial) { "{name} ({serial})" } else { name })
+        seriousness = finding.fault.verdict().name.replace("_", " ")
+        expected.push([seriousness, wheels.join(", "), fault_text(finding.fault)])
+      }
+    }
+
+    printed = judgment_text(inspection.axles, judgment).lines()[1..].map(columns)
+    expect printed == expected
+  }
+}
+
+fn columns(line: Str) -> List<Text> {
+  line.split_text("  ").filter(cell => not cell.is_empty()).map(cell => copy cell.trim())
 }
