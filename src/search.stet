@@ -9,6 +9,7 @@
 import graph
 import ./buses { Axle, Position }
 import ./checks
+import ./diagnosis
 import ./faults { Standard }
 import ./fleet { Limits, Neighbors }
 import ./inspections { Inspection }
@@ -184,13 +185,47 @@ fn Search.least_changes(self, candidates: Candidates) -> Size {
   total
 }
 
+// The lineup gives each slot one of its candidates.
+spec fn is_in_branch(lineup: [TireIndex], candidates: [List<TireIndex>]) -> Bool {
+  lineup.size == candidates.size and every slot, tire in lineup { candidates[slot].has(tire) }
+}
+
+spec fn Search.has_no_mismatch(self, lineup: [TireIndex]) -> Bool {
+  every link in @links {
+    lineup.get(link.a) is some(i)
+      and lineup.get(link.b) is some(j)
+      and @stock.get(i) is some(a)
+      and @stock.get(j) is some(b)
+      and diagnosis.differ_by(a, b, link.measure) <= link.max_gap
+  }
+}
+
+spec fn Search.keeps_matches(self, after: [List<TireIndex>], before: [List<TireIndex>]) -> Bool {
+  every lineup: List<TireIndex> {
+    if is_in_branch(lineup, before) and @has_no_mismatch(lineup) { is_in_branch(lineup, after) }
+  }
+}
+
 // Drops each tire that's too large or too small for all of a neighbor's candidates. Returns none if
 // that leaves a slot with nothing.
 fn Search.narrowed(self, take candidates: Candidates) -> Candidates? {
+  // No lineup is lost, unless it has a mismatch.
+  claim every lineup: List<TireIndex> {
+    if is_in_branch(lineup, old candidates) and @has_no_mismatch(lineup) {
+      result is some(left) and is_in_branch(lineup, left)
+    }
+  }
+
   loop {
+    invariant @keeps_matches(candidates, old candidates)
+
     before = candidates.sum(tires => tires.size)
     for link in @links {
+      invariant @keeps_matches(candidates, old candidates)
+
       for (slot, neighbor) in [(link.a, link.b), (link.b, link.a)] {
+        invariant @keeps_matches(candidates, old candidates)
+
         values = candidates[neighbor].map(tire => @measured(tire, link.measure))
         low = try values.min()
         high = try values.max()
@@ -235,6 +270,12 @@ fn Search.split(
   link: Link,
   lineup: [TireIndex],
 ) -> (Candidates, Candidates) {
+  claim every other: List<TireIndex> {
+    if is_in_branch(other, candidates) {
+      is_in_branch(other, result.0) != is_in_branch(other, result.1)
+    }
+  }
+
   // Whether a tire stays where it is decides the cost, so that's settled first.
   for slot in [link.a, link.b] {
     if @slots[slot].current is some(current)
