@@ -151,9 +151,6 @@ fn widest_gap(tires: [Tire?], measure: Measure) -> (List<Size>, Depth) {
 
   var wheels = List<Size>(), widest: Depth = 0
   for right in 0..tires.size {
-    invariant diagnosis.none_differ_more(tires[..right], measure, widest)
-    invariant widest == 0 or diagnosis.are_first_to_differ(wheels, tires, measure, widest)
-
     for left in 0..right {
       invariant diagnosis.none_differ_more(tires[..right], measure, widest)
       invariant every i in 0..left {

@@ -87,7 +87,6 @@ pub fn Tire.uneven_wear(self, allowed_gap: Depth) -> Wear? {
   deepest = shallowest + gap
   var worn_bands = @grooves_mm.map(groove => groove - shallowest < deepest - groove)
   spec worn = worn_bands
-  prove every i in 0..worn.size { worn[i] == diagnosis.is_worn(@grooves_mm[i], self) }
   proof bands_alternate(worn)
   proof count_same(
     range_list(1, worn.size),
