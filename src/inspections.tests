@@ -37,5 +37,8 @@ test "a slip in the entry is refused, with its place" {
   expect complaint(`"a"`, `" "`)
     == `"axles[0].tires[1].serial": must be a serial number, in ASCII letters, digits or punctuation`
   expect complaint(`"is_retread": false,`, "") == `"axles[0].tires[1].is_retread": is needed`
+  expect complaint(`"repairs": [],`, "") == `"axles[0].tires[1].repairs": is needed`
+  expect complaint(`"repairs": []`, `"repairs": ["section"], "repairs": []`)
+    == `"axles[0].tires[1].repairs": appears twice`
   expect complaint("dual_rating_kg", "dual_rating").contains("dual_rating isn't allowed here")
 }
