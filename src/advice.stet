@@ -40,6 +40,9 @@ pub fn advise(inspection: Inspection, limits: Limits) -> Advice {
 }
 
 fn propose(inspection: Inspection, limits: Limits, verdict: Verdict) -> List<Change>? {
+  // So a fit bus gets no plan without ever reaching the checks in `advise`, which would panic.
+  claim if verdict == :fit { result is none }
+
   every_wheel = inspection.axles.sum(axle => axle.tires.size)
   match verdict {
     :fit => none
