@@ -12,14 +12,18 @@
 4. A plan uses each serial number at most once, and only tires that are on the bus or among the spares.
 5. A plan is offered only if the whole bus passes afterward.
 6. If swaps and spares can get a bus back on the road, I'm given a plan, and no other plan changes fewer wheels.
+7. I'm told of every fault, once, on the wheels that have it.
+8. A plan that I'm offered improves the verdict.
+9. Doing what the printed steps say gives the bus that was checked, and the verdict after "Afterward".
 
 ## Other rules that a user would notice
 - A measurement that's exactly at a limit is within it.
 - A bus that's off the road gets the shortest plan that passes, even if a longer one would leave it fit. If one that's just as short leaves it fit, that's chosen.
 - A bus on watch gets a plan only if that leaves it fit. A fit bus gets none.
 - A plan may move or take off a good tire, to find its neighbor a match.
-- Changes of your own don't have to be the fewest, or improve the verdict, as long as the bus passes afterward. One that names a tire that's already in place is counted, and printed as "leave it where it is".
+- Changes of your own don't have to be the fewest, or improve the verdict, as long as the bus passes afterward. One that names a tire that's already in place is counted, and its step says to leave the tire where it is.
 - Tires are treated as interchangeable apart from their measurements. Rims, direction of rotation, pressure and age aren't considered, and diameters aren't compared between axles.
+- In naming a pattern of wear, a groove counts as worn if it's nearer to the shallowest than to the deepest.
 - For diameter and for tread, a whole axle reports only the two tires that differ most, and in a tie, the leftmost two.
 - Serial numbers are visible ASCII. Case and spaces are ignored, and they're printed in capitals without spaces.
-- Input gets no verdict if it repeats a serial number, has an unknown field, leaves out a field that isn't optional, or has a length with more than two places. Nothing is rounded or assumed.
+- Input gets no verdict if it repeats a serial number or a field, has an unknown field, leaves out a field that isn't optional, or has a length with more than two places. Nothing is rounded or assumed.
