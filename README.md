@@ -92,7 +92,7 @@ The proofs start from the measurements once they've been read, and end at the li
 If the search ever proposed changes that failed those checks, the program would stop with an error and exit code 101.
 
 **Only tested:**
-- That a plan is found whenever there is one, that none is shorter, and that it leaves the bus fit if one as short does. The tests compare with trying every lineup, on 5,000 buses of up to 10 wheels. 3,000 of them have drawn limits, diameter ranges, repairs, weak or missing ratings, and axles of any role. Two of the search's steps, narrowing a branch and splitting one, are proved to lose no lineup whose tires match. How it's set up, its bounds and its choice of the cheapest lineup aren't proved.
+- That a plan is found whenever there is one, that none is shorter, and that it leaves the bus fit if one as short does. The tests compare with trying every lineup, on 5,000 buses of up to 10 wheels, half through `advise` and half through the search alone. 3,000 of them have drawn limits, diameter ranges, repairs, weak or missing ratings, and axles of any role. Two of the search's steps, narrowing a branch and splitting one, are proved to lose no lineup whose tires match. How it's set up, its bounds and its choice of the cheapest lineup aren't proved.
 - The printed report. On 800 drawn buses, a test follows every word of the plan's steps, and expects the bus that was checked and the verdict after "Afterward". On 500, each fault has to get its line, with its wheels and serial numbers. The words for each fault are tested by example.
 - Which reason `Plan.new` gives for a refusal.
 - Reading the files, the spelling of serial numbers, and the exit codes.
