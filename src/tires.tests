@@ -17,6 +17,11 @@ test "each pattern of wear is recognized" {
   expect tire("A", each([6, 10, 6, 10], [10, 6, 10, 6, 10])).uneven_wear(2) == :irregular
 }
 
+test "a band that misses the middle of the tread is irregular wear" {
+  expect tire("A", each([10, 6, 10, 10, 10], [10, 10, 10, 10, 6, 10])).uneven_wear(2) == :irregular
+  expect tire("A", each([7, 10, 6, 6, 7], [6, 6, 6, 6, 10, 6])).uneven_wear(2) == :irregular
+}
+
 test "a tire that's turned around has the same wear" (grooves: Grooves, allowed_gap: Depth) {
   expect tire("A", grooves).uneven_wear(allowed_gap)
     == tire("A", grooves.reversed()).uneven_wear(allowed_gap)
