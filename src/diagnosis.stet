@@ -4,7 +4,7 @@ import ./buses { Axle }
 import ./faults { Fault, Finding, Mismatch }
 import ./fleet { Limits, Matching, Neighbors, Tolerance }
 import ./standards
-import ./tires { Measure, Millimeters, Tire, Wear }
+import ./tires { Grooves, Measure, Millimeters, Tire, Wear }
 
 // How many times a fault is to be listed.
 pub spec fn once_if(is_present: Bool) -> Int { Int(is_present) }
@@ -23,6 +23,20 @@ pub spec fn wear_of(tire: Tire) -> Wear {
     1 => :one_shoulder
     2 => if is_worn(grooves[0], tire) { :both_shoulders } else { :center }
     else => :irregular
+  }
+}
+
+// A mechanic who's sent after a cause of wear can see its sign on the tire. This is the harm to
+// rule out, so it doesn't depend on which grooves count as worn.
+pub spec fn grooves_show(wear: Wear, grooves: Grooves) -> Bool {
+  left = grooves[0]
+  right = grooves[grooves.size - 1]
+  middle = [grooves[(grooves.size - 1) / 2], grooves[grooves.size / 2]]
+  match wear {
+    :center => any groove in middle { groove < left and groove < right }
+    :both_shoulders => any groove in middle { groove > left and groove > right }
+    :one_shoulder => left != right
+    :irregular => true  // It names no part of the tread.
   }
 }
 

@@ -78,6 +78,7 @@ pub type Wear = center | both_shoulders | one_shoulder | irregular
 pub fn Tire.uneven_wear(self, allowed_gap: Depth) -> Wear? {
   claim (result is none) == (@groove_gap() <= allowed_gap)
   claim if result is some(wear) { wear == diagnosis.wear_of(self) }
+  claim if result is some(wear) { diagnosis.grooves_show(wear, @grooves_mm) }
 
   gap = @groove_gap()
   if gap <= allowed_gap { return none }
