@@ -15,6 +15,7 @@
 7. I'm told of every fault, once, on the wheels that have it.
 8. A plan that I'm offered improves the verdict.
 9. Doing what the printed steps say gives the bus that was checked, and the verdict after "Afterward".
+10. Wear is only put down to inflation or alignment if the grooves show it.
 
 ## Other rules that a user would notice
 - A measurement that's exactly at a limit is within it.
@@ -23,7 +24,7 @@
 - A plan may move or take off a good tire, to find its neighbor a match.
 - Changes of your own don't have to be the fewest, or improve the verdict, as long as the bus passes afterward. One that names a tire that's already in place is counted, and its step says to leave the tire where it is.
 - Tires are treated as interchangeable apart from their measurements. Rims, direction of rotation, pressure and age aren't considered, and diameters aren't compared between axles.
-- In naming a pattern of wear, a groove counts as worn if it's nearer to the shallowest than to the deepest.
+- In naming a pattern of wear, a groove counts as worn if it's nearer to the shallowest than to the deepest. Wear in the center needs a worn middle groove, and wear on both shoulders one that isn't worn, or else it's irregular. Of an even number of grooves, either middle one will do.
 - For diameter and for tread, a whole axle reports only the two tires that differ most, and in a tie, the leftmost two.
 - Serial numbers are visible ASCII. Case and spaces are ignored, and they're printed in capitals without spaces.
 - Input gets no verdict if it repeats a serial number or a field, has an unknown field, leaves out a field that isn't optional, or has a length with more than two places. Nothing is rounded or assumed.

@@ -80,6 +80,7 @@ The proofs start from the measurements once they've been read, and end at the li
 - A tire's tread is its shallowest groove, and every groove has to meet the minimum.
 - The verdict is off the road exactly when one of the reasons for that above applies, and fit exactly when there is no reason for watch either. src/standards.stet states those rules.
 - Each fault is listed once, on the right wheels and with the right measurement, limit and pattern of wear, and nothing else is listed. That holds for the bus as it stands and after a plan. For a whole axle, the fault is that of the two tires that differ most. src/diagnosis.stet states those rules.
+- A tire is only called worn in the center if a middle groove is shallower than both shoulders, on both shoulders if one is deeper than both, and on one shoulder if its shoulders differ.
 - A wheel is named by itself, with a fault that takes the bus off the road, exactly when it's empty or its tire can't run on that axle.
 - An inspection is refused exactly when a serial number appears twice.
 - `Plan.new` accepts changes exactly when each puts a tire from the bus or its spares on a real position of its own, and the bus that they give passes with no serial number on it twice.

@@ -14,14 +14,24 @@ pub spec fn is_worn(groove: Millimeters, tire: Tire) -> Bool {
   2 * (groove - tire.tread()) < tire.groove_gap()
 }
 
-// Names the pattern by how often the grooves change between worn and not, across the tread.
+// The two middle grooves, which are the same one if there's an odd number.
+spec fn middle_of(grooves: Grooves) -> [Millimeters] {
+  [grooves[(grooves.size - 1) / 2], grooves[grooves.size / 2]]
+}
+
+// Names the pattern by how often the grooves change between worn and not, across the tread. A band
+// between the shoulders has to reach the middle.
 pub spec fn wear_of(tire: Tire) -> Wear {
   grooves = tire.grooves_mm
   edges = range_list(1, grooves.size)
     .count(i => is_worn(grooves[i - 1], tire) != is_worn(grooves[i], tire))
+  reaches_middle = any groove in middle_of(grooves) {
+    is_worn(groove, tire) != is_worn(grooves[0], tire)
+  }
+
   match edges {
     1 => :one_shoulder
-    2 => if is_worn(grooves[0], tire) { :both_shoulders } else { :center }
+    2 if reaches_middle => if is_worn(grooves[0], tire) { :both_shoulders } else { :center }
     else => :irregular
   }
 }
@@ -31,10 +41,9 @@ pub spec fn wear_of(tire: Tire) -> Wear {
 pub spec fn grooves_show(wear: Wear, grooves: Grooves) -> Bool {
   left = grooves[0]
   right = grooves[grooves.size - 1]
-  middle = [grooves[(grooves.size - 1) / 2], grooves[grooves.size / 2]]
   match wear {
-    :center => any groove in middle { groove < left and groove < right }
-    :both_shoulders => any groove in middle { groove > left and groove > right }
+    :center => any groove in middle_of(grooves) { groove < left and groove < right }
+    :both_shoulders => any groove in middle_of(grooves) { groove > left and groove > right }
     :one_shoulder => left != right
     :irregular => true  // It names no part of the tread.
   }

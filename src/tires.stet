@@ -94,10 +94,13 @@ pub fn Tire.uneven_wear(self, allowed_gap: Depth) -> Wear? {
     i => worn[i - 1] != worn[i],
     i => diagnosis.is_worn(@grooves_mm[i - 1], self) != diagnosis.is_worn(@grooves_mm[i], self),
   )
+
+  // Inflation wears a tread around its middle, which is one groove or lies between two.
+  middle = [worn_bands[(worn_bands.size - 1) / 2], worn_bands[worn_bands.size / 2]]
   worn_bands.dedup()
   match worn_bands {
-    [false, true, false] => :center
-    [true, false, true] => :both_shoulders
+    [false, true, false] if middle.has(true) => :center
+    [true, false, true] if middle.has(false) => :both_shoulders
     [_, _] => :one_shoulder
     else => :irregular
   }

@@ -22,6 +22,11 @@ test "a band that misses the middle of the tread is irregular wear" {
   expect tire("A", each([7, 10, 6, 6, 7], [6, 6, 6, 6, 10, 6])).uneven_wear(2) == :irregular
 }
 
+test "of an even number of grooves, either middle one will do" {
+  expect tire("A", each([10, 6, 8, 10], [10, 10, 10, 6, 6, 10])).uneven_wear(2) == :center
+  expect tire("A", each([6, 10, 7, 6], [6, 6, 6, 10, 10, 6])).uneven_wear(2) == :both_shoulders
+}
+
 test "a tire that's turned around has the same wear" (grooves: Grooves, allowed_gap: Depth) {
   expect tire("A", grooves).uneven_wear(allowed_gap)
     == tire("A", grooves.reversed()).uneven_wear(allowed_gap)
