@@ -6,6 +6,7 @@ import cli
 import io
 import system
 import ./advice
+import ./checks
 import ./fleet
 import ./inspections
 import ./report
@@ -17,6 +18,14 @@ data Options {
 }
 
 Options is cli.Cli { bus as "BUS", limits as "--limits FILE" }
+
+// The search has no time limit, so it never starts until the verdict and the faults have been
+// written.
+claim before advice.advise(inspection, limits) {
+  io.write_stdout(
+    report.judgment_text(inspection.axles, checks.check_bus(inspection.axles, limits))
+  ) returned _
+}
 
 fn complain(exit_code: u8, message: Str) -> u8 {
   io.report(exit_code, "tirefit: {system.unquoted_line(message)}")
