@@ -16,6 +16,7 @@
 8. A plan that I'm offered improves the verdict.
 9. Doing what the printed steps say gives the bus that was checked, and the verdict after "Afterward".
 10. Wear is only put down to inflation or alignment if the grooves show it.
+11. The command's verdict never waits for the search for a plan.
 
 ## Other rules that a user would notice
 - A measurement that's exactly at a limit is within it.

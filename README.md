@@ -27,7 +27,7 @@ Afterward: FIT
 
 `2RO` is the second axle's right outer wheel. A plan's steps are one job, and name each tire by where it is now. The bus is only known to pass once they're all done.
 
-Give `-` for the bus to read it from standard input. The exit code is 0 if the bus may run as it stands, 1 if it's off the road (with or without a plan), 2 for wrong input, and 3 if the report couldn't be written.
+Give `-` for the bus to read it from standard input. The exit code is 0 if the bus may run as it stands, 1 if it's off the road (with or without a plan), 2 for wrong input, and 3 if the report couldn't be written. The verdict and the faults are printed before the search for a plan begins, so a reader that stops early, such as `head`, may cause a 3.
 
 ## What to enter
 Start from the two files in examples/. Lengths are in millimeters, to at most two places, and loads are in whole kilograms. **The example's limits are only an illustration.** Use your fleet's.
@@ -68,7 +68,7 @@ pub fn wheels_to_change(bus_json: Str, limits_json: Str) -> Int? {
 }
 ```
 
-- `advice.advise` returns the judgment and the plan, and `report.advice_text` puts them into words.
+- `advice.advise` returns the judgment and the plan, and `report.advice_text` puts them into words. Its search can be slow (see Speed), so to show a verdict at once, call `check_bus` first.
 - `checks.check_tire`, `check_pair`, `check_axle` and `check_bus` judge without planning.
 - `Tire.uneven_wear` tells wear in the center, on both shoulders, on one shoulder, or irregular.
 - `plans.Plan.new` checks changes of your own, and says why if it refuses them.
@@ -85,6 +85,7 @@ The proofs start from the measurements once they've been read, and end at the li
 - An inspection is refused exactly when a serial number appears twice.
 - `Plan.new` accepts changes exactly when each puts a tire from the bus or its spares on a real position of its own, and the bus that they give passes with no serial number on it twice.
 - A fit bus gets no plan.
+- The command doesn't search for a plan until it has written the verdict and the faults.
 
 **Checked on every call,** with a proof that no plan can get past the check:
 - A plan fills every wheel position, uses each serial number at most once, uses only tires from the bus and its spares, and leaves the whole bus passing.

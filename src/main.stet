@@ -38,10 +38,13 @@ fn main() -> u8 {
     return complain(2, "bus: {e}")
   }
 
-  answer = advice.advise(inspection, limits)
-  io.write_stdout(report.advice_text(inspection.axles, answer)) catch e {
+  judgment = checks.check_bus(inspection.axles, limits)
+  {
+    io.write_stdout(report.judgment_text(inspection.axles, judgment))
+    io.write_stdout(report.outlook_text(advice.advise(inspection, limits)))
+  } catch e {
     return complain(3, "the report is incomplete: {e}")
   }
 
-  if answer.judgment.verdict is :off_the_road { 1 } else { 0 }
+  if judgment.verdict is :off_the_road { 1 } else { 0 }
 }

@@ -40,6 +40,15 @@ test "a bus that may run exits with 0" with scenarios {
   })
 }
 
+test "the command prints the library's whole report, once" with scenarios {
+  bus = each(bus_file, mended_bus("8, 8"), mended_bus("8, 11"), bus_file.replace("6600", "9000"))
+  inspection = inspections.read(bus)
+  answer = advice.advise(inspection, fleet.read(limits_file))
+  with_tool(() => {
+    expect judge(bus).stdout == report.advice_text(inspection.axles, answer)
+  })
+}
+
 fn refusal(message: Str) -> CommandResult {
   CommandResult { exit_code: 2, stderr: "tirefit: {message}\n" }
 }

@@ -9,12 +9,16 @@ import ./tires { Millimeters, Wear }
 
 // Returns the whole report. `axles` are those that the advice is about.
 pub fn advice_text(axles: [Axle], advice: Advice) -> Text {
-  judged = judgment_text(axles, advice.judgment)
-  if advice.plan is some(plan) { return "{judged}\n{plan_text(plan)}" }
+  judgment_text(axles, advice.judgment) + outlook_text(advice)
+}
+
+// Returns what follows the judgment in a report: the plan, or that there's none.
+pub fn outlook_text(advice: Advice) -> Text {
+  if advice.plan is some(plan) { return "\n{plan_text(plan)}" }
   match advice.judgment.verdict {
-    :fit => judged
-    :watch => "{judged}\nNo plan: the bus may run, but no swaps or spares would make it fit.\n"
-    :off_the_road => "{judged}\nNo plan: no swaps or spares would get the whole bus to pass.\n"
+    :fit => ""
+    :watch => "\nNo plan: the bus may run, but no swaps or spares would make it fit.\n"
+    :off_the_road => "\nNo plan: no swaps or spares would get the whole bus to pass.\n"
   }
 }
 
