@@ -4,7 +4,7 @@ A library, and a small command, that judges every tire on a bus by its position 
 
 ## Running it
 
-    stet build && cp tmp/main tmp/tirefit
+    stet build src/tirefit/main.stet -o tmp/tirefit
     tmp/tirefit --limits examples/limits.json examples/bus.json
 
 ```text
@@ -55,20 +55,20 @@ Start from the two files in examples/. Lengths are in millimeters, to at most tw
 A bus is also off the road if a position is empty, a tire is outside its axle's diameters, or a tire's rating is less than an equal share of its axle's load.
 
 ## The library
-The modules in src/, apart from main.stet, do no input or output. From a file beside them:
+It does no input or output. Add it to a Stet program with `stet add THIS_FOLDER garage/tirefit`, where `garage` can be any name of yours, and then:
 
 ```stet
-import ./advice
-import ./fleet
-import ./inspections
+import garage/tirefit
+import garage/tirefit/fleet
+import garage/tirefit/inspections
 
 pub fn wheels_to_change(bus_json: Str, limits_json: Str) -> Int? {
-  answer = advice.advise(inspections.read(bus_json), fleet.read(limits_json))
+  answer = tirefit.advise(inspections.read(bus_json), fleet.read(limits_json))
   answer.plan?.changes.size
 }
 ```
 
-- `advice.advise` returns the judgment and the plan, and `report.advice_text` puts them into words. Its search can be slow (see Speed), so to show a verdict at once, call `check_bus` first.
+- `tirefit.advise` returns the judgment and the plan, and `report.advice_text` puts them into words. Its search can be slow (see Speed), so to show a verdict at once, call `check_bus` first.
 - `checks.check_tire`, `check_pair`, `check_axle` and `check_bus` judge without planning.
 - `Tire.uneven_wear` tells wear in the center, on both shoulders, on one shoulder, or irregular.
 - `plans.Plan.new` checks changes of your own, and says why if it refuses them.
@@ -78,8 +78,8 @@ The proofs start from the measurements once they've been read, and end at the li
 
 **Proved,** for every input:
 - A tire's tread is its shallowest groove, and every groove has to meet the minimum.
-- The verdict is off the road exactly when one of the reasons for that above applies, and fit exactly when there is no reason for watch either. src/standards.stet states those rules.
-- Each fault is listed once, on the right wheels and with the right measurement, limit and pattern of wear, and nothing else is listed. That holds for the bus as it stands and after a plan. For a whole axle, the fault is that of the two tires that differ most. src/diagnosis.stet states those rules.
+- The verdict is off the road exactly when one of the reasons for that above applies, and fit exactly when there is no reason for watch either. standards.stet states those rules.
+- Each fault is listed once, on the right wheels and with the right measurement, limit and pattern of wear, and nothing else is listed. That holds for the bus as it stands and after a plan. For a whole axle, the fault is that of the two tires that differ most. diagnosis.stet states those rules.
 - A tire is only called worn in the center if a middle groove is shallower than both shoulders, on both shoulders if one is deeper than both, and on one shoulder if its shoulders differ.
 - A wheel is named by itself, with a fault that takes the bus off the road, exactly when it's empty or its tire can't run on that axle.
 - An inspection is refused exactly when a serial number appears twice.

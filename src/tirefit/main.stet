@@ -5,11 +5,11 @@
 import cli
 import io
 import system
-import ./advice
-import ./checks
-import ./fleet
-import ./inspections
-import ./report
+import tirefit
+import tirefit/checks
+import tirefit/fleet
+import tirefit/inspections
+import tirefit/report
 
 // Judges the tires on a bus, and plans swaps or spares that would improve its verdict.
 data Options {
@@ -21,7 +21,7 @@ Options is cli.Cli { bus as "BUS", limits as "--limits FILE" }
 
 // The search has no time limit, so it never starts until the verdict and the faults have been
 // written.
-claim before advice.advise(inspection, limits) {
+claim before tirefit.advise(inspection, limits) {
   io.write_stdout(
     report.judgment_text(inspection.axles, checks.check_bus(inspection.axles, limits))
   ) returned _
@@ -41,7 +41,7 @@ fn main() -> u8 {
   judgment = checks.check_bus(inspection.axles, limits)
   {
     io.write_stdout(report.judgment_text(inspection.axles, judgment))
-    io.write_stdout(report.outlook_text(advice.advise(inspection, limits)))
+    io.write_stdout(report.outlook_text(tirefit.advise(inspection, limits)))
   } catch e {
     return complain(3, "the report is incomplete: {e}")
   }

@@ -42,7 +42,7 @@ test "each fault is put into words, with its place" {
 }
 
 fn report_on(axles: Axles, spares: List<Tire>) -> Text {
-  advice_text(axles, advice.advise(Inspection(axles, spares), limits))
+  advice_text(axles, tirefit.advise(Inspection(axles, spares), limits))
 }
 
 test "two tires that trade places are one step" {
@@ -186,7 +186,7 @@ fn verdict_by_model(inspection: Inspection, fleet_limits: Limits) -> Str {
 
 // Does what the report says, and returns the kinds of sentence in its plan.
 fn follow_report(inspection: Inspection, fleet_limits: Limits) -> Set<Text> {
-  answer = advice.advise(inspection, fleet_limits)
+  answer = tirefit.advise(inspection, fleet_limits)
   text = advice_text(inspection.axles, answer)
   expect text.lines()[0] == verdict_by_model(inspection, fleet_limits)
   expect text.contains("\nPlan, for ") == (answer.plan is not none)

@@ -1,4 +1,7 @@
 // What can be wrong with a bus's tires, and how serious each thing is.
+
+pub module
+
 import ./buses { DiameterRange }
 import ./fleet { Neighbors, Tolerance }
 import ./tires { Depth, Diameter, Kilograms, Measure, Repair, Wear }

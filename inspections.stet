@@ -1,4 +1,7 @@
 // Everything that was measured for one bus: the tires on it, and the spares that it could be given.
+
+pub module
+
 import json { Json }
 import ./buses { Axle, Axles }
 import ./tires { Serial, Tire }
@@ -13,7 +16,8 @@ pub RepeatedSerial is Shown {
   fn text(self) -> Text { "serial number {@serial} appears more than once" }
 }
 
-pub fn Inspection.new(take axles: Axles, take spares: List<Tire>) -> Inspection {
+pub fn Inspection.new(take axles: Axles, take spares: List<Tire>) -> Inspection
+    fails RepeatedSerial {
   claim succeeds == (mounted_tires(axles) + spares).all_distinct(tire => tire.serial)
   claim if succeeds { result.axles == axles and result.spares == spares }
 
@@ -34,7 +38,7 @@ pub fn Inspection.has(self, tire: Tire) -> Bool {
 data Sheet is Json { axles: Axles, spares: List<Tire> = [] }
 
 // Reads an inspection from JSON. A misspelled field is an error, since it may be a limit.
-pub fn read(source: [u8]) -> Inspection {
+pub fn read(source: [u8]) -> Inspection fails json.Error | RepeatedSerial {
   Sheet { axles, spares } = json.decode_strict<Sheet>(source)
   Inspection(axles, spares)
 }

@@ -1,4 +1,7 @@
 // A tire as a mechanic measured it, and what can be told from that without knowing where it is.
+
+pub module
+
 import json { Json }
 import ./diagnosis
 

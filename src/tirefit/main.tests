@@ -1,8 +1,8 @@
 // These tests run the real main on a simulated machine.
 import server/scenarios { CommandResult, run_command }
 
-const limits_file: Str = embed "../examples/limits.json"
-const bus_file: Str = embed "../examples/bus.json"
+const limits_file: Str = embed "../../examples/limits.json"
+const bus_file: Str = embed "../../examples/bus.json"
 
 fn with_tool(scene: fn()) {
   scenarios.run(main, autostart: false, files: [("limits", limits_file), ("bus", bus_file)], scene)
@@ -43,7 +43,7 @@ test "a bus that may run exits with 0" with scenarios {
 test "the command prints the library's whole report, once" with scenarios {
   bus = each(bus_file, mended_bus("8, 8"), mended_bus("8, 11"), bus_file.replace("6600", "9000"))
   inspection = inspections.read(bus)
-  answer = advice.advise(inspection, fleet.read(limits_file))
+  answer = tirefit.advise(inspection, fleet.read(limits_file))
   with_tool(() => {
     expect judge(bus).stdout == report.advice_text(inspection.axles, answer)
   })

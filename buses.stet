@@ -1,4 +1,7 @@
 // A bus's axles, and the tires that are on them.
+
+pub module
+
 import json { Json }
 import ./fleet { Role }
 import ./tires { Diameter, Kilograms, Tire }

@@ -1,4 +1,7 @@
 // The library's main call, which judges a bus and looks for a plan that improves its verdict.
+
+pub module
+
 import ./checks { Judgment }
 import ./diagnosis
 import ./faults { Verdict }

@@ -1,10 +1,13 @@
 // Puts the library's answers into words for a mechanic.
+
+pub module
+
 import unicode
-import ./advice { Advice }
 import ./buses { Axle, Position }
 import ./checks { Judgment }
 import ./faults { Fault, Mismatch, Verdict }
 import ./plans { Change, Plan }
+import ./tirefit { Advice }
 import ./tires { Millimeters, Wear }
 
 // Returns the whole report. `axles` are those that the advice is about.

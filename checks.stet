@@ -1,4 +1,7 @@
 // Checks tires against a fleet's limits.
+
+pub module
+
 import ./buses { Axle, Axles }
 import ./diagnosis { once_if }
 import ./faults { Fault, Finding, Mismatch, Standard, Verdict }

@@ -1,5 +1,8 @@
 // A plan is a list of changes that has been checked. Only `Plan.new` makes one, so whatever
 // proposes the changes doesn't have to be trusted.
+
+pub module
+
 import ./buses { Axle, Axles, Position }
 import ./checks { Judgment }
 import ./diagnosis
@@ -45,7 +48,7 @@ pub type Refusal =
   | off_the_road(Judgment)
 
 // Checks changes that a search or a mechanic proposes.
-pub fn Plan.new(inspection: Inspection, limits: Limits, changes: [Change]) -> Plan {
+pub fn Plan.new(inspection: Inspection, limits: Limits, changes: [Change]) -> Plan fails Refusal {
   claim if succeeds {
     result.inspection == inspection and result.limits == limits and result.changes == changes
   }

@@ -1,5 +1,8 @@
 // A fleet's limits. None has a default, since they depend on the fleet and on the law where it
 // runs. A measurement that's exactly at a limit is within it.
+
+pub module
+
 import json { Json }
 import ./tires { Depth, Measure }
 
@@ -53,4 +56,4 @@ pub fn Limits.tolerance(self, among: Neighbors, measure: Measure) -> Tolerance {
 }
 
 // Reads limits from JSON.
-pub fn read(source: [u8]) -> Limits { json.decode_strict<Limits>(source) }
+pub fn read(source: [u8]) -> Limits fails json.Error { json.decode_strict<Limits>(source) }
