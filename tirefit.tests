@@ -90,6 +90,24 @@ test "the advice is the best on buses of up to 10 wheels, under every rule" {
   expect outcomes.size == 6
 }
 
+// The model is slow on these, and few of them are on watch. So it judges the first ten buses that
+// get each verdict without a plan, and with a plan for each better verdict.
+test "the advice is the best on buses of 12 and 14 wheels" {
+  set_time_limit(120s)
+  var judged = Map<(Verdict, Verdict?), Int>()
+  for seed in 0..2000 {
+    (inspection, fleet_limits) = varied.long_bus(seed)
+    Advice { judgment, plan } = advise(inspection, fleet_limits)
+    edit count = judged.get_or_insert((judgment.verdict, plan?.judgment.verdict), 0)
+    if count < 10 {
+      _ = best_advice(inspection, fleet_limits)
+      count += 1
+    }
+  }
+
+  expect judged.values() == List.filled(6, 10)
+}
+
 // `stet test --for` keeps trying new seeds here.
 test "the advice is the best for any seed" (seed: u32) {
   (inspection, fleet_limits) = varied.bus(seed)

@@ -89,13 +89,23 @@ fn Source.axle(edit self, index: Size, wheel_count: Size) -> Axle {
 // Each layout has the number of wheels on each axle.
 const rigid: List<List<Size>> = [[2], [4], [2, 2], [2, 4], [4, 2], [2, 2, 2], [2, 4, 2], [2, 2, 4]]
 const articulated: List<List<Size>> = [[2, 4, 4], [2, 4, 4], [2, 2, 4, 2]]
+const double_articulated: List<List<Size>> = [[2, 4, 4, 2], [2, 4, 4, 4], [2, 4, 2, 4, 2]]
 
 // Makes a bus with 2 to 10 wheels and up to 5 spares, and its fleet's limits.
 pub fn bus(seed: Int) -> (Inspection, Limits) {
   var rng = random.new(seed)
   layouts = if rng.chance(0.3) { articulated } else { rigid }
+  drawn_bus(rng, layouts, max_spares: 5)
+}
+
+// Makes one with 12 or 14 wheels. Each spare about doubles the model's work, so it has at most 2.
+pub fn long_bus(seed: Int) -> (Inspection, Limits) {
+  drawn_bus(random.new(seed), double_articulated, max_spares: 2)
+}
+
+fn drawn_bus(take rng: Rng, layouts: [List<Size>], max_spares: Size) -> (Inspection, Limits) {
   layout = layouts[rng.below(layouts.size)]
-  spare_count = rng.below(6)
+  spare_count = rng.below(max_spares + 1)
   step: Millimeters = if rng.chance(0.5) { 1 } else { 0.01 }
   is_well_kept = rng.chance(0.3)
 
