@@ -74,7 +74,7 @@ pub fn wheels_to_change(bus_json: Str, limits_json: Str) -> Int? {
 - `plans.Plan.new` checks changes of your own, and says why if it refuses them.
 
 ## What's proved, and what isn't
-The proofs start from the measurements once they've been read, and end at the library's answer, before it's put into words. They're about calls that return: none says that the search ends, or that nothing panics.
+The proofs start from the measurements once they've been read, and don't cover the words that an answer is put into. They're about calls that return: none says that the search ends, or that nothing panics.
 
 **Proved,** for every input:
 - A tire's tread is its shallowest groove, and every groove has to meet the minimum.
@@ -82,10 +82,11 @@ The proofs start from the measurements once they've been read, and end at the li
 - Each fault is listed once, on the right wheels and with the right measurement, limit and pattern of wear, and nothing else is listed. That holds for the bus as it stands and after a plan. For a whole axle, the fault is that of the two tires that differ most. diagnosis.stet states those rules.
 - A tire is only called worn in the center if a middle groove is shallower than both shoulders, on both shoulders if one is deeper than both, and on one shoulder if its shoulders differ.
 - A wheel is named by itself, with a fault that takes the bus off the road, exactly when it's empty or its tire can't run on that axle.
-- An inspection is refused exactly when a serial number appears twice.
-- `Plan.new` accepts changes exactly when each puts a tire from the bus or its spares on a real position of its own, and the bus that they give passes with no serial number on it twice.
+- An inspection is refused exactly when a serial number appears twice, and the refusal names one that does.
+- `Plan.new` accepts changes exactly when each puts a tire from the bus or its spares on a real position of its own, and the bus that they give passes with no serial number on it twice. The reason that it gives for a refusal is true.
 - A fit bus gets no plan.
 - The command doesn't search for a plan until it has written the verdict and the faults.
+- Once both files have been read, the exit code is 1 if the bus is off the road and 0 if it isn't, unless it's 3.
 
 **Checked on every call,** with a proof that no plan can get past the check:
 - A plan fills every wheel position, uses each serial number at most once, uses only tires from the bus and its spares, and leaves the whole bus passing.
@@ -94,10 +95,9 @@ The proofs start from the measurements once they've been read, and end at the li
 If the search ever proposed changes that failed those checks, the program would stop with an error and exit code 101.
 
 **Only tested:**
-- That a plan is found whenever there is one, that none is shorter, and that it leaves the bus fit if one as short does. The tests compare with trying every lineup, on 5,000 buses of up to 10 wheels, half through `advise` and half through the search alone. 3,000 of them have drawn limits, diameter ranges, repairs, weak or missing ratings, and axles of any role. Two of the search's steps, narrowing a branch and splitting one, are proved to lose no lineup whose tires match. How it's set up, its bounds and its choice of the cheapest lineup aren't proved.
+- That a plan is found whenever there is one, that none is shorter, and that it leaves the bus fit if one as short does. The tests compare with trying every lineup, on 5,000 buses of up to 10 wheels, half through `advise` and half through the search alone. 3,000 of them have drawn limits, diameter ranges, repairs, weak or missing ratings, and axles of any role. They also compare 60 buses of 12 and 14 wheels, with up to 2 spares. Two of the search's steps, narrowing a branch and splitting one, are proved to lose no lineup whose tires match. How it's set up, its bounds and its choice of the cheapest lineup aren't proved.
 - The printed report. On 800 drawn buses, a test follows every word of the plan's steps, and expects the bus that was checked and the verdict after "Afterward". On 500, each fault has to get its line, with its wheels and serial numbers. The words for each fault are tested by example.
-- Which reason `Plan.new` gives for a refusal.
-- Reading the files, the spelling of serial numbers, and the exit codes.
+- Reading the files, the spelling of serial numbers, and when the exit code is 2 or 3.
 
 ## Speed
 The search is exact, and has no time limit. On generated buses with up to 10 wheels and hundreds of spares, it took under 0.1 s. With 14 wheels, the slowest of several thousand took 2 s, and one with 10,000 spares took under 1 s. The time grows exponentially with the number of axles when few tires match: with 18 wheels, some took over 5 s.

@@ -19,6 +19,10 @@ pub RepeatedSerial is Shown {
 pub fn Inspection.new(take axles: Axles, take spares: List<Tire>) -> Inspection
     fails RepeatedSerial {
   claim succeeds == (mounted_tires(axles) + spares).all_distinct(tire => tire.serial)
+  claim if fails RepeatedSerial(repeat) {
+    is_repeated(repeat.serial, mounted_tires(axles) + spares)
+  }
+
   claim if succeeds { result.axles == axles and result.spares == spares }
 
   if repeated_serial(mounted_tires(axles) + spares) is some(serial) {
@@ -54,12 +58,23 @@ pub fn mounted_tires(axles: [Axle]) -> List<Tire> {
   axles.flat_map(axle => axle.tires.filter_map(mounted => mounted))
 }
 
+pub spec fn is_repeated(serial: Serial, tires: [Tire]) -> Bool {
+  any i in 0..tires.size {
+    any j in 0..i { tires[i].serial == serial and tires[j].serial == serial }
+  }
+}
+
 // Returns a serial number that two of the tires have, if there is one.
 pub fn repeated_serial(tires: [Tire]) -> Serial? {
   claim (result is none) == tires.all_distinct(tire => tire.serial)
+  claim if result is some(serial) { is_repeated(serial, tires) }
 
   var seen = Set<Serial>()
-  for tire in tires {
+  for index, tire in tires {
+    invariant every serial: Serial {
+      seen.has(serial) == any earlier in 0..index { tires[earlier].serial == serial }
+    }
+
     if not seen.add(tire.serial) { return tire.serial }
   }
 

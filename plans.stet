@@ -64,6 +64,9 @@ pub fn Plan.new(inspection: Inspection, limits: Limits, changes: [Change]) -> Pl
     }
   }
 
+  // The reason that's given for a refusal is true of these changes.
+  claim if fails Refusal(reason) { is_reason(reason, inspection, limits, changes) }
+
   for change in changes {
     if not inspection.has(change.tire) { fail Refusal.unknown_tire(change.tire.serial) }
   }
@@ -76,6 +79,36 @@ pub fn Plan.new(inspection: Inspection, limits: Limits, changes: [Change]) -> Pl
   judgment = checks.check_bus(after, limits)
   if judgment.verdict is :off_the_road { fail Refusal.off_the_road(judgment) }
   Plan { inspection, limits, changes: copy changes, after, judgment }
+}
+
+spec fn is_reason(
+  reason: Refusal,
+  inspection: Inspection,
+  limits: Limits,
+  changes: [Change],
+) -> Bool {
+  axles = inspection.axles
+  match reason {
+    :no_such_position(at) => {
+      (any change in changes { change.position == at })
+        and (at.axle >= axles.size or at.wheel >= axles[at.axle].tires.size)
+    }
+    :changed_twice(at) => any i in 0..changes.size {
+      any j in 0..i { changes[i].position == at and changes[j].position == at }
+    }
+    :unknown_tire(serial) => any change in changes {
+      change.tire.serial == serial and not inspection.has(change.tire)
+    }
+    :used_twice(serial) => any after: Axles {
+      is_outcome(after, axles, changes)
+        and inspections.is_repeated(serial, inspections.mounted_tires(after))
+    }
+    :off_the_road(judgment) => any after: Axles {
+      is_outcome(after, axles, changes)
+        and not standards.bus_meets(after, limits, :passes)
+        and diagnosis.is_bus_diagnosis(judgment.findings, after, limits)
+    }
+  }
 }
 
 // `after` has the same axles as `before`, and the same tires but for the changes.

@@ -32,6 +32,15 @@ fn complain(exit_code: u8, message: Str) -> u8 {
 }
 
 fn main() -> u8 {
+  // Once a bus has been read, 0 always means that it may run, and 1 that it may not.
+  claim every inspections.read(_) returned inspection {
+    every fleet.read(_) returned limits {
+      result == 3
+        or result
+          == if checks.check_bus(inspection.axles, limits).verdict is :off_the_road { 1 } else { 0 }
+    }
+  }
+
   options = cli.read<Options>("tirefit") catch e { return cli.report(e) }
   limits = fleet.read(io.read(options.limits.path())) catch e { return complain(2, "limits: {e}") }
   inspection = inspections.read(io.reader_or_stdin(options.bus.path()).read_all()) catch e {
