@@ -155,6 +155,7 @@ fn widest_gap(tires: [Tire?], measure: Measure) -> (List<Size>, Depth) {
   var wheels = List<Size>(), widest: Depth = 0
   for right in 0..tires.size {
     for left in 0..right {
+      // No two tires that have been compared differ by more than `widest`.
       invariant diagnosis.none_differ_more(tires[..right], measure, widest)
       invariant every i in 0..left {
         if tires[i] is some(a) and tires[right] is some(b) {
@@ -162,6 +163,7 @@ fn widest_gap(tires: [Tire?], measure: Measure) -> (List<Size>, Depth) {
         }
       }
 
+      // Only a wider gap replaces `wheels`, so the first of a tie is kept.
       invariant widest == 0 or diagnosis.are_first_to_differ(wheels, tires, measure, widest)
 
       if tires[left] is some(a) and tires[right] is some(b) and a.gap_to(b, measure) > widest {
