@@ -1,6 +1,9 @@
 # Notes
 
 ## Open questions about the spec
+- **Should an axle have to say which diameters it takes?** We leave that optional, and don't compare axles with each other. So if it's left out, a plan can put two 760 mm spares on the front of a bus that runs on 1,000 mm tires, and call it fit. The alternatives are to require the range, or to add a limit between axles.
+- **May the search for a plan give up?** We say no, so "No plan" always means that there is none, but a bus with 18 wheels can take minutes (README.md, Speed). The alternative is a limit on the search, after which the plan may not be the shortest, or the answer is "none found".
+- **Should unlikely measurements be refused?** We take them as entered, so a dual rating of 28,000 kg, typed for 2,800, passes. The alternative is to refuse a dual rating above the single one, and to have the fleet set upper bounds.
 - **Does a bus on watch "pass"?** We say yes: it may run, and needs another look soon. So a plan for a bus that's off the road may leave it on watch, and says so.
 - **What makes a plan "short"?** We count the wheel positions whose tire changes, since each is a wheel to take off. A swap counts as two, and a spare as one.
 - **Which units?** Millimeters, to two places, and whole kilograms.
@@ -20,7 +23,7 @@
 
 ## Other rules that a user would notice
 - A measurement that's exactly at a limit is within it.
-- A bus that's off the road gets the shortest plan that passes, even if a longer one would leave it fit. If one that's just as short leaves it fit, that's chosen.
+- A bus that's off the road gets the shortest plan that passes, even if a longer one would leave it fit. If one that's just as short leaves it fit, that's chosen. Among plans that leave it on watch, the one that's offered may not leave the least to watch.
 - A bus on watch gets a plan only if that leaves it fit. A fit bus gets none.
 - A plan may move or take off a good tire, to find its neighbor a match.
 - Changes of your own don't have to be the fewest, or improve the verdict, as long as the bus passes afterward. One that names a tire that's already in place is counted, and its step says to leave the tire where it is.
@@ -28,4 +31,5 @@
 - In naming a pattern of wear, a groove counts as worn if it's nearer to the shallowest than to the deepest. Wear in the center needs a worn middle groove, and wear on both shoulders one that isn't worn, or else it's irregular. Of an even number of grooves, either middle one will do.
 - For diameter and for tread, a whole axle reports only the two tires that differ most, and in a tie, the leftmost two.
 - Serial numbers are visible ASCII. Case and spaces are ignored, and they're printed in capitals without spaces.
-- Input gets no verdict if it repeats a serial number or a field, has an unknown field, leaves out a field that isn't optional, or has a length with more than two places. Nothing is rounded or assumed.
+- Input gets no verdict if it repeats a serial number or a field, has an unknown field, leaves out a field that isn't optional, or has a length that needs more than two places. Nothing is rounded or assumed.
+- The library's `checks` only look at measurements. It's making an `Inspection` that refuses a repeated serial number.

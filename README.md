@@ -100,4 +100,12 @@ If the search ever proposed changes that failed those checks, the program would 
 - Reading the files, the spelling of serial numbers, and when the exit code is 2 or 3.
 
 ## Speed
-The search is exact, and has no time limit. On generated buses with up to 10 wheels and hundreds of spares, it took under 0.1 s. With 14 wheels, the slowest of several thousand took 2 s, and one with 10,000 spares took under 1 s. The time grows exponentially with the number of axles when few tires match: with 18 wheels, some took over 5 s.
+The verdict comes at once. The search for a plan is exact, and has no time limit. Its time grows exponentially with the number of axles when few tires match, and is longest where there turns out to be no plan.
+
+| Wheels | Drawn buses, with up to 200 spares | Buses that were built to be slow |
+|-|-|-|
+| Up to 10 | Under 0.1 s | 1 s with 30 spares. 14 s with 1,000, if a pair's diameters have to be equal and hardly any are |
+| 14 | Up to 2 s | 9 s with 5 spares |
+| 18 | 6 of 400 took over 30 s, and one of those over 3 minutes | Not tried |
+
+Those aren't upper bounds. A large stock isn't slow by itself: 14 wheels and 10,000 spares with many matches took under 1 s.
