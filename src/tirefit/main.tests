@@ -71,3 +71,84 @@ test "limits that contradict each other are refused" with scenarios {
     expect judge(bus_file) == refusal(`limits: "axle.diameter_mm": watch is above max`)
   })
 }
+
+fn tire(serial: Str, grooves: Str = "9, 9, 9, 9", diameter: Int = 1000) -> Text {
+  """
+    \{"serial": "{serial}", "grooves_mm": [{grooves}], "diameter_mm": {diameter}, "repairs": [],
+      "is_retread": {serial.starts_with("B")}, "single_rating_kg": 3550, "dual_rating_kg": 3250}
+    """
+}
+
+const usual_range = `"diameter_mm": {"min": 970, "max": 1020},`
+
+// The JSON for each part of a bus, which is fit unless a test changes one.
+data Bus {
+  front_range: Text = usual_range,
+  rear_range: Text = usual_range,
+  front: List<Text> = [tire("A1"), tire("A2")],
+  rear: List<Text> = [tire("B1"), tire("B2"), tire("B3"), tire("B4")],
+  spares: List<Text> = [],
+}
+
+fn Bus.judged(self) -> CommandResult {
+  judge("""
+    \{"axles": [
+      \{"role": "steer", "wheels": "single", "load_kg": 6600, {@front_range}
+        "tires": [{@front.join(", ")}]},
+      \{"role": "drive", "wheels": "dual", "load_kg": 12000, {@rear_range}
+        "tires": [{@rear.join(", ")}]}
+    ], "spares": [{@spares.join(", ")}]}
+    """)
+}
+
+const fit = CommandResult { stdout: "FIT\n" }
+
+fn worn_bus_with_small_spares() -> Bus {
+  Bus {
+    front: [tire("A1", "3, 3, 3, 3"), tire("A2", "3, 3, 3, 3")],
+    spares: [tire("S1", diameter: 760), tire("S2", diameter: 760)],
+  }
+}
+
+test "a bus is refused unless every axle gives its diameters" with scenarios {
+  no_range = each("", `"diameter_mm": null,`)
+  needed = "needs the min and max diameter of the tires that the axle takes"
+  with_tool(() => {
+    expect Bus {}.judged() == fit
+    worn = Bus { ..worn_bus_with_small_spares(), front_range: no_range, rear_range: no_range }
+    expect worn.judged() == refusal(`bus: "axles[0].diameter_mm": ` + needed)
+    sound = Bus { rear_range: no_range }
+    expect sound.judged() == refusal(`bus: "axles[1].diameter_mm": ` + needed)
+  })
+}
+
+test "a plan only mounts spares of a size that the axle takes" with scenarios {
+  faults = """
+    OFF THE ROAD
+      off the road  1L (A1)  shallowest groove is 3 mm (minimum 3.2 mm)
+      off the road  1R (A2)  shallowest groove is 3 mm (minimum 3.2 mm)
+
+    """
+
+  with_tool(() => {
+    var bus = worn_bus_with_small_spares()
+    expect bus.judged() == CommandResult {
+      exit_code: 1,
+      stdout: "{faults}\nNo plan: no swaps or spares would get the whole bus to pass.\n",
+    }
+
+    bus.spares += [tire("S3", diameter: 970), tire("S4", diameter: 970)]
+    expect bus.judged() == CommandResult {
+      exit_code: 1,
+      stdout: """
+        {faults}
+        Plan, for 2 wheels:
+          At 1L, mount spare S4. A1 leaves the bus.
+          At 1R, mount spare S3. A2 leaves the bus.
+
+        Afterward: FIT
+
+        """,
+    }
+  })
+}
