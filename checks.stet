@@ -25,6 +25,9 @@ pub fn check_bus(axles: Axles, limits: Limits) -> Judgment {
     }
   }
 
+  // Nor does it run on a tire of the wrong size.
+  claim if result.verdict != :off_the_road { standards.sizes_are_approved(axles) }
+
   findings = axles.map(axle => check_axle(axle, limits))
   verdict: Verdict = if findings.all(found => Standard.fit.allows_findings(found)) {
     :fit

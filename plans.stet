@@ -37,6 +37,9 @@ pub type Plan {
   claim @judgment.verdict != :off_the_road
   claim (@judgment.verdict == :fit) == standards.bus_meets(@after, @limits, :fit)
 
+  // No tire of the wrong size is mounted, or left on. The ranges in `after` are the inspection's.
+  claim standards.sizes_are_approved(@after)
+
   // What's left to watch afterward is all listed.
   claim diagnosis.is_bus_diagnosis(@judgment.findings, @after, @limits)
 

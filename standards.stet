@@ -78,3 +78,15 @@ pub spec fn axle_meets(axle: Axle, limits: Limits, standard: Standard) -> Bool {
 pub spec fn bus_meets(axles: [Axle], limits: Limits, standard: Standard) -> Bool {
   every axle in axles { axle_meets(axle, limits, standard) }
 }
+
+// Each tire is of a size that was given for its axle. A bus that passes without this is the harm to
+// rule out, so it doesn't use the rules above.
+pub spec fn sizes_are_approved(axles: [Axle]) -> Bool {
+  every axle in axles {
+    every mounted in axle.tires {
+      mounted is some(tire)
+        and axle.diameter_mm is some(range)
+        and range.min <= tire.diameter_mm <= range.max
+    }
+  }
+}
