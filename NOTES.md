@@ -1,7 +1,6 @@
 # Notes
 
 ## Open questions about the spec
-- **Should an axle have to say which diameters it takes?** We leave that optional, and don't compare axles with each other. So if it's left out, a plan can put two 760 mm spares on the front of a bus that runs on 1,000 mm tires, and call it fit. The alternatives are to require the range, or to add a limit between axles.
 - **May the search for a plan give up?** We say no, so "No plan" always means that there is none, but a bus with 18 wheels can take minutes (README.md, Speed). The alternative is a limit on the search, after which the plan may not be the shortest, or the answer is "none found".
 - **Should unlikely measurements be refused?** We take them as entered, so a dual rating of 28,000 kg, typed for 2,800, passes. The alternative is to refuse a dual rating above the single one, and to have the fleet set upper bounds.
 - **Does a bus on watch "pass"?** We say yes: it may run, and needs another look soon. So a plan for a bus that's off the road may leave it on watch, and says so.
@@ -20,6 +19,7 @@
 9. Doing what the printed steps say gives the bus that was checked, and the verdict after "Afterward".
 10. Wear is only put down to inflation or alignment if the grooves show it.
 11. The command's verdict never waits for the search for a plan.
+12. No bus passes, as it stands or after a plan, unless each of its tires is within a diameter range that I gave for its axle.
 
 ## Other rules that a user would notice
 - A measurement that's exactly at a limit is within it.

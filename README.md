@@ -37,7 +37,7 @@ Start from the two files in examples/. Lengths are in millimeters, to at most tw
 | `axles` | In order from the front. The first has to steer. |
 | An axle's `role`, `wheels` | `steer`, `drive` or `trailing`, and `single` or `dual` |
 | Its `load_kg` | The most that the whole axle carries |
-| Its `diameter_mm` | Optional: the `min` and `max` that it takes. Without it, a plan may use any size that matches across the axle. |
+| Its `diameter_mm` | The `min` and `max` of the tires that it takes. Every axle needs both. |
 | Its `tires` | Two or four, from left to right (LO, LI, RI, RO), with `null` for an empty position |
 | `spares` | Optional: the tires that are available |
 | A tire's `serial`, `diameter_mm`, `is_retread` | Its serial number, its measured diameter, and `true` or `false` |
@@ -80,6 +80,7 @@ The proofs start from the measurements once they've been read, and don't cover t
 - A tire's tread is its shallowest groove, and every groove has to meet the minimum.
 - The verdict is off the road exactly when one of the reasons for that above applies, and fit exactly when there is no reason for watch either. standards.stet states those rules.
 - Each fault is listed once, on the right wheels and with the right measurement, limit and pattern of wear, and nothing else is listed. That holds for the bus as it stands and after a plan. For a whole axle, the fault is that of the two tires that differ most. diagnosis.stet states those rules.
+- No bus passes, as it stands or after a plan, unless each tire is within the diameters that were given for its axle.
 - A tire is only called worn in the center if a middle groove is shallower than both shoulders, on both shoulders if one is deeper than both, and on one shoulder if its shoulders differ.
 - A wheel is named by itself, with a fault that takes the bus off the road, exactly when it's empty or its tire can't run on that axle.
 - An inspection is refused exactly when a serial number appears twice, and the refusal names one that does.

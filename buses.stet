@@ -13,12 +13,14 @@ pub table Wheels | count: Size {
 
 pub data DiameterRange is Json { min: Diameter, max: Diameter } where min <= max, "min is above max"
 
+// The diameters have no default. Axles aren't compared with each other, so nothing else keeps a
+// plan from fitting a whole axle with tires of the wrong size.
 pub data Axle is Json {
   role: Role,
   wheels: Wheels,
-  load_kg: Kilograms,           // the most that the whole axle carries
-  diameter_mm: DiameterRange?,  // the tires that it takes, if that's limited
-  tires: List<Tire?>,           // from left to right, with none for an empty position
+  load_kg: Kilograms,          // the most that the whole axle carries
+  diameter_mm: DiameterRange,  // the tires that it takes
+  tires: List<Tire?>,          // from left to right, with none for an empty position
 } where tires.size == wheels.count, "needs 2 tires if its wheels are single, and 4 if they're dual"
 
 // Returns the wheels that run side by side, as indexes into `tires`.

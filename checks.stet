@@ -229,7 +229,8 @@ pub fn check_tire(tire: Tire, axle: Axle, limits: Limits) -> List<Fault> {
   if repair_fault(tire, :section, own.max_sections) is some(fault) { faults.push(fault) }
   if tire.is_retread and not own.allows_retreads { faults.push(:retread_banned) }
   if load_fault(tire, axle) is some(fault) { faults.push(fault) }
-  if axle.diameter_mm is some(range) and not range.min <= tire.diameter_mm <= range.max {
+  range = axle.diameter_mm
+  if not range.min <= tire.diameter_mm <= range.max {
     faults.push(:wrong_diameter(tire.diameter_mm, range))
   }
 

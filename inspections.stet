@@ -43,8 +43,20 @@ data Sheet is Json { axles: Axles, spares: List<Tire> = [] }
 
 // Reads an inspection from JSON. A misspelled field is an error, since it may be a limit.
 pub fn read(source: [u8]) -> Inspection fails json.Error | RepeatedSerial {
-  Sheet { axles, spares } = json.decode_strict<Sheet>(source)
+  Sheet { axles, spares } = json.decode_strict<Sheet>(source) catch e { fail explained(e) }
   Inspection(axles, spares)
+}
+
+// Says what to enter for an axle that has no diameters, since a tire's field of the same name is
+// just a number.
+fn explained(take problem: json.Error) -> json.Error {
+  if problem.path.split('.').list() is [owner, "diameter_mm"]
+      and owner.starts_with("axles[")
+      and "{problem.reason}" is "is needed" | "is null" {
+    problem.reason = "needs the min and max diameter of the tires that the axle takes"
+  }
+
+  problem
 }
 
 pub fn mounted_tires(axles: [Axle]) -> List<Tire> {

@@ -1,3 +1,4 @@
+import ./buses { DiameterRange }
 import ./samples { axle, serial, tire }
 
 test "a tire can't be in two places" {
@@ -9,14 +10,16 @@ test "a tire can't be in two places" {
 }
 
 const sheet = """
-  \{"axles": [\{"role": "steer", "wheels": "single", "load_kg": 6000, "tires": [null, \{
+  \{"axles": [\{"role": "steer", "wheels": "single", "load_kg": 6000,
+    "diameter_mm": \{"min": 970, "max": 1020}, "tires": [null, \{
     "serial": "a", "grooves_mm": [12, 12.0, 12.00], "diameter_mm": 1000, "repairs": [],
     "is_retread": false, "single_rating_kg": 3500, "dual_rating_kg": 3000
   }]}]}
   """
 
 test "an inspection is read from JSON" {
-  expect read(sheet) == Inspection([axle(:steer, [none, tire("A")])], [])
+  diameter_mm = DiameterRange { min: 970, max: 1020 }
+  expect read(sheet) == Inspection([Axle { ..axle(:steer, [none, tire("A")]), diameter_mm }], [])
 }
 
 fn complaint(right: Str, wrong: Str) -> Text {
@@ -41,4 +44,16 @@ test "a slip in the entry is refused, with its place" {
   expect complaint(`"repairs": []`, `"repairs": ["section"], "repairs": []`)
     == `"axles[0].tires[1].repairs": appears twice`
   expect complaint("dual_rating_kg", "dual_rating").contains("dual_rating isn't allowed here")
+}
+
+test "an axle's diameters need both ends, in order" {
+  expect complaint(`"min": 970, `, "") == `"axles[0].diameter_mm.min": is needed`
+  expect complaint(`, "max": 1020`, "") == `"axles[0].diameter_mm.max": is needed`
+  expect complaint("970", "1021") == `"axles[0].diameter_mm": min is above max`
+}
+
+test "a tire that has no diameter isn't asked for a range" {
+  expect complaint(`"diameter_mm": 1000,`, "") == `"axles[0].tires[1].diameter_mm": is needed`
+  expect complaint(`{"axles"`, `{"spares": [{"diameter_mm": null}], "axles"`)
+    == `"spares[0].diameter_mm": is null`
 }

@@ -22,7 +22,7 @@ fn suits(tire: Tire, axle: Axle, limits: Limits, standard: Standard) -> Bool {
     and tire.repairs.count(repair => repair == :section) <= own.max_sections
     and (own.allows_retreads or not tire.is_retread)
     and rating * axle.tires.size >= axle.load_kg
-    and (axle.diameter_mm.map(range => range.min <= tire.diameter_mm <= range.max) else true)
+    and axle.diameter_mm.min <= tire.diameter_mm <= axle.diameter_mm.max
   is_good = shallowest(tire) >= own.watch_tread_mm
     and tire.grooves_mm.all(groove => groove - shallowest(tire) <= limits.uneven_wear_mm)
   is_legal and (is_good or standard is :passes)

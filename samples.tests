@@ -1,7 +1,7 @@
 // Sound equipment, for tests to start from.
-import ./buses { Axle, Wheels }
+import ./buses { Axle, DiameterRange, Wheels }
 import ./fleet { Limits, Matching, Role, TireLimits, Tolerance }
-import ./tires { Diameter, Grooves, Serial, Tire }
+import ./tires { Diameter, Grooves, Millimeters, Serial, Tire }
 
 pub fn serial(text: Str) -> Serial { Serial.read(text) else panic("that's a serial number") }
 
@@ -46,8 +46,10 @@ pub const limits = Limits {
   },
 }
 
+pub const any_diameter = DiameterRange { min: 0.01, max: Millimeters.units(Int.max_value()) }
+
 // Makes an axle that puts 3,000 kg on each of its two or four tires.
 pub fn axle(role: Role, tires: [Tire?]) -> Axle {
   wheels: Wheels = if tires.size == 2 { :single } else { :dual }
-  Axle { role, wheels, load_kg: 3000 * tires.size, diameter_mm: none, tires: copy tires }
+  Axle { role, wheels, load_kg: 3000 * tires.size, diameter_mm: any_diameter, tires: copy tires }
 }

@@ -20,7 +20,7 @@ pub spec fn tire_meets(tire: Tire, axle: Axle, limits: Limits, standard: Standar
     and tire.repairs.count(repair => repair == :section) <= own.max_sections
     and (own.allows_retreads or not tire.is_retread)
     and carries_its_share(tire, axle)
-    and (if axle.diameter_mm is some(range) { range.min <= tire.diameter_mm <= range.max })
+    and axle.diameter_mm.min <= tire.diameter_mm <= axle.diameter_mm.max
     and if standard is :fit {
       (every groove in tire.grooves_mm { groove >= own.watch_tread_mm })
         and tire.groove_gap() <= limits.uneven_wear_mm
@@ -84,9 +84,7 @@ pub spec fn bus_meets(axles: [Axle], limits: Limits, standard: Standard) -> Bool
 pub spec fn sizes_are_approved(axles: [Axle]) -> Bool {
   every axle in axles {
     every mounted in axle.tires {
-      mounted is some(tire)
-        and axle.diameter_mm is some(range)
-        and range.min <= tire.diameter_mm <= range.max
+      mounted is some(tire) and axle.diameter_mm.min <= tire.diameter_mm <= axle.diameter_mm.max
     }
   }
 }

@@ -82,7 +82,7 @@ fn Source.axle(edit self, index: Size, wheel_count: Size) -> Axle {
   Axle {
     ..samples.axle(role, tires),
     load_kg: 3000 * wheel_count + @rng.between(-1, 1),
-    diameter_mm: if @rng.chance(0.3) { range } else { none },
+    diameter_mm: if @rng.chance(0.3) { range } else { samples.any_diameter },
   }
 }
 
@@ -144,7 +144,7 @@ fn without(rule: Rule, inspection: Inspection) -> Inspection {
   var axles: List<Axle> = copy inspection.axles
   for index, edit axle in axles {
     axle.tires = axle.tires.map(mounted => mounted.map(tire => tire_without(rule, tire)))
-    if rule is :diameter_range { axle.diameter_mm = none }
+    if rule is :diameter_range { axle.diameter_mm = samples.any_diameter }
     if rule is :second_steering_axle and index > 0 and axle.role is :steer { axle.role = :drive }
     if rule is :trailing_axle and axle.role is :trailing { axle.role = :drive }
   }

@@ -28,6 +28,7 @@ def report(mounted, spares):
             "role": "drive" if axles else "steer",
             "wheels": "dual" if count == 4 else "single",
             "load_kg": 3000 * count,
+            "diameter_mm": {"min": 890, "max": 1100},
             "tires": tires[:count],
         })
         tires = tires[count:]

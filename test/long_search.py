@@ -23,6 +23,7 @@ def axle(index, tires):
         "role": "drive" if index else "steer",
         "wheels": "dual" if len(tires) == 4 else "single",
         "load_kg": 3000 * len(tires),
+        "diameter_mm": {"min": 990, "max": 1040},
         "tires": [{
             "serial": f"T{index}{wheel}",
             "grooves_mm": [tread],
