@@ -72,10 +72,17 @@ test "limits that contradict each other are refused" with scenarios {
   })
 }
 
-fn tire(serial: Str, grooves: Str = "9, 9, 9, 9", diameter: Int = 1000) -> Text {
+fn tire(
+  serial: Str,
+  grooves: Str = "9, 9, 9, 9",
+  diameter: Int = 1000,
+  single: Int = 3550,
+  dual: Int? = 3250,
+) -> Text {
+  dual_field = if dual is some(rating) { `, "dual_rating_kg": ` + "{rating}" } else { "" }
   """
     \{"serial": "{serial}", "grooves_mm": [{grooves}], "diameter_mm": {diameter}, "repairs": [],
-      "is_retread": {serial.starts_with("B")}, "single_rating_kg": 3550, "dual_rating_kg": 3250}
+      "is_retread": {serial.starts_with("B")}, "single_rating_kg": {single}{dual_field}}
     """
 }
 
@@ -150,5 +157,50 @@ test "a plan only mounts spares of a size that the axle takes" with scenarios {
 
         """,
     }
+  })
+}
+
+fn judged_with_b1(dual: Int) -> CommandResult {
+  var bus = Bus {}
+  bus.rear[0] = tire("B1", dual: dual)
+  bus.judged()
+}
+
+test "a dual rating can't be above the single one" with scenarios {
+  with_tool(() => {
+    expect judged_with_b1(each(28_000, 3551))
+      == refusal(`bus: "axles[1].tires[0]": dual_rating_kg must be at most single_rating_kg`)
+    expect judged_with_b1(3550) == fit
+
+    overloaded = judged_with_b1(2800)
+    expect overloaded.exit_code == 1
+      and overloaded.stdout.starts_with(
+        "OFF THE ROAD\n  off the road  2LO (B1)  rated for 2800 kg, but carries 3000 kg\n"
+      )
+  })
+}
+
+test "a single rating can't be above 10,000 kg" with scenarios {
+  dual: Int? = each(2500, none)
+  with_tool(() => {
+    expect Bus {
+      front: [tire("A1", single: each(28_000, 10_001), dual: dual), tire("A2")],
+    }.judged() == refusal(`bus: "axles[0].tires[0].single_rating_kg": must be at most 10000`)
+
+    expect Bus { front: [tire("A1", single: 10_000, dual: dual), tire("A2")] }.judged() == fit
+  })
+}
+
+test "a groove can't be deeper than 30 mm" with scenarios {
+  too_deep = "needs every groove to be at most 30 mm"
+  with_tool(() => {
+    expect Bus { front: [tire("A1", "31, 31, 31, 31"), tire("A2", "31, 31, 31, 31")] }.judged()
+      == refusal(`bus: "axles[0].tires[0].grooves_mm": ` + too_deep)
+    expect Bus { front: [tire("A1", "30, 30, 30, 30"), tire("A2", "30, 30, 30, 30")] }.judged()
+      == fit
+
+    // The bus is refused even though it doesn't need the spare.
+    expect Bus { spares: [tire("S1", "9, 9, 30.01, 9")] }.judged()
+      == refusal(`bus: "spares[0].grooves_mm": ` + too_deep)
   })
 }
