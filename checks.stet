@@ -28,6 +28,17 @@ pub fn check_bus(axles: Axles, limits: Limits) -> Judgment {
   // Nor does it run on a tire of the wrong size.
   claim if result.verdict != :off_the_road { standards.sizes_are_approved(axles) }
 
+  // Whatever was typed, none of its wheels carries more than its tire could alone, or than any
+  // could.
+  claim if result.verdict != :off_the_road {
+    every axle in axles {
+      every mounted in axle.tires {
+        mounted is some(tire)
+          and axle.load_kg <= axle.tires.size * min(tire.single_rating_kg, 10_000)
+      }
+    }
+  }
+
   findings = axles.map(axle => check_axle(axle, limits))
   verdict: Verdict = if findings.all(found => Standard.fit.allows_findings(found)) {
     :fit

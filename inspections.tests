@@ -1,5 +1,6 @@
 import ./buses { DiameterRange }
 import ./samples { axle, serial, tire }
+import ./tires { Millimeters }
 
 test "a tire can't be in two places" {
   front = axle(:steer, [tire("A"), tire("B")])
@@ -56,4 +57,35 @@ test "a tire that has no diameter isn't asked for a range" {
   expect complaint(`"diameter_mm": 1000,`, "") == `"axles[0].tires[1].diameter_mm": is needed`
   expect complaint(`{"axles"`, `{"spares": [{"diameter_mm": null}], "axles"`)
     == `"spares[0].diameter_mm": is null`
+}
+
+// Each measurement is at its bound, just to either side of it, or far from it.
+test "a tire is accepted, as entered, exactly when it's within the bounds" {
+  groove: Millimeters = each(0, 29.99, 30, 30.01, 310)
+  single = each(2, 9999, 10_000, 10_001, 28_000)
+  dual: Int? = each(none, 1, single - 1, single, single + 1, 10 * single)
+  var grooves: List<Millimeters> = [9, 9]
+  grooves.insert(each(0..3), groove)
+
+  entry = """
+    \{"serial": "X", "grooves_mm": {json.encode(grooves)}, "diameter_mm": 1000, "repairs": [],
+      "is_retread": false, "single_rating_kg": {single}, "dual_rating_kg": {json.encode(dual)}}
+    """
+  is_possible = groove <= 30 and single <= 10_000 and (dual else 0) <= single
+  for (place, source) in [
+    ("axles[0].tires[0]", sheet.replace("null", entry)),
+    ("spares[0]", sheet.replace(`"axles"`, `"spares": [` + entry + `], "axles"`)),
+  ] {
+    inspection = read(source) catch e {
+      expect not is_possible and "{e}".contains(place)
+      continue
+    }
+
+    expect is_possible
+    expect (mounted_tires(inspection.axles) + inspection.spares).any(found => {
+      found.grooves_mm == grooves
+        and found.single_rating_kg == single
+        and found.dual_rating_kg == dual
+    })
+  }
 }

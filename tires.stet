@@ -43,6 +43,14 @@ pub data Tire is Json {
   dual_rating_kg: Kilograms?,  // A tire that has none isn't made to run in a pair.
 }
 
+// No verdict or plan can rest on a measurement that no bus tire could have, however the Tire was
+// made, and whether it's mounted or a spare.
+claim every tire: Tire {
+  (every groove in tire.grooves_mm { groove <= 30 })
+    and tire.single_rating_kg <= 10_000
+    and if tire.dual_rating_kg is some(dual) { dual <= tire.single_rating_kg }
+}
+
 // Returns the depth of the shallowest groove, which is the tread that the tire has left.
 pub fn Tire.tread(self) -> Depth {
   claim @grooves_mm.has(result)
