@@ -2,7 +2,6 @@
 
 ## Open questions about the spec
 - **May the search for a plan give up?** We say no, so "No plan" always means that there is none, but a bus with 18 wheels can take minutes (README.md, Speed). The alternative is a limit on the search, after which the plan may not be the shortest, or the answer is "none found".
-- **Should unlikely measurements be refused?** We take them as entered, so a dual rating of 28,000 kg, typed for 2,800, passes. The alternative is to refuse a dual rating above the single one, and to have the fleet set upper bounds.
 - **Does a bus on watch "pass"?** We say yes: it may run, and needs another look soon. So a plan for a bus that's off the road may leave it on watch, and says so.
 - **What makes a plan "short"?** We count the wheel positions whose tire changes, since each is a wheel to take off. A swap counts as two, and a spare as one.
 - **Which units?** Millimeters, to two places, and whole kilograms.
@@ -20,6 +19,7 @@
 10. Wear is only put down to inflation or alignment if the grooves show it.
 11. The command's verdict never waits for the search for a plan.
 12. No bus passes, as it stands or after a plan, unless each of its tires is within a diameter range that I gave for its axle.
+13. No verdict or plan rests on a tire whose single rating is above 10,000 kg, whose dual rating is above its single rating, or that has a groove deeper than 30 mm.
 
 ## Other rules that a user would notice
 - A measurement that's exactly at a limit is within it.

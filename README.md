@@ -45,6 +45,8 @@ Start from the two files in examples/. Lengths are in millimeters, to at most tw
 | Its `repairs` | A `"puncture"` or a `"section"` for each repair |
 | Its `single_rating_kg`, `dual_rating_kg` | Its load ratings. Without a dual rating, it can't go on a dual axle. |
 
+A tire is wrong input, whether it's mounted or a spare, if its single rating is above 10,000 kg, its dual rating is above its single rating, or any groove is deeper than 30 mm. A value that's exactly at a bound is accepted. The bounds are fixed, and don't apply to diameters, an axle's load or the fleet's limits. **A slip within them is taken as entered, and so is a range of diameters that's too wide.** So grooves of 21 mm, typed for 2.1, still pass.
+
 | In the fleet's limits | Watch | Off the road |
 |-|-|-|
 | `steer`, `drive`, `trailing` | The shallowest groove is below `watch_tread_mm` | It's below `min_tread_mm`, or the tire is over `max_punctures` or `max_sections`, or is a retread where `allows_retreads` is false |
@@ -81,6 +83,8 @@ The proofs start from the measurements once they've been read, and don't cover t
 - The verdict is off the road exactly when one of the reasons for that above applies, and fit exactly when there is no reason for watch either. standards.stet states those rules.
 - Each fault is listed once, on the right wheels and with the right measurement, limit and pattern of wear, and nothing else is listed. That holds for the bus as it stands and after a plan. For a whole axle, the fault is that of the two tires that differ most. diagnosis.stet states those rules.
 - No bus passes, as it stands or after a plan, unless each tire is within the diameters that were given for its axle.
+- No verdict or plan rests on a tire that's beyond the bounds. They're checked whenever a tire is made or changed, and the proof is that no tire gets past that check.
+- No bus passes if a wheel's share of the load is above its tire's single rating, or above 10,000 kg.
 - A tire is only called worn in the center if a middle groove is shallower than both shoulders, on both shoulders if one is deeper than both, and on one shoulder if its shoulders differ.
 - A wheel is named by itself, with a fault that takes the bus off the road, exactly when it's empty or its tire can't run on that axle.
 - An inspection is refused exactly when a serial number appears twice, and the refusal names one that does.

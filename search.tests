@@ -59,7 +59,7 @@ test "the search agrees with the model under any tolerances" (
 
 test "the largest measurements don't overflow" {
   huge = Millimeters.units(Int.max_value())
-  front = samples.axle(:steer, [tire("A", [4], 0.01), tire("B", [huge], huge)])
-  inspection = Inspection([front], [tire("S", [0, huge], huge), tire("T", [huge], huge)])
+  front = samples.axle(:steer, [tire("A", [4], 0.01), tire("B", [30], huge)])
+  inspection = Inspection([front], [tire("S", [0, 30], huge), tire("T", [30], huge)])
   expect fewest_changes(inspection, limits, :fit, 2)?.size == 1
 }

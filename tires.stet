@@ -10,8 +10,14 @@ pub type Depth = Millimeters where it >= 0
 pub type Diameter = Millimeters where it > 0
 pub type Kilograms = Int where it > 0
 
+// Rating and Grooves have upper bounds that no bus tire is beyond, to catch a slip of the keyboard.
+// The types above have none, since they're also for diameters, axle loads and the fleet's limits.
+pub type Rating = Kilograms where it <= 10_000
+
 // The depth of each groove, in order from one shoulder to the other.
-pub type Grooves = List<Depth> where it.size > 0, "needs at least one groove"
+pub type Grooves = List<Depth>
+  where it.size > 0, "needs at least one groove",
+    it.all(groove => groove <= 30), "needs every groove to be at most 30 mm"
 
 // A plugged or patched hole in the tread, or a reinforced repair of the casing.
 pub type Repair = puncture | section
@@ -39,9 +45,11 @@ pub data Tire is Json {
   diameter_mm: Diameter,
   repairs: List<Repair>,
   is_retread: Bool,
-  single_rating_kg: Kilograms,
+  single_rating_kg: Rating,
   dual_rating_kg: Kilograms?,  // A tire that has none isn't made to run in a pair.
 }
+  where (dual_rating_kg else 0) <= single_rating_kg,
+    "dual_rating_kg must be at most single_rating_kg"
 
 // No verdict or plan can rest on a measurement that no bus tire could have, however the Tire was
 // made, and whether it's mounted or a spare.

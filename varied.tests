@@ -62,12 +62,14 @@ fn Source.tire(edit self, name: Str) -> Tire {
     repairs.push(if @rng.chance(0.7) { :puncture } else { :section })
   }
 
+  is_retread = @has_flaw(0.1)
+  single_rating_kg = @rating()
   Tire {
     ..samples.tire(name, grooves, diameter),
     repairs,
-    is_retread: @has_flaw(0.1),
-    single_rating_kg: @rating(),
-    dual_rating_kg: if @has_flaw(0.06) { none } else { @rating() },
+    is_retread,
+    single_rating_kg,
+    dual_rating_kg: if @has_flaw(0.06) { none } else { min(@rating(), single_rating_kg) },
   }
 }
 
@@ -134,8 +136,14 @@ fn tire_without(rule: Rule, tire: Tire) -> Tire {
     :sections => Tire { ..tire, repairs: tire.repairs.filter(repair => repair != :section) }
     :retreads => Tire { ..tire, is_retread: false }
     :single_rating => Tire { ..tire, single_rating_kg: 3500 }
-    :dual_rating => Tire { ..tire, dual_rating_kg: tire.dual_rating_kg.map(_ => 3500) }
-    :no_dual_rating => Tire { ..tire, dual_rating_kg: tire.dual_rating_kg else 3500 }
+    :dual_rating => Tire {
+      ..tire,
+      dual_rating_kg: tire.dual_rating_kg.map(_ => tire.single_rating_kg),
+    }
+    :no_dual_rating => Tire {
+      ..tire,
+      dual_rating_kg: tire.dual_rating_kg else tire.single_rating_kg,
+    }
     :diameter_range | :second_steering_axle | :trailing_axle => tire
   }
 }

@@ -204,3 +204,17 @@ test "a groove can't be deeper than 30 mm" with scenarios {
       == refusal(`bus: "spares[0].grooves_mm": ` + too_deep)
   })
 }
+
+test "the bounds don't apply to diameters, loads or the fleet's limits" with scenarios {
+  with_tool(() => {
+    expect Bus { spares: [tire("S1", diameter: 100_000)] }.judged() == fit
+    heavy = judge(bus_file.replace("12000", "120000"))
+    expect heavy.exit_code == 1 and heavy.stdout.contains("rated for 3250 kg, but carries 30000 kg")
+
+    for length in [`"watch_tread_mm": 5`, `"uneven_wear_mm": 2`, `"max": 3`, `"max": 13`] {
+      scenarios.write_file("limits", limits_file.replace(length, length + "00"))
+      result = Bus {}.judged()
+      expect result.exit_code == 0 and result.stderr == ""
+    }
+  })
+}
