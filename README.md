@@ -75,6 +75,8 @@ pub fn wheels_to_change(bus_json: Str, limits_json: Str) -> Int? {
 - `Tire.uneven_wear` tells wear in the center, on both shoulders, on one shoulder, or irregular.
 - `plans.Plan.new` checks changes of your own, and says why if it refuses them.
 
+`inspections.read` fails on wrong input, and says where it is. If you build a bus yourself, an `Axle` without its diameters doesn't compile, and making or changing a `Tire` so that it's beyond the bounds is a panic, as a groove below 0 mm is.
+
 ## What's proved, and what isn't
 The proofs start from the measurements once they've been read, and don't cover the words that an answer is put into. They're about calls that return: none says that the search ends, or that nothing panics.
 
@@ -102,7 +104,7 @@ If the search ever proposed changes that failed those checks, the program would 
 **Only tested:**
 - That a plan is found whenever there is one, that none is shorter, and that it leaves the bus fit if one as short does. The tests compare with trying every lineup, on 5,000 buses of up to 10 wheels, half through `advise` and half through the search alone. 3,000 of them have drawn limits, diameter ranges, repairs, weak or missing ratings, and axles of any role. They also compare 60 buses of 12 and 14 wheels, with up to 2 spares. Two of the search's steps, narrowing a branch and splitting one, are proved to lose no lineup whose tires match. How it's set up, its bounds and its choice of the cheapest lineup aren't proved.
 - The printed report. On 800 drawn buses, a test follows every word of the plan's steps, and expects the bus that was checked and the verdict after "Afterward". On 500, each fault has to get its line, with its wheels and serial numbers. The words for each fault are tested by example.
-- Reading the files, the spelling of serial numbers, and when the exit code is 2 or 3.
+- Reading the files, the words that refuse one, the spelling of serial numbers, and when the exit code is 2 or 3. That a tire within the bounds is accepted is tested on 450 tires at and around them.
 
 ## Speed
 The verdict comes at once. The search for a plan is exact, and has no time limit. Its time grows exponentially with the number of axles when few tires match, and is longest where there turns out to be no plan.

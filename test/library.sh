@@ -1,5 +1,5 @@
 #!/bin/sh
-# Adds the library to a new program, as a user would, and has that judge the example bus.
+# Adds the library to a new program, as a user would, and has that judge the example bus and its own.
 set -eu
 project=$(cd "$(dirname "$0")/.." && pwd)
 work=$(mktemp -d)
@@ -40,3 +40,58 @@ END
 
 stet run src/main.stet > out
 printf 'true\ntrue\nrefused\nAfterward: FIT\n' | diff - out
+
+# A program that builds its own bus gets no verdict or plan with a tire that a file couldn't give.
+cat > src/main.stet <<'END'
+import garage/tirefit
+import garage/tirefit/buses { Axle, DiameterRange }
+import garage/tirefit/fleet
+import garage/tirefit/inspections { Inspection }
+import garage/tirefit/tires { Depth, Millimeters, Serial, Tire }
+
+const limits_json: Str = embed "limits.json"
+
+fn main() {
+  [groove, single, dual, later_dual] = Env.args().filter_map(arg => arg.to_int()) else return
+  grooves_mm: List<Depth> = [9, Millimeters(groove)]
+  var spare = Tire {
+    serial: Serial.read("S1") else return,
+    grooves_mm,
+    diameter_mm: 1000,
+    repairs: [],
+    is_retread: false,
+    single_rating_kg: single,
+    dual_rating_kg: dual,
+  }
+
+  spare.dual_rating_kg = later_dual
+  front = Axle {
+    role: :steer,
+    wheels: :single,
+    load_kg: 6600,
+    diameter_mm: DiameterRange { min: 970, max: 1020 },
+    tires: [none, none],
+  }
+
+  answer = tirefit.advise(Inspection([front], [spare]), fleet.read(limits_json))
+  Console.print(answer.judgment.verdict.name)
+}
+END
+
+stet build src/main.stet --dev -o own
+test "$(./own 30 10000 10000 10000)" = off_the_road
+for slip in "-1 3550 3250 3250" "31 3550 3250 3250" "9 10001 3250 3250" "9 3550 3551 3250" "9 3550 3250 3551"; do
+  code=0
+  ./own $slip > out 2> err || code=$?
+  test "$code" = 101
+  test ! -s out
+  grep -q '^stopped: Where' err
+done
+
+# One that gives an axle no range doesn't compile.
+cp src/main.stet with_range
+for edit in '/DiameterRange { min/d' 's/DiameterRange { min.*}/none/'; do
+  sed "$edit" with_range > src/main.stet
+  if stet check src/main.stet > out 2>&1; then exit 1; fi
+  grep -qE 'error: (missing-field: This .Axle.|type-mismatch: Expected .DiameterRange.)' out
+done
