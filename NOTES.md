@@ -1,11 +1,5 @@
 # Notes
 
-## Open questions about the spec
-- **May the search for a plan give up?** We say no, so "No plan" always means that there is none, but a bus with 18 wheels can take minutes (README.md, Speed). The alternative is a limit on the search, after which the plan may not be the shortest, or the answer is "none found".
-- **Does a bus on watch "pass"?** We say yes: it may run, and needs another look soon. So a plan for a bus that's off the road may leave it on watch, and says so.
-- **What makes a plan "short"?** We count the wheel positions whose tire changes, since each is a wheel to take off. A swap counts as two, and a spare as one.
-- **Which units?** Millimeters, to two places, and whole kilograms.
-
 ## Rules that must always hold
 1. The shallowest groove decides whether a tire has enough tread. Deep grooves beside it never make up for it.
 2. A bus is off the road exactly when a wheel position is empty, or a tire, a pair or an axle breaks one of the fleet's limits for where it is.
@@ -20,8 +14,12 @@
 11. The command's verdict never waits for the search for a plan.
 12. No bus passes, as it stands or after a plan, unless each of its tires is within a diameter range that I gave for its axle.
 13. No verdict or plan rests on a tire whose single rating is above 10,000 kg, whose dual rating is above its single rating, or that has a groove deeper than 30 mm.
+14. The search for a plan never gives up, however long it takes, so "No plan" always means that there is none.
 
 ## Other rules that a user would notice
+- A bus on watch passes. So a plan for a bus that's off the road may leave it on watch, and says so.
+- A short plan is one that changes the fewest wheels. A swap counts as two, and a spare as one.
+- Lengths are in millimeters, to two places, and loads are in whole kilograms.
 - A measurement that's exactly at a limit is within it.
 - A bus that's off the road gets the shortest plan that passes, even if a longer one would leave it fit. If one that's just as short leaves it fit, that's chosen. Among plans that leave it on watch, the one that's offered may not leave the least to watch.
 - A bus on watch gets a plan only if that leaves it fit. A fit bus gets none.
