@@ -45,7 +45,7 @@ Start from the two files in examples/. Lengths are in millimeters, to at most tw
 | Its `repairs` | A `"puncture"` or a `"section"` for each repair |
 | Its `single_rating_kg`, `dual_rating_kg` | Its load ratings. Without a dual rating, it can't go on a dual axle. |
 
-A tire is wrong input, whether it's mounted or a spare, if its single rating is above 10,000 kg, its dual rating is above its single rating, or any groove is deeper than 30 mm. A value that's exactly at a bound is accepted. The bounds are fixed, and don't apply to diameters, an axle's load or the fleet's limits. **A slip within them is taken as entered, and so is a range of diameters that's too wide.** So grooves of 21 mm, typed for 2.1, still pass.
+A tire is wrong input, whether it's mounted or a spare, if its single rating is above 10,000 kg, its dual rating is above its single rating, or any groove is deeper than 30 mm. A value that's exactly at a bound is accepted. The bounds are fixed, and don't apply to diameters, an axle's load or the fleet's limits. **A slip within them is taken as entered, and so is a range of diameters that's too wide.** A groove of 21 mm, typed for 2.1, is believed.
 
 | In the fleet's limits | Watch | Off the road |
 |-|-|-|
