@@ -6,15 +6,20 @@
 3. A plan puts a tire on every wheel position.
 4. A plan uses each serial number at most once, and only tires that are on the bus or among the spares.
 5. A plan is offered only if the whole bus passes afterward.
-6. If swaps and spares can get a bus back on the road, I'm given a plan, and no other plan changes fewer wheels.
+6. If swaps and spares can get a bus back on the road, I'm given a plan, and no other plan changes fewer wheels. In a depot, that's with the spares that the other off-the-road buses' plans leave.
 7. I'm told of every fault, once, on the wheels that have it.
 8. A plan that I'm offered improves the verdict.
 9. Doing what the printed steps say gives the bus that was checked, and the verdict after "Afterward".
 10. Wear is only put down to inflation or alignment if the grooves show it.
-11. The command's verdict never waits for the search for a plan.
+11. The command's verdict never waits for the search for a plan. In a depot, no bus's does.
 12. No bus passes, as it stands or after a plan, unless each of its tires is within a diameter range that I gave for its axle.
 13. No verdict or plan rests on a tire whose single rating is above 10,000 kg, whose dual rating is above its single rating, or that has a groove deeper than 30 mm.
-14. The search for a plan never gives up, however long it takes, so "No plan" always means that there is none.
+14. The search for a plan never gives up, however long it takes, so "No plan" always means that there is none. That goes for sharing a rack too.
+15. In a depot, a plan uses only its own bus's tires and the rack. No serial number is in two buses' plans, and each plan leaves its bus passing, whichever of the others are done.
+16. No bus is left off the road if it could pass along with all the earlier-listed buses that get back on it. No bus loses its plan to a later one.
+17. A bus on watch only gets spares that the off-the-road buses, and the earlier buses on watch, have left. No other plan changes for its sake.
+18. A depot gets no verdict if it repeats a name, or has a serial number twice anywhere.
+19. The same input always gives the same report.
 
 ## Other rules that a user would notice
 - A bus on watch passes. So a plan for a bus that's off the road may leave it on watch, and says so.
@@ -28,6 +33,8 @@
 - Tires are treated as interchangeable apart from their measurements. Rims, direction of rotation, pressure and age aren't considered, and diameters aren't compared between axles.
 - In naming a pattern of wear, a groove counts as worn if it's nearer to the shallowest than to the deepest. Wear in the center needs a worn middle groove, and wear on both shoulders one that isn't worn, or else it's irregular. Of an even number of grooves, either middle one will do.
 - For diameter and for tread, a whole axle reports only the two tires that differ most, and in a tie, the leftmost two.
-- Serial numbers are visible ASCII. Case and spaces are ignored, and they're printed in capitals without spaces.
+- Serial numbers and buses' names are visible ASCII. Case and spaces are ignored, and they're printed in capitals without spaces. A name may be the same as a serial number.
+- A depot's refusal gives a place by its path in the file, which counts from 0, as in `buses[1].axles[0]`. For a repeat it gives both places.
+- Where a rack can be shared in several ways, the one that's offered may not change the fewest wheels in all, or leave the most spares for the buses on watch.
 - Input gets no verdict if it repeats a serial number or a field, has an unknown field, leaves out a field that isn't optional, or has a length that needs more than two places. Nothing is rounded or assumed.
 - The library's `checks` only look at measurements. It's making an `Inspection` that refuses a repeated serial number.
