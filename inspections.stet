@@ -49,8 +49,8 @@ pub fn read(source: [u8]) -> Inspection fails json.Error | RepeatedSerial {
 
 // Says what to enter for an axle that has no diameters, since a tire's field of the same name is
 // just a number.
-fn explained(take problem: json.Error) -> json.Error {
-  if problem.path.split('.').list() is [owner, "diameter_mm"]
+internal fn explained(take problem: json.Error) -> json.Error {
+  if problem.path.split('.').list() is [.., owner, "diameter_mm"]
       and owner.starts_with("axles[")
       and "{problem.reason}" is "is needed" | "is null" {
     problem.reason = "needs the min and max diameter of the tires that the axle takes"

@@ -1,5 +1,6 @@
 // Sound equipment, for tests to start from.
-import ./buses { Axle, DiameterRange, Wheels }
+import ./buses { Axle, Axles, DiameterRange, Wheels }
+import ./depots { Bus, Name }
 import ./fleet { Limits, Matching, Role, TireLimits, Tolerance }
 import ./tires { Diameter, Grooves, Millimeters, Serial, Tire }
 
@@ -52,4 +53,8 @@ pub const any_diameter = DiameterRange { min: 0.01, max: Millimeters.units(Int.m
 pub fn axle(role: Role, tires: [Tire?]) -> Axle {
   wheels: Wheels = if tires.size == 2 { :single } else { :dual }
   Axle { role, wheels, load_kg: 3000 * tires.size, diameter_mm: any_diameter, tires: copy tires }
+}
+
+pub fn bus(name: Str, axles: Axles) -> Bus {
+  Bus { name: Name.read(name) else panic("that's a name"), axles }
 }
