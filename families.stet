@@ -27,8 +27,8 @@ pub fn Family.join(self, other: Family) -> Family { @join_as(other, item => item
 // Joins the families, and then renames each item, or drops it from its sets if it gets no name. The
 // names have to be in the same order as the items.
 pub fn Family.join_as(self, other: Family, name_of: fn(Item) -> Item?) -> Family {
-  last_item = (@nodes[2..] + other.nodes[2..]).map(node => node.item).max() else 0
-  names = List.filled_by(Int(last_item) + 1, item => name_of(Item(item)))
+  item_count = (@nodes[2..] + other.nodes[2..]).map(node => Int(node.item) + 1).max() else 0
+  names = List.filled_by(item_count, item => name_of(Item(item)))
   var builder = Builder()
   a = builder.add(self)
   b = builder.add(other)

@@ -1,0 +1,93 @@
+// Works out every set of spares that's just enough for a bus to pass. With that, a rack can be
+// shared without looking at a wheel again.
+import ./buses { Axle, Axles }
+import ./checks
+import ./faults { Standard }
+import ./families { Builder, Family, Item, Part, complete, impossible }
+import ./fleet { Limits, Neighbors }
+import ./inspections
+import ./tires { Measure, Tire }
+
+// Tires that could share an axle are close together in this order, which keeps the diagrams small.
+pub fn in_order(tires: [Tire]) -> List<Tire> {
+  tires.sorted_by(tire => (tire.tread(), tire.diameter_mm))
+}
+
+// Returns the sets as indexes into `rack`, which has to come from `in_order`.
+pub fn spare_sets(axles: Axles, rack: [Tire], limits: Limits) -> Family {
+  stock = in_order(rack + inspections.mounted_tires(axles))
+
+  // Axles only affect each other by the tires that they use up. The first one has the fewest ways
+  // to be filled, so it's kept for the slow join, in which the bus's own tires are dropped.
+  var rear = Builder().finish(complete)
+  for axle in axles[1..] { rear = rear.join(tire_sets(axle, stock, limits)) }
+
+  front = tire_sets(axles[0], stock, limits)
+  front.join_as(rear, item => rack.find(stock[item]).map(index => Item(index))).minimal()
+}
+
+// The tires that could each run on an axle. Tires that match the same others are of one kind, so a
+// rack of hundreds that are alike takes little work.
+type Filling {
+  wheel_count: Size,
+  items: List<Item>,
+  kinds: List<Size>,  // for each tire, the first one of its kind
+  matches: List<Matches>,
+  builder: Builder = Builder(),
+  known: Map<(List<Size>, Size), Part> = Map(),
+}
+
+// Whether a tire matches each of the others, on the axle and beside it.
+type Matches { on_axle: List<Bool>, in_pair: List<Bool> }
+
+// Returns the sets of tires that would fill an axle so that it passes.
+fn tire_sets(axle: Axle, stock: [Tire], limits: Limits) -> Family {
+  var items = List<Item>()
+  for item, tire in stock {
+    if Standard.passes.allows_all(checks.check_tire(tire, axle, limits)) { items.push(Item(item)) }
+  }
+
+  tires = items.map(item => stock[item])
+  matches = tires.map(tire => Matches {
+    on_axle: tires.map(other => do_match(tire, other, :axle, limits)),
+    in_pair: tires.map(other => do_match(tire, other, :pair, limits)),
+  })
+
+  var kinds = List<Size>(), firsts = Map<Matches, Size>()
+  for index, own in matches { kinds.push(firsts.get_or_insert(own, index)) }
+
+  var filling = Filling { wheel_count: axle.tires.size, items, kinds, matches }
+  root = filling.completions([], 0)
+  filling.builder.finish(root)
+}
+
+fn do_match(a: Tire, b: Tire, among: Neighbors, limits: Limits) -> Bool {
+  Measure.all.all(measure => a.gap_to(b, measure) <= limits.tolerance(among, measure).max)
+}
+
+// Returns the ways to fill the axle with the kinds that are `chosen`, and tires from `next` on.
+// allow(may-not-terminate): each call is for a later tire.
+fn Filling.completions(edit self, chosen: [Size], next: Size) -> Part {
+  if chosen.size == @wheel_count {
+    return if @can_pair_up(chosen) { complete } else { impossible }
+  }
+
+  if next == @items.size { return impossible }
+  if not chosen.all(kind => @matches[kind].on_axle[next]) { return @completions(chosen, next + 1) }
+  state = (copy chosen, next)
+  if @known.get(state) is some(part) { return part }
+
+  skipped = @completions(chosen, next + 1)
+  taken = @completions((chosen + [@kinds[next]]).sorted(), next + 1)
+  part = @builder.node(@items[next], skipped, taken)
+  @known[state] = part
+  part
+}
+
+// A single axle has no pairs, and four tires can be paired in three ways.
+fn Filling.can_pair_up(self, kinds: [Size]) -> Bool {
+  [a, b, c, d] = kinds else return true
+  [(b, c, d), (c, b, d), (d, b, c)].any(((beside_a, third, fourth)) => {
+    @matches[a].in_pair[beside_a] and @matches[third].in_pair[fourth]
+  })
+}

@@ -1,0 +1,49 @@
+import ./inspections { Inspection }
+import ./masks { Mask }
+import ./model
+import ./samples { axle, limits, tire }
+import ./varied
+
+fn spares_in(set: Mask, rack: [Tire]) -> List<Tire> {
+  List.filled_by(rack.size, i => i).filter(i => (set & (1 << i)) != 0).map(i => rack[i])
+}
+
+test "the sets are the smallest with which trying every lineup gets a bus to pass" {
+  set_time_limit(120s)
+  var sizes_seen = Set<Int>()
+  for seed in 0..500 {
+    (inspection, fleet_limits) = varied.bus(seed)
+
+    // Every other bus has lost its front tires, so that some need several spares.
+    var axles = copy inspection.axles
+    if seed % 2 == 1 { axles[0].tires = axles[0].tires.map(_ => none) }
+
+    rack = in_order(inspection.spares)
+    enough = List.filled_by(1 << rack.size, set => set).filter(set => {
+      alone = Inspection(axles, spares_in(set, rack))
+      model.fewest_changes(alone, fleet_limits, :passes) is not none
+    })
+
+    found = masks.sets_of(spare_sets(axles, rack, fleet_limits))
+    expect found == masks.smallest(enough)
+    sizes_seen.extend(found.map(set => spares_in(set, rack).size))
+  }
+
+  expect sizes_seen.has_all(Set.of([0, 1, 2, 3, 4]))
+}
+
+test "a bus takes one spare that matches the tire that it has, or two that match each other" {
+  rack = [tire("S0", [6]), tire("S1", [12]), tire("S2", [13]), tire("S3", [20])]
+  sets = spare_sets([axle(:steer, [none, tire("A", [5])])], rack, limits)
+  expect masks.sets_of(sets) == [masks.mask_of([0]), masks.mask_of([1, 2])]
+}
+
+test "a bare bus can take any of 300 spares that are nearly alike" {
+  rack = List.filled_by(300, i => tire("S{i}", [9], 1000 + tires.Millimeters.units(i)))
+  bare = [axle(:steer, [none, none]), axle(:drive, [none, none, none, none])]
+  expect spare_sets(bare, rack, limits).nodes.size == 2 + 6 * 295
+}
+
+test "a bus with no tires and no rack has no way to pass" {
+  expect masks.sets_of(spare_sets([axle(:steer, [none, none])], [], limits)).is_empty()
+}
