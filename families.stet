@@ -48,6 +48,17 @@ pub fn Family.minimal(self) -> Family {
   builder.finish(parts[@root])
 }
 
+// Returns the sets that have no items but these.
+pub fn Family.within(self, items: Set<Item>) -> Family {
+  var builder = Builder(), parts: List<Part> = [impossible, complete]
+  for node in @nodes[2..] {
+    taken = if items.has(node.item) { parts[node.taken] } else { impossible }
+    parts.push(builder.node(node.item, parts[node.skipped], taken))
+  }
+
+  builder.finish(parts[@root])
+}
+
 // The nodes of some diagrams, and what each operation has already returned for two parts.
 pub type Builder {
   nodes: Set<Node>,

@@ -1,0 +1,57 @@
+import random { Rng }
+import ./masks { Mask, family_of, mask_of }
+
+fn first_items(count: Size) -> List<Item> { List.filled_by(count, item => Item(item)) }
+
+// Draws up to 8 sets, each of up to 4 of 14 items.
+fn drawn_sets(edit rng: Rng) -> List<Mask> {
+  var sets = List<Mask>()
+  for _ in 0..rng.between(1, 8) {
+    var set = 0
+    for _ in 0..rng.between(2, 4) { set |= 1 << rng.below(14) }
+    sets.push(set)
+  }
+
+  sets
+}
+
+test "sets are found exactly when trying every choice finds some" {
+  set_time_limit(120s)
+  var rng = random.new(1), found_count = 0
+  for _ in 0..1500 {
+    var choices = List<List<Mask>>()
+    for _ in 0..rng.below(7) { choices.push(drawn_sets(edit rng)) }
+    items = first_items(14).filter(_ => rng.chance(0.95))
+
+    var unions = Set<Mask>.of([mask_of(first_items(14)) - mask_of(items)])
+    for sets in choices { unions = Set.of(masks.disjoint_unions(unions.keys(), sets)) }
+
+    found = disjoint_sets(choices.map(sets => family_of(sets)), items)
+    expect (found is none) == unions.is_empty()
+
+    sets = found else continue
+    found_count += 1
+    expect sets.size == choices.size
+    for at, set in sets { expect choices[at].has(mask_of(set)) }
+    used = sets.flat_map(set => set)
+    expect Set.of(used).size == used.size and used.all(item => items.has(item))
+  }
+
+  expect 500 < found_count < 1200
+}
+
+// Returns every set of `count` of the items.
+fn any_of(count: Size, items: [Item]) -> Family {
+  any_one = family_of(items.map(item => mask_of([item])))
+  var family = family_of([0])
+  for _ in 0..count { family = family.join(any_one) }
+  family
+}
+
+test "a shortage is seen without trying each way to be short" {
+  items = first_items(40)
+  plenty = List.filled(5, any_of(3, items))
+  short = List.filled(12, any_of(2, items[15..]))
+  expect disjoint_sets(plenty + short, items) is not none
+  expect disjoint_sets(plenty[1..] + short + short[..1], items) is none
+}
