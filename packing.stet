@@ -3,18 +3,46 @@
 // The search hands out the items in order. Before each, it puts a price on those that are left, and
 // raises the prices of those in demand. If the families' cheapest sets cost more than all the items
 // do, there's a shortage. That's so for any prices, which therefore only decide how soon it's seen.
+//
+// Prices can't see an odd item being left over, as where three families each need two of a kind
+// from two batches of three. Joining the families does, and is quick where items come in batches,
+// but far too slow where no two are alike. So the small families are joined before the search.
 import ./families { Family, Item, Part, complete, impossible }
 
 type Price = Int
 
-// These only affect the speed. The prices are revised more often at first than after each choice.
+// These only affect the speed. Two families are joined if their nodes make at most so many pairs,
+// and the prices get more rounds at first than after each choice.
+const usual_max_pairs = 300_000
 const first_rounds = 100
 const later_rounds = 10
 const highest_price: Price = 1 << 24
 const lowest_price: Price = 1 << 8
 
 // Returns a set of the items for each family, or none if there's no way to choose them.
-pub fn disjoint_sets(families: [Family], items: [Item]) -> List<List<Item>>? {
+// allow(may-not-terminate): each call has one family fewer.
+pub fn disjoint_sets(
+  families: [Family],
+  items: [Item],
+  max_pairs: Size = usual_max_pairs,
+) -> List<List<Item>>? {
+  if families.size <= 2 { return search(families, items) }
+
+  order = List.filled_by(families.size, at => at).sorted_by(at => families[at].nodes.size)
+  (a, b) = (families[order[0]], families[order[1]])
+  if a.nodes.size * b.nodes.size > max_pairs { return search(families, items) }
+
+  // The two smallest take one set between them, which is then divided.
+  fewer = [a.join(b).minimal()] + order[2..].map(at => families[at])
+  found = try disjoint_sets(fewer, items, max_pairs)
+  halves = search([a, b], found[0]) else panic("a join's set is made of one from each family")
+
+  var sets = List.filled(families.size, List<Item>())
+  for rank, set in halves + found[1..] { sets[order[rank]] = set }
+  sets
+}
+
+fn search(families: [Family], items: [Item]) -> List<List<Item>>? {
   buyers = families.map(family => Buyer(family.within(Set.of(items))))
   roots = buyers.map(buyer => buyer.family.root)
   var market = Market { buyers }

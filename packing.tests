@@ -17,6 +17,9 @@ fn drawn_sets(edit rng: Rng) -> List<Mask> {
 
 test "sets are found exactly when trying every choice finds some" {
   set_time_limit(120s)
+
+  // None of the families is joined, or some are, or all.
+  max_pairs = each(0, 200, usual_max_pairs)
   var rng = random.new(1), found_count = 0
   for _ in 0..1500 {
     var choices = List<List<Mask>>()
@@ -26,7 +29,7 @@ test "sets are found exactly when trying every choice finds some" {
     var unions = Set<Mask>.of([mask_of(first_items(14)) - mask_of(items)])
     for sets in choices { unions = Set.of(masks.disjoint_unions(unions.keys(), sets)) }
 
-    found = disjoint_sets(choices.map(sets => family_of(sets)), items)
+    found = disjoint_sets(choices.map(sets => family_of(sets)), items, max_pairs)
     expect (found is none) == unions.is_empty()
 
     sets = found else continue
@@ -52,6 +55,14 @@ test "a shortage is seen without trying each way to be short" {
   items = first_items(40)
   plenty = List.filled(5, any_of(3, items))
   short = List.filled(12, any_of(2, items[15..]))
-  expect disjoint_sets(plenty + short, items) is not none
-  expect disjoint_sets(plenty[1..] + short + short[..1], items) is none
+  expect disjoint_sets(plenty + short, items, max_pairs: 0) is not none
+  expect disjoint_sets(plenty[1..] + short + short[..1], items, max_pairs: 0) is none
+}
+
+test "odd items are seen to be left over, without trying each way to pair the rest" {
+  items = first_items(30)
+  batches = List.filled_by(6, batch => items[5 * batch..5 * batch + 5])
+  two_of_a_kind = family_of(batches.flat_map(batch => masks.sets_of(any_of(2, batch))))
+  expect disjoint_sets(List.filled(12, two_of_a_kind), items) is not none
+  expect disjoint_sets(List.filled(13, two_of_a_kind), items) is none
 }
