@@ -10,7 +10,7 @@ import graph
 import ./buses { Axle, Position }
 import ./checks
 import ./diagnosis
-import ./faults { Standard }
+import ./faults { Standard, Verdict }
 import ./fleet { Limits, Neighbors }
 import ./inspections { Inspection }
 import ./plans { Change }
@@ -36,6 +36,23 @@ type Search {
   slots: List<Slot>,
   links: List<Link>,
   floors: List<Size>,  // for each axle, a number of changes that it can't do without
+}
+
+// Returns the changes to offer for a bus with this verdict, or none if nothing would improve it.
+pub fn propose(inspection: Inspection, limits: Limits, verdict: Verdict) -> List<Change>? {
+  // So a fit bus gets no plan without ever reaching the checks in `advise`, which would panic.
+  claim if verdict == :fit { result is none }
+
+  every_wheel = inspection.axles.sum(axle => axle.tires.size)
+  match verdict {
+    :fit => none
+    :watch => fewest_changes(inspection, limits, :fit, every_wheel)
+    :off_the_road => {
+      // Getting back on the road comes first, but the same amount of work may leave the bus fit.
+      passing = try fewest_changes(inspection, limits, :passes, every_wheel)
+      fewest_changes(inspection, limits, :fit, passing.size) else passing
+    }
+  }
 }
 
 // Returns none only if there's no way to do it in `max_changes` changes.

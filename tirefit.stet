@@ -35,25 +35,9 @@ pub fn advise(inspection: Inspection, limits: Limits) -> Advice {
   }
 
   judgment = checks.check_bus(inspection.axles, limits)
-  changes = propose(inspection, limits, judgment.verdict)
+  changes = search.propose(inspection, limits, judgment.verdict)
     else return Advice { judgment, plan: none }
   plan = Plan(inspection, limits, changes) catch _ { panic("the search's changes fail the check") }
   if plan.judgment.verdict == judgment.verdict { panic("the search's changes don't help") }
   Advice { judgment, plan }
-}
-
-fn propose(inspection: Inspection, limits: Limits, verdict: Verdict) -> List<Change>? {
-  // So a fit bus gets no plan without ever reaching the checks in `advise`, which would panic.
-  claim if verdict == :fit { result is none }
-
-  every_wheel = inspection.axles.sum(axle => axle.tires.size)
-  match verdict {
-    :fit => none
-    :watch => search.fewest_changes(inspection, limits, :fit, every_wheel)
-    :off_the_road => {
-      // Getting back on the road comes first, but the same amount of work may leave the bus fit.
-      passing = try search.fewest_changes(inspection, limits, :passes, every_wheel)
-      search.fewest_changes(inspection, limits, :fit, passing.size) else passing
-    }
-  }
 }
