@@ -1,14 +1,17 @@
-// The library's main call, which judges a bus and looks for a plan that improves its verdict.
+// The library's main calls, which judge a bus or a depot, and look for plans that improve verdicts.
 
 pub module
 
 import ./checks { Judgment }
+import ./depot_plans { DepotPlan }
+import ./depots { Depot, Name }
 import ./diagnosis
 import ./faults { Verdict }
 import ./fleet { Limits }
 import ./inspections { Inspection }
 import ./plans { Change, Plan }
 import ./search
+import ./sharing
 import ./standards
 
 // `plan` is none if the bus is fit, or if no swaps and spares would improve its verdict.
@@ -40,4 +43,48 @@ pub fn advise(inspection: Inspection, limits: Limits) -> Advice {
   plan = Plan(inspection, limits, changes) catch _ { panic("the search's changes fail the check") }
   if plan.judgment.verdict == judgment.verdict { panic("the search's changes don't help") }
   Advice { judgment, plan }
+}
+
+pub data DepotAdvice {
+  judgments: List<Judgment>,  // for each bus, as it stands
+  plan: DepotPlan,
+  short_of_spares: List<Name>,  // the buses that only have no plan because others get the spares
+}
+
+// Shares the rack among the buses that are off the road, in the depot's order, and then among those
+// on watch.
+pub fn advise_depot(depot: Depot, limits: Limits) -> DepotAdvice {
+  // What's claimed of every DepotPlan is then true of this depot, under these limits.
+  claim result.plan.depot == depot and result.plan.limits == limits
+
+  claim result.judgments.size == depot.buses.size
+  claim every index, bus in depot.buses {
+    result.judgments[index] == checks.check_bus(bus.axles, limits)
+  }
+
+  // Nobody is told to work on a fit bus, or to do work that leaves a verdict as it was.
+  claim every index, planned in result.plan.plans {
+    if planned is some(plan) {
+      match result.judgments[index].verdict {
+        :fit => false
+        :watch => plan.judgment.verdict == :fit
+        :off_the_road => plan.judgment.verdict != :off_the_road
+      }
+    }
+  }
+
+  judgments = depot.buses.map(bus => checks.check_bus(bus.axles, limits))
+  proposal = sharing.propose(depot, limits)
+  plan = DepotPlan(depot, limits, proposal.changes) catch _ {
+    panic("the shared changes fail the check")
+  }
+
+  for index, planned in plan.plans {
+    before = judgments[index].verdict
+    if planned is some(own) and (before == :fit or own.judgment.verdict == before) {
+      panic("the shared changes don't help")
+    }
+  }
+
+  DepotAdvice { judgments, plan, short_of_spares: proposal.short_of_spares }
 }

@@ -1,6 +1,7 @@
 // Draws buses and limits in which any of the rules may be the one that decides.
 import random { Rng }
 import ./buses { Axle, DiameterRange }
+import ./depots { Bus, Depot }
 import ./fleet { Limits, Matching, Role, TireLimits, Tolerance }
 import ./inspections { Inspection }
 import ./model
@@ -73,10 +74,10 @@ fn Source.tire(edit self, name: Str) -> Tire {
   }
 }
 
-fn Source.axle(edit self, index: Size, wheel_count: Size) -> Axle {
+fn Source.axle(edit self, index: Size, wheel_count: Size, prefix: Str = "T") -> Axle {
   var tires = List<Tire?>()
   for wheel in 0..wheel_count {
-    tires.push(if @has_flaw(0.04) { none } else { @tire("T{index}{wheel}") })
+    tires.push(if @has_flaw(0.04) { none } else { @tire("{prefix}{index}{wheel}") })
   }
 
   role: Role = if index == 0 { :steer } else { Role.all[@rng.below(3)] }
@@ -116,6 +117,33 @@ fn drawn_bus(take rng: Rng, layouts: [List<Size>], max_spares: Size) -> (Inspect
   for index, wheel_count in layout { axles.push(source.axle(index, wheel_count)) }
   for index in 0..spare_count { spares.push(source.tire("S{index}")) }
   (Inspection(axles, spares), source.limits())
+}
+
+const short: List<List<Size>> = [[2], [2], [4], [2, 2], [2, 2], [2, 4], [2, 2, 2]]
+
+// Makes a depot with 2 to 6 short buses and up to 7 spares, of which some may be alike.
+pub fn depot(seed: Int) -> (Depot, Limits) {
+  var source = Source { rng: random.new(seed), step: 1, is_well_kept: false }
+  var buses = List<Bus>(), spares = List<Tire>()
+  for bus in 0..source.rng.between(2, 6) {
+    source.is_well_kept = source.rng.chance(0.7)
+    var axles = List<Axle>()
+    for index, wheel_count in short[source.rng.below(short.size)] {
+      axles.push(source.axle(index, wheel_count, "B{bus}-"))
+    }
+
+    if source.rng.chance(0.6) { axles[source.rng.below(axles.size)].tires[0] = none }
+    buses.push(samples.bus("B{bus}", axles))
+  }
+
+  source.is_well_kept = false
+  for index in 0..source.rng.below(8) {
+    drawn = source.tire("S{index}")
+    is_twin = index > 0 and source.rng.chance(0.2)
+    spares.push(if is_twin { Tire { ..spares[index - 1], serial: drawn.serial } } else { drawn })
+  }
+
+  (Depot(buses, spares), source.limits())
 }
 
 // The rules that `without` can take out of play.

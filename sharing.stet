@@ -1,0 +1,156 @@
+// Shares a depot's rack among its buses. It only proposes, and depot_plans.stet decides.
+import ./checks
+import ./depots { Depot, Name }
+import ./families { Family, Item }
+import ./faults { Verdict }
+import ./fleet { Limits }
+import ./inspections { Inspection }
+import ./needs
+import ./packing
+import ./plans { Change, Plan }
+import ./search
+import ./tires { Serial, Tire }
+
+// `short_of_spares` has the buses with no changes that the whole rack would have given some.
+pub data Proposal { changes: List<List<Change>?>, short_of_spares: List<Name> }
+
+// An index into the depot's buses.
+type BusIndex = Size
+
+type Plans = Map<BusIndex, Plan>
+
+type Sharing {
+  depot: Depot,
+  limits: Limits,
+  verdicts: List<Verdict>,
+  rack: List<Tire>,                           // in the order that `spare_sets` needs
+  spare_sets: Map<BusIndex, Family> = Map(),  // for the buses that have had to compete so far
+}
+
+pub fn propose(depot: Depot, limits: Limits) -> Proposal {
+  claim result.changes.size == depot.buses.size
+
+  verdicts = depot.buses.map(bus => checks.check_bus(bus.axles, limits).verdict)
+  var sharing = Sharing { depot, limits, verdicts, rack: needs.in_order(depot.spares) }
+  var plans = Plans(), is_short = List.filled(verdicts.size, false)
+  for bus, verdict in verdicts {
+    if verdict != :off_the_road or sharing.plan_from_rest(edit plans, bus) { continue }
+    first_choice = sharing.plan_with(bus, depot.spares) else continue
+    if sharing.make_room(plans, bus, first_choice) is some(rearranged) {
+      plans = rearranged
+    } else {
+      is_short[bus] = true
+    }
+  }
+
+  sharing.improve(edit plans)
+
+  for bus, verdict in verdicts {
+    if verdict != :watch or sharing.plan_from_rest(edit plans, bus) { continue }
+    is_short[bus] = sharing.plan_with(bus, depot.spares) is not none
+  }
+
+  var short_of_spares = List<Name>()
+  for index, bus in depot.buses {
+    if is_short[index] { short_of_spares.push(bus.name) }
+  }
+
+  changes = List.filled_by(depot.buses.size, bus => plans.get(bus).map(plan => copy plan.changes))
+  Proposal { changes, short_of_spares }
+}
+
+// Returns the plan that a bus would get by itself, if it had just these spares.
+fn Sharing.plan_with(self, bus: BusIndex, spares: [Tire]) -> Plan? {
+  inspection = Inspection(@depot.buses[bus].axles, copy spares) catch _ {
+    panic("a depot repeats no serial number")
+  }
+
+  changes = try search.propose(inspection, @limits, @verdicts[bus])
+  Plan(inspection, @limits, changes) catch _ { panic("the search's changes fail the check") }
+}
+
+fn serials_in(plan: Plan) -> List<Serial> { plan.changes.map(change => change.tire.serial) }
+
+fn used_by_others(plans: Plans, bus: BusIndex) -> Set<Serial> {
+  var used = Set<Serial>()
+  for other, plan in plans {
+    if other != bus { used.extend(serials_in(plan)) }
+  }
+
+  used
+}
+
+// Plans a bus with the spares that the others leave. Returns whether that gave it a plan, or one
+// that's better than it had.
+fn Sharing.plan_from_rest(self, edit plans: Plans, bus: BusIndex) -> Bool {
+  used = used_by_others(plans, bus)
+  plan =
+    @plan_with(bus, @depot.spares.filter(spare => not used.has(spare.serial))) else return false
+  if plans.get(bus) is some(current) and rank(current) <= rank(plan) { return false }
+  plans[bus] = plan
+  true
+}
+
+// A lower rank is better.
+fn rank(plan: Plan) -> (Size, Bool) { (plan.changes.size, plan.judgment.verdict != :fit) }
+
+// Returns plans for the newcomer and every bus that has one, or none if they can't all pass.
+//
+// The newcomer takes its first choice, and the buses that lose a spare to it look among the rest.
+// Any that can't manage become its rivals, and it's tried again with the rack shared exactly among
+// those. If they can't all pass with the whole rack, neither can all the buses. So a bus that can
+// make do stays out of the slow search.
+fn Sharing.make_room(edit self, plans: Plans, newcomer: BusIndex, first_choice: Plan) -> Plans? {
+  var rivals = Plans.of_pairs([(newcomer, first_choice)])
+  loop {
+    taken = Set.of(rivals.values().flat_map(plan => serials_in(plan)))
+    var trial = copy rivals, displaced = List<BusIndex>()
+    for bus, plan in plans {
+      if rivals.has(bus) { continue }
+      if serials_in(plan).any(serial => taken.has(serial)) {
+        displaced.push(bus)
+      } else {
+        trial[bus] = plan
+      }
+    }
+
+    var stuck = List<BusIndex>()
+    for bus in displaced {
+      if not @plan_from_rest(edit trial, bus) { stuck.push(bus) }
+    }
+
+    if stuck.is_empty() { return trial }
+    rivals = try @share_exactly(rivals.keys() + stuck)
+  }
+}
+
+// Returns a plan for each of the buses, or none if no way to share the rack lets them all pass.
+fn Sharing.share_exactly(edit self, buses: [BusIndex]) -> Plans? {
+  for bus in buses {
+    if not @spare_sets.has(bus) {
+      @spare_sets[bus] = needs.spare_sets(@depot.buses[bus].axles, @rack, @limits)
+    }
+  }
+
+  every_spare = List.filled_by(@rack.size, item => Item(item))
+  var plans = Plans()
+  for at, share in try packing.disjoint_sets(buses.map(bus => @spare_sets[bus]), every_spare) {
+    plans[buses[at]] = @plan_with(buses[at], share.map(item => @rack[item]))
+      else panic("each of a bus's sets is enough for it")
+  }
+
+  plans
+}
+
+// Gives each bus the best plan for the spares that the others leave. A better plan may free a spare
+// for another, so this goes on until none gets better.
+fn Sharing.improve(self, edit plans: Plans) {
+  loop {
+    var has_improved = false
+    for bus in plans.keys().sorted() {
+      if @plan_from_rest(edit plans, bus) { has_improved = true }
+    }
+
+    if not has_improved { return }
+  }
+}
