@@ -3,6 +3,7 @@
 pub module
 
 import ./buses { Axle, Axles }
+import ./depots { Depot }
 import ./diagnosis { once_if }
 import ./faults { Fault, Finding, Mismatch, Standard, Verdict }
 import ./fleet { Limits, Neighbors, TireLimits }
@@ -49,6 +50,11 @@ pub fn check_bus(axles: Axles, limits: Limits) -> Judgment {
   }
 
   Judgment { verdict, findings }
+}
+
+// Returns a judgment for each bus, in the depot's order.
+pub fn check_depot(depot: Depot, limits: Limits) -> List<Judgment> {
+  depot.buses.map(bus => check_bus(bus.axles, limits))
 }
 
 // Returns what's wrong with an axle's tires, one by one, in pairs and all together.

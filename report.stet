@@ -5,9 +5,10 @@ pub module
 import unicode
 import ./buses { Axle, Position }
 import ./checks { Judgment }
+import ./depots { Depot }
 import ./faults { Fault, Mismatch, Verdict }
 import ./plans { Change, Plan }
-import ./tirefit { Advice }
+import ./tirefit { Advice, DepotAdvice }
 import ./tires { Millimeters, Wear }
 
 // Returns the whole report. `axles` are those that the advice is about.
@@ -23,6 +24,46 @@ pub fn outlook_text(advice: Advice) -> Text {
     :watch => "\nNo plan: the bus may run, but no swaps or spares would make it fit.\n"
     :off_the_road => "\nNo plan: no swaps or spares would get the whole bus to pass.\n"
   }
+}
+
+// Returns the whole report for a depot.
+pub fn depot_advice_text(advice: DepotAdvice) -> Text {
+  depot_judgment_text(advice.plan.depot, advice.judgments) + depot_outlook_text(advice)
+}
+
+// Returns each bus's name, verdict and faults. `judgments` has one for each bus.
+pub fn depot_judgment_text(depot: Depot, judgments: [Judgment]) -> Text {
+  require judgments.size == depot.buses.size
+
+  var text = ""
+  for index, bus in depot.buses {
+    text.add("Bus {bus.name}: {judgment_text(bus.axles, judgments[index])}")
+  }
+
+  text
+}
+
+// Returns what follows the judgments in a depot's report: the plans, and then the totals.
+pub fn depot_outlook_text(advice: DepotAdvice) -> Text {
+  buses = advice.plan.depot.buses
+  var text = ""
+  for index, bus in buses {
+    judgment = advice.judgments[index]
+    if judgment.verdict is :fit { continue }
+    text.add("\nBus {bus.name}:")
+    text.add(
+      if advice.short_of_spares.has(bus.name) {
+        "\nNo plan: the spares that it needs go to other buses.\n"
+      } else {
+        outlook_text(Advice { judgment, plan: advice.plan.plans[index] })
+      }
+    )
+  }
+
+  left = advice.plan.spares_left().map(spare => "{spare.serial}")
+  text.add("\nBuses that may run afterward: {advice.plan.running_count()} of {buses.size}\n")
+  text.add("Spares left: {if left.is_empty() { "none" } else { left.join(", ") }}\n")
+  text
 }
 
 // Returns the steps, and the judgment of the bus once they're all done.

@@ -30,7 +30,7 @@ type Sharing {
 pub fn propose(depot: Depot, limits: Limits) -> Proposal {
   claim result.changes.size == depot.buses.size
 
-  verdicts = depot.buses.map(bus => checks.check_bus(bus.axles, limits).verdict)
+  verdicts = checks.check_depot(depot, limits).map(judgment => judgment.verdict)
   var sharing = Sharing { depot, limits, verdicts, rack: needs.in_order(depot.spares) }
   var plans = Plans(), is_short = List.filled(verdicts.size, false)
   for bus, verdict in verdicts {

@@ -73,7 +73,7 @@ pub fn advise_depot(depot: Depot, limits: Limits) -> DepotAdvice {
     }
   }
 
-  judgments = depot.buses.map(bus => checks.check_bus(bus.axles, limits))
+  judgments = checks.check_depot(depot, limits)
   proposal = sharing.propose(depot, limits)
   plan = DepotPlan(depot, limits, proposal.changes) catch _ {
     panic("the shared changes fail the check")

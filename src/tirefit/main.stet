@@ -1,23 +1,28 @@
 // tirefit --limits LIMITS BUS
+// tirefit --limits LIMITS --depot DEPOT
 //
-// Exits with 0 if the bus may run as it stands, 1 if it's off the road, 2 if it couldn't be judged,
-// and 3 if the report couldn't be written.
+// Exits with 0 if every bus may run as it stands, 1 if any is off the road, 2 if they couldn't be
+// judged, and 3 if the report couldn't be written.
 import cli
 import io
 import system
 import tirefit
 import tirefit/checks
-import tirefit/fleet
+import tirefit/depots
+import tirefit/fleet { Limits }
 import tirefit/inspections
 import tirefit/report
 
-// Judges the tires on a bus, and plans swaps or spares that would improve its verdict.
+// Judges the tires on a bus or a depot's buses, and plans swaps or spares to improve each verdict.
 data Options {
-  bus: cli.FileOrDash,  // the bus's tires and spares, in JSON, or - for standard input
-  limits: cli.File,     // the fleet's limits, in JSON
-}
+  bus: cli.FileOrDash?,    // the bus's tires and spares, in JSON, or - for standard input
+  depot: cli.FileOrDash?,  // in place of BUS, several buses and the rack that they share
+  limits: cli.File,        // the fleet's limits, in JSON
+} where (bus is none) != (depot is none), "give either BUS or --depot, and not both"
 
-Options is cli.Cli { bus as "BUS", limits as "--limits FILE" }
+Options is cli.Cli {
+  bus as "BUS", depot as "--depot FILE", limits as "--limits FILE"
+}
 
 // The search has no time limit, so it never starts until the verdict and the faults have been
 // written.
@@ -25,6 +30,10 @@ claim before tirefit.advise(inspection, limits) {
   io.write_stdout(
     report.judgment_text(inspection.axles, checks.check_bus(inspection.axles, limits))
   ) returned _
+}
+
+claim before tirefit.advise_depot(depot, limits) {
+  io.write_stdout(report.depot_judgment_text(depot, checks.check_depot(depot, limits))) returned _
 }
 
 fn complain(exit_code: u8, message: Str) -> u8 {
@@ -41,9 +50,29 @@ fn main() -> u8 {
     }
   }
 
+  // Once a depot has been read, 0 always means that every bus may run, and 1 that one may not.
+  claim every depots.read(_) returned depot {
+    every fleet.read(_) returned limits {
+      result == 3
+        or result
+          == if depot.buses.any(
+            bus => checks.check_bus(bus.axles, limits).verdict is :off_the_road
+          ) {
+            1
+          } else {
+            0
+          }
+    }
+  }
+
   options = cli.read<Options>("tirefit") catch e { return cli.report(e) }
   limits = fleet.read(io.read(options.limits.path())) catch e { return complain(2, "limits: {e}") }
-  inspection = inspections.read(io.reader_or_stdin(options.bus.path()).read_all()) catch e {
+  if options.depot is some(file) { return plan_depot(file, limits) }
+  plan_bus(options.bus else panic("the options have a bus or a depot"), limits)
+}
+
+fn plan_bus(file: cli.FileOrDash, limits: Limits) -> u8 {
+  inspection = inspections.read(io.reader_or_stdin(file.path()).read_all()) catch e {
     return complain(2, "bus: {e}")
   }
 
@@ -56,4 +85,20 @@ fn main() -> u8 {
   }
 
   if judgment.verdict is :off_the_road { 1 } else { 0 }
+}
+
+fn plan_depot(file: cli.FileOrDash, limits: Limits) -> u8 {
+  depot = depots.read(io.reader_or_stdin(file.path()).read_all()) catch e {
+    return complain(2, "depot: {e}")
+  }
+
+  judgments = checks.check_depot(depot, limits)
+  {
+    io.write_stdout(report.depot_judgment_text(depot, judgments))
+    io.write_stdout(report.depot_outlook_text(tirefit.advise_depot(depot, limits)))
+  } catch e {
+    return complain(3, "the report is incomplete: {e}")
+  }
+
+  if judgments.any(judgment => judgment.verdict is :off_the_road) { 1 } else { 0 }
 }

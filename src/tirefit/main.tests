@@ -218,3 +218,206 @@ test "the bounds don't apply to diameters, loads or the fleet's limits" with sce
     }
   })
 }
+
+// A tire that's sound, and isn't a retread unless it's asked for.
+fn casing(serial: Str, groove: Str = "9", diameter: Int = 1000, is_retread: Bool = false) -> Text {
+  tire(serial, "{groove}, {groove}, {groove}, {groove}", diameter)
+    .replace(`"is_retread": true`, `"is_retread": false`)
+    .replace(`"is_retread": false`, `"is_retread": ` + "{is_retread}")
+}
+
+// The JSON for a bus in a depot. Its wheels are 1L, 1R, 2LO, 2LI, 2RI and 2RO, numbered from 1.
+// Each has a sound tire, unless `odd` gives it something else.
+fn depot_bus(name: Str, prefix: Str, odd: List<(Int, Text)> = []) -> Text {
+  var tires = List.filled_by(6, i => casing("{prefix}{i + 1}", is_retread: i >= 2))
+  for (wheel, entry) in odd { tires[wheel - 1] = entry }
+  """
+    \{"name": "{name}", "axles": [
+      \{"role": "steer", "wheels": "single", "load_kg": 6600, {usual_range}
+        "tires": [{tires[..2].join(", ")}]},
+      \{"role": "drive", "wheels": "dual", {usual_range} "load_kg": 12000,
+        "tires": [{tires[2..].join(", ")}]}
+    ]}
+    """
+}
+
+fn depot_file(buses: List<Text>, spares: List<Text>) -> Text {
+  "\{\"buses\": [{buses.join(", ")}], \"spares\": [{spares.join(", ")}]}"
+}
+
+fn judge_depot(depot: Str) -> CommandResult {
+  run_command("--limits limits --depot -", input: depot)
+}
+
+// Returns the report from its first plan on.
+fn outlook(buses: List<Text>, spares: List<Text>, exit_code: u8 = 1) -> Text {
+  result = judge_depot(depot_file(buses, spares))
+  expect result.exit_code == exit_code and result.stderr == ""
+  result.stdout.cut_text("\n\n").1 else panic("a report ends with its totals")
+}
+
+fn totals(running: Str, left: Str) -> Text {
+  "Buses that may run afterward: {running}\nSpares left: {left}\n"
+}
+
+fn mounts(name: Str, wheel: Str, spare: Str, outgoing: Str = "") -> Text {
+  fate = if outgoing == "" { "" } else { " {outgoing} leaves the bus." }
+  "Bus {name}:\nPlan, for 1 wheel:\n  At {wheel}, mount spare {spare}.{fate}\n\nAfterward: FIT\n\n"
+}
+
+fn goes_without(name: Str) -> Text {
+  "Bus {name}:\nNo plan: the spares that it needs go to other buses.\n\n"
+}
+
+test "a depot's report has the verdicts, the plans and the totals" with scenarios {
+  file = depot_file(
+    [
+      depot_bus("RED", "R", [(1, "null")]),
+      depot_bus("BLUE", "B"),
+      depot_bus("GREEN", "G", [(1, "null")]),
+    ],
+    [casing("S1"), casing("S2", diameter: 760)],
+  )
+  stdout = """
+    Bus RED: OFF THE ROAD
+      off the road  1L  no tire
+    Bus BLUE: FIT
+    Bus GREEN: OFF THE ROAD
+      off the road  1L  no tire
+
+    Bus RED:
+    Plan, for 1 wheel:
+      At 1L, mount spare S1.
+
+    Afterward: FIT
+
+    Bus GREEN:
+    No plan: the spares that it needs go to other buses.
+
+    Buses that may run afterward: 2 of 3
+    Spares left: S2
+
+    """
+
+  answer = tirefit.advise_depot(depots.read(file), fleet.read(limits_file))
+  expect report.depot_advice_text(answer) == stdout
+  with_tool(() => {
+    scenarios.write_file("depot", file)
+    expect run_command("--limits limits --depot depot") == CommandResult { exit_code: 1, stdout }
+    expect judge_depot("\{\"buses\": [{depot_bus("blue", "B")}]}")
+      == CommandResult { stdout: "Bus BLUE: FIT\n\n" + totals("1 of 1", "none") }
+    expect outlook([depot_bus("BLUE", "B")], [casing("S2", "12"), casing("s 1")], 0)
+      == totals("1 of 1", "S2, S1")
+  })
+}
+
+test "an earlier bus ends on watch, so that a later one can run" with scenarios {
+  red = depot_bus("RED", "R", [(3, "null")])
+  spares: List<Text> = [casing("S1"), casing("S2", "6.5", is_retread: true)]
+  with_tool(() => {
+    expect outlook([red, depot_bus("BLUE", "B", [(1, "null")])], spares) == """
+      Bus RED:
+      Plan, for 1 wheel:
+        At 2LO, mount spare S2.
+
+      Afterward: WATCH
+        watch  2LO (S2), 2LI (R4)  treads in the pair differ by 2.5 mm (watch above 2 mm)
+
+      {mounts("BLUE", "1L", "S1")}{totals("2 of 2", "none")}
+      """
+    expect outlook([red], spares) == mounts("RED", "2LO", "S1") + totals("1 of 1", "S2")
+  })
+}
+
+test "an earlier bus takes a longer plan for one that's off the road, but not on watch"
+    with scenarios {
+  red = depot_bus("RED", "R", [(3, "null"), (5, casing("R5", diameter: 1003, is_retread: true))])
+  spares: List<Text> = [casing("S1"), casing("S2", diameter: 1007, is_retread: true)]
+  on_watch = depot_bus("BLUE", "B", [(1, casing("B1", "4.5"))])
+  with_tool(() => {
+    expect outlook([red, depot_bus("BLUE", "B", [(1, "null")])], spares) == """
+      Bus RED:
+      Plan, for 2 wheels:
+        At 2LO, mount R6 from 2RO.
+        At 2RO, mount spare S2. R6 goes to 2LO.
+
+      Afterward: FIT
+
+      {mounts("BLUE", "1L", "S1")}{totals("2 of 2", "none")}
+      """
+    expect outlook([on_watch, red], spares)
+      == goes_without("BLUE") + mounts("RED", "2LO", "S1") + totals("2 of 2", "S2")
+    expect outlook([on_watch], spares, 0)
+      == mounts("BLUE", "1L", "S1", "B1") + totals("1 of 1", "S2")
+    expect outlook([on_watch], [], 0)
+      == "Bus BLUE:\nNo plan: the bus may run, but no swaps or spares would make it fit.\n\n"
+        + totals("1 of 1", "none")
+  })
+}
+
+test "the first bus comes before two later ones, unless nothing would help it" with scenarios {
+  buses: List<Text> = [
+    depot_bus("RED", "R", [(1, "null"), (2, "null")]),
+    depot_bus("BLUE", "B", [(1, "null")]),
+    depot_bus("GREEN", "G", [(1, "null")]),
+  ]
+  with_tool(() => {
+    both = outlook(buses, [casing("S1"), casing("S2")])
+    expect both.starts_with("Bus RED:\nPlan, for 2 wheels:\n")
+    expect both.ends_with(goes_without("BLUE") + goes_without("GREEN") + totals("1 of 3", "none"))
+    expect outlook(buses, [casing("S1")])
+      == "Bus RED:\nNo plan: no swaps or spares would get the whole bus to pass.\n\n"
+        + mounts("BLUE", "1L", "S1")
+        + goes_without("GREEN")
+        + totals("1 of 3", "none")
+  })
+}
+
+test "a tire that comes off isn't offered to another bus" with scenarios {
+  red = depot_bus("RED", "R", [(1, casing("R1").replace("[]", `["section"]`))])
+  with_tool(() => {
+    expect outlook([red, depot_bus("BLUE", "B", [(3, "null")])], [casing("S1")])
+      == mounts("RED", "1L", "S1", "R1") + goes_without("BLUE") + totals("1 of 2", "none")
+  })
+}
+
+test "a wrong depot is refused whole, in one line that says where" with scenarios {
+  (right, wrong, place) = each(
+    (`"B1"`, `"r 1"`, "buses[1].axles[0].tires[0]"),
+    (`"BLUE"`, `"Red"`, "buses[1]"),
+    (`"name": "BLUE",`, "", "buses[1].name"),
+    (`"BLUE",`, `"BLUE", "spares": [],`, "buses[1]"),
+    (usual_range + ` "load_kg"`, `"load_kg"`, "buses[1].axles[1].diameter_mm"),
+  )
+  (red, blue) = (depot_bus("RED", "R"), depot_bus("BLUE", "B"))
+  with_tool(() => {
+    for (file, path) in [
+      (depot_file([red, blue.replace(right, wrong)], []), place),
+      (depot_file([red, blue], [tire("S1", "9, 31, 9, 9")]), "spares[0].grooves_mm"),
+      (depot_file([], []), "buses"),
+    ] {
+      result = judge_depot(file)
+      expect result.exit_code == 2 and result.stdout == "" and result.stderr.lines().size == 1
+      expect result.stderr.starts_with("tirefit: depot: \"{path}\": ")
+    }
+  })
+}
+
+test "the command needs a bus or a depot, and not both" with scenarios {
+  with_tool(() => {
+    scenarios.write_file("depot", depot_file([depot_bus("RED", "R")], []))
+    result = run_command(each("--limits limits", "--limits limits --depot depot bus"))
+    expect result.exit_code == 2 and result.stdout == ""
+    expect result.stderr.contains("give either BUS or --depot, and not both")
+  })
+}
+
+test "25 spares that are alike go to the first 12 of 13 buses" with scenarios {
+  buses = List.filled_by(13, n => depot_bus("BUS{n}", "T{n}-", [(1, "null"), (2, "null")]))
+  with_tool(() => {
+    text = outlook(buses, List.filled_by(25, n => casing("S{n}")))
+    for n in 0..12 { expect text.contains("Bus BUS{n}:\nPlan, for 2 wheels:\n") }
+    expect text.contains(goes_without("BUS12") + "Buses that may run afterward: 12 of 13\n")
+    expect text.lines().last()?.words().count() == 3
+  })
+}
