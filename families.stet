@@ -6,6 +6,8 @@
 //
 // A set that contains another adds nothing to a family, so any operation may leave it out.
 
+const max_trimmed_nodes = 10_000
+
 pub type Item = u32
 
 // A part of a diagram, as an index into its nodes.
@@ -36,8 +38,11 @@ pub fn Family.join_as(self, other: Family, name_of: fn(Item) -> Item?) -> Family
   builder.finish(joined)
 }
 
-// Leaves out every set that contains another.
-pub fn Family.minimal(self) -> Family {
+// Leaves out every set that contains another. A large family is left as it is, since that would
+// take far longer than it saves.
+pub fn Family.trimmed(take self) -> Family {
+  if @nodes.size > max_trimmed_nodes { return self }
+
   var builder = Builder(), parts: List<Part> = [impossible, complete]
   for node in @nodes[2..] {
     skipped = parts[node.skipped]

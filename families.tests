@@ -8,11 +8,11 @@ fn drawn_sets(edit rng: Rng) -> List<Mask> {
   sets
 }
 
-test "a minimal family has just the sets that contain no other" {
+test "a trimmed family has just the sets that contain no other" {
   var rng = random.new(1)
   for _ in 0..2000 {
     sets = drawn_sets(edit rng)
-    expect sets_of(family_of(sets).minimal()) == smallest(sets)
+    expect sets_of(family_of(sets).trimmed()) == smallest(sets)
   }
 }
 
@@ -20,7 +20,7 @@ test "a join has the unions of sets that share no item" {
   var rng = random.new(2)
   for _ in 0..2000 {
     (left, right) = (drawn_sets(edit rng), drawn_sets(edit rng))
-    expect sets_of(family_of(left).join(family_of(right)).minimal())
+    expect sets_of(family_of(left).join(family_of(right)).trimmed())
       == smallest(disjoint_unions(left, right))
   }
 }
@@ -33,7 +33,7 @@ test "an item that's dropped from a join still can't be in both sets" {
       if 2 <= item < 7 { item - 2 } else { none }
     })
 
-    expect sets_of(joined.minimal())
+    expect sets_of(joined.trimmed())
       == smallest(disjoint_unions(left, right).map(set => set / 4 % 32))
   }
 }

@@ -23,7 +23,7 @@ pub fn spare_sets(axles: Axles, rack: [Tire], limits: Limits) -> Family {
   for axle in axles[1..] { rear = rear.join(tire_sets(axle, stock, limits)) }
 
   front = tire_sets(axles[0], stock, limits)
-  front.join_as(rear, item => rack.find(stock[item]).map(index => Item(index))).minimal()
+  front.join_as(rear, item => rack.find(stock[item]).map(index => Item(index))).trimmed()
 }
 
 // The tires that could each run on an axle. Tires that match the same others are of one kind, so a

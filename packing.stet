@@ -13,7 +13,7 @@ type Price = Int
 
 // These only affect the speed. Two families are joined if their nodes make at most so many pairs,
 // and the prices get more rounds at first than after each choice.
-const usual_max_pairs = 300_000
+const usual_max_pairs = 3_000_000
 const first_rounds = 100
 const later_rounds = 10
 const highest_price: Price = 1 << 24
@@ -33,7 +33,7 @@ pub fn disjoint_sets(
   if a.nodes.size * b.nodes.size > max_pairs { return search(families, items) }
 
   // The two smallest take one set between them, which is then divided.
-  fewer = [a.join(b).minimal()] + order[2..].map(at => families[at])
+  fewer = [a.join(b).trimmed()] + order[2..].map(at => families[at])
   found = try disjoint_sets(fewer, items, max_pairs)
   halves = search([a, b], found[0]) else panic("a join's set is made of one from each family")
 
