@@ -1,4 +1,4 @@
-// Works out every set of spares that's just enough for a bus to pass. With that, a rack can be
+// Works out every set of spares that's enough for a bus to pass. With that, a rack can be
 // shared without looking at a wheel again.
 import ./buses { Axle, Axles }
 import ./checks
@@ -8,14 +8,38 @@ import ./fleet { Limits, Neighbors }
 import ./inspections
 import ./tires { Measure, Tire }
 
-// Tires that could share an axle are close together in this order, which keeps the diagrams small.
-pub fn in_order(tires: [Tire]) -> List<Tire> {
-  tires.sorted_by(tire => (tire.tread(), tire.diameter_mm))
+// The spares, in order of one measure. Tires that could share an axle are then close together,
+// which keeps the diagrams small.
+pub type Rack { pub readonly spares: List<Tire>, measure: Measure }
+
+// The measure is the one on which fewer spares match. The other can be a hundred times slower.
+pub fn Rack.new(spares: [Tire], limits: Limits) -> Rack {
+  by_tread = count_matches(spares, :tread, limits) <= count_matches(spares, :diameter, limits)
+  measure: Measure = if by_tread { :tread } else { :diameter }
+  Rack { spares: in_order(spares, measure), measure }
 }
 
-// Returns the sets as indexes into `rack`, which has to come from `in_order`.
-pub fn spare_sets(axles: Axles, rack: [Tire], limits: Limits) -> Family {
-  stock = in_order(rack + inspections.mounted_tires(axles))
+fn in_order(tires: [Tire], measure: Measure) -> List<Tire> {
+  tires.sorted_by(tire => (tire.measured(measure), tire.tread(), tire.diameter_mm))
+}
+
+// Counts the ways to pick two tires that are close enough in this measure for an axle, or a pair.
+fn count_matches(tires: [Tire], measure: Measure, limits: Limits) -> Int {
+  values = tires.map(tire => tire.measured(measure)).sorted()
+  var count = 0
+  for among in Neighbors.all {
+    max_gap = limits.tolerance(among, measure).max
+    for at, value in values {
+      count += values[at..].partition_point(other => other - value <= max_gap)
+    }
+  }
+
+  count
+}
+
+// Returns the sets as indexes into `spares`.
+pub fn Rack.spare_sets(self, axles: Axles, limits: Limits) -> Family {
+  stock = in_order(@spares + inspections.mounted_tires(axles), @measure)
 
   // Axles only affect each other by the tires that they use up. The first one has the fewest ways
   // to be filled, so it's kept for the slow join, in which the bus's own tires are dropped.
@@ -23,7 +47,7 @@ pub fn spare_sets(axles: Axles, rack: [Tire], limits: Limits) -> Family {
   for axle in axles[1..] { rear = rear.join(tire_sets(axle, stock, limits)) }
 
   front = tire_sets(axles[0], stock, limits)
-  front.join_as(rear, item => rack.find(stock[item]).map(index => Item(index))).trimmed()
+  front.join_as(rear, item => @spares.find(stock[item]).map(index => Item(index))).trimmed()
 }
 
 // The tires that could each run on an axle. Tires that match the same others are of one kind, so a

@@ -18,15 +18,15 @@ test "the sets are the smallest with which trying every lineup gets a bus to pas
     var axles = copy inspection.axles
     if seed % 2 == 1 { axles[0].tires = axles[0].tires.map(_ => none) }
 
-    rack = in_order(inspection.spares)
-    enough = List.filled_by(1 << rack.size, set => set).filter(set => {
-      alone = Inspection(axles, spares_in(set, rack))
+    rack = Rack(inspection.spares, fleet_limits)
+    enough = List.filled_by(1 << rack.spares.size, set => set).filter(set => {
+      alone = Inspection(axles, spares_in(set, rack.spares))
       model.fewest_changes(alone, fleet_limits, :passes) is not none
     })
 
-    found = masks.sets_of(spare_sets(axles, rack, fleet_limits))
+    found = masks.sets_of(rack.spare_sets(axles, fleet_limits))
     expect found == masks.smallest(enough)
-    sizes_seen.extend(found.map(set => spares_in(set, rack).size))
+    sizes_seen.extend(found.map(set => spares_in(set, rack.spares).size))
   }
 
   expect sizes_seen.has_all(Set.of([0, 1, 2, 3, 4]))
@@ -34,16 +34,23 @@ test "the sets are the smallest with which trying every lineup gets a bus to pas
 
 test "a bus takes one spare that matches the tire that it has, or two that match each other" {
   rack = [tire("S0", [6]), tire("S1", [12]), tire("S2", [13]), tire("S3", [20])]
-  sets = spare_sets([axle(:steer, [none, tire("A", [5])])], rack, limits)
+  sets = Rack(rack, limits).spare_sets([axle(:steer, [none, tire("A", [5])])], limits)
   expect masks.sets_of(sets) == [masks.mask_of([0]), masks.mask_of([1, 2])]
 }
 
 test "a bare bus can take any of 300 spares that are nearly alike" {
   rack = List.filled_by(300, i => tire("S{i}", [9], 1000 + tires.Millimeters.units(i)))
   bare = [axle(:steer, [none, none]), axle(:drive, [none, none, none, none])]
-  expect spare_sets(bare, rack, limits).nodes.size == 2 + 6 * 295
+  expect Rack(rack, limits).spare_sets(bare, limits).nodes.size == 2 + 6 * 295
 }
 
 test "a bus with no tires and no rack has no way to pass" {
-  expect masks.sets_of(spare_sets([axle(:steer, [none, none])], [], limits)).is_empty()
+  expect masks.sets_of(Rack([], limits).spare_sets([axle(:steer, [none, none])], limits)).is_empty()
+}
+
+test "a rack is put in order of the measure that tells its spares apart" {
+  (a, b) = (tire("A", [9], 1001), tire("B", [8], 1030))
+  expect Rack([b, a], limits).spares == [a, b]
+  c = tire("C", [18], 1000)
+  expect Rack([c, a], limits).spares == [a, c]
 }

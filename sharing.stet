@@ -5,7 +5,7 @@ import ./families { Family, Item }
 import ./faults { Verdict }
 import ./fleet { Limits }
 import ./inspections { Inspection }
-import ./needs
+import ./needs { Rack }
 import ./packing
 import ./plans { Change, Plan }
 import ./search
@@ -23,7 +23,7 @@ type Sharing {
   depot: Depot,
   limits: Limits,
   verdicts: List<Verdict>,
-  rack: List<Tire>,                           // in the order that `spare_sets` needs
+  rack: Rack,
   spare_sets: Map<BusIndex, Family> = Map(),  // for the buses that have had to compete so far
 }
 
@@ -31,7 +31,7 @@ pub fn propose(depot: Depot, limits: Limits) -> Proposal {
   claim result.changes.size == depot.buses.size
 
   verdicts = checks.check_depot(depot, limits).map(judgment => judgment.verdict)
-  var sharing = Sharing { depot, limits, verdicts, rack: needs.in_order(depot.spares) }
+  var sharing = Sharing { depot, limits, verdicts, rack: Rack(depot.spares, limits) }
   var plans = Plans(), is_short = List.filled(verdicts.size, false)
   for bus, verdict in verdicts {
     if verdict != :off_the_road or sharing.plan_from_rest(edit plans, bus) { continue }
@@ -128,14 +128,14 @@ fn Sharing.make_room(edit self, plans: Plans, newcomer: BusIndex, first_choice: 
 fn Sharing.share_exactly(edit self, buses: [BusIndex]) -> Plans? {
   for bus in buses {
     if not @spare_sets.has(bus) {
-      @spare_sets[bus] = needs.spare_sets(@depot.buses[bus].axles, @rack, @limits)
+      @spare_sets[bus] = @rack.spare_sets(@depot.buses[bus].axles, @limits)
     }
   }
 
-  every_spare = List.filled_by(@rack.size, item => Item(item))
+  every_spare = List.filled_by(@rack.spares.size, item => Item(item))
   var plans = Plans()
   for at, share in try packing.disjoint_sets(buses.map(bus => @spare_sets[bus]), every_spare) {
-    plans[buses[at]] = @plan_with(buses[at], share.map(item => @rack[item]))
+    plans[buses[at]] = @plan_with(buses[at], share.map(item => @rack.spares[item]))
       else panic("each of a bus's sets is enough for it")
   }
 
