@@ -6,47 +6,46 @@
 //
 // Prices can't see an odd item being left over, as where three families each need two of a kind
 // from two batches of three. Joining the families does, and is quick where items come in batches,
-// but far too slow where no two are alike. So the small families are joined before the search.
+// but far too slow where no two are alike. So if the search drags on, the two smallest families
+// are joined, and it starts again. Once none are small, it runs to its end.
 import ./families { Family, Item, Part, complete, impossible }
 
 type Price = Int
 
-// These only affect the speed. Two families are joined if their nodes make at most so many pairs,
-// and the prices get more rounds at first than after each choice.
-const usual_max_pairs = 3_000_000
-const first_rounds = 100
-const later_rounds = 10
+// These only affect the speed.
+const usual_patience = 300         // the states that are tried before two families are joined
+const usual_max_pairs = 3_000_000  // two families are small if their nodes make at most so many
+const first_rounds = 100           // of prices
+const later_rounds = 10            // of prices, after each choice
 const highest_price: Price = 1 << 24
 const lowest_price: Price = 1 << 8
 
 // Returns a set of the items for each family, or none if there's no way to choose them.
-// allow(may-not-terminate): each call has one family fewer.
+// allow(may-not-terminate): each call has fewer families.
 pub fn disjoint_sets(
   families: [Family],
   items: [Item],
+  patience: Size = usual_patience,
   max_pairs: Size = usual_max_pairs,
 ) -> List<List<Item>>? {
-  if families.size <= 2 { return search(families, items) }
-
   order = List.filled_by(families.size, at => at).sorted_by(at => families[at].nodes.size)
-  (a, b) = (families[order[0]], families[order[1]])
-  if a.nodes.size * b.nodes.size > max_pairs { return search(families, items) }
+  can_join = order is [x, y, _, ..] and families[x].nodes.size * families[y].nodes.size <= max_pairs
+
+  buyers = families.map(family => Buyer(family.within(Set.of(items))))
+  roots = buyers.map(buyer => buyer.family.root)
+  var market = Market { buyers, max_tried: if can_join { patience } else { none } }
+  if market.sets_for(roots, Prices(items), first_rounds) is some(sets) { return sets }
+  if not market.has_stopped() { return none }
 
   // The two smallest take one set between them, which is then divided.
+  (a, b) = (families[order[0]], families[order[1]])
   fewer = [a.join(b).trimmed()] + order[2..].map(at => families[at])
-  found = try disjoint_sets(fewer, items, max_pairs)
-  halves = search([a, b], found[0]) else panic("a join's set is made of one from each family")
+  found = try disjoint_sets(fewer, items, patience, max_pairs)
+  halves = disjoint_sets([a, b], found[0]) else panic("a join's set is made of one from each")
 
   var sets = List.filled(families.size, List<Item>())
   for rank, set in halves + found[1..] { sets[order[rank]] = set }
   sets
-}
-
-fn search(families: [Family], items: [Item]) -> List<List<Item>>? {
-  buyers = families.map(family => Buyer(family.within(Set.of(items))))
-  roots = buyers.map(buyer => buyer.family.root)
-  var market = Market { buyers }
-  market.sets_for(roots, Prices(items), first_rounds)
 }
 
 // The prices of the items that haven't been handed out.
@@ -113,8 +112,11 @@ fn Buyer.cheapest_set(edit self, start: Part, prices: Prices) -> List<Item> {
 }
 
 // A state has the part of each buyer's family that it still needs a set from.
-type Market { buyers: List<Buyer>, tried: Set<List<Part>> = Set() }
+type Market { buyers: List<Buyer>, max_tried: Size?, tried: Set<List<Part>> = Set() }
 
+fn Market.has_stopped(self) -> Bool { @tried.size == @max_tried }
+
+// Returns none if there are no sets for this state, or if the market has stopped.
 // allow(may-not-terminate): each call has one item fewer to hand out.
 fn Market.sets_for(
   edit self,
@@ -122,7 +124,7 @@ fn Market.sets_for(
   take prices: Prices,
   rounds: Size,
 ) -> List<List<Item>>? {
-  if state.has(impossible) or @tried.has(state) { return none }
+  if state.has(impossible) or @tried.has(state) or @has_stopped() { return none }
 
   nodes = List.filled_by(state.size, at => @buyers[at].family.nodes[state[at]])
   first = nodes.map(node => node.item).min() else return List<List<Item>>()
@@ -147,8 +149,7 @@ fn Market.sets_for(
     if Set.of(wanted).size == wanted.size { return sets }
   }
 
-  // The first item goes to each buyer that can use it, starting with the one that it saves the
-  // most.
+  // The first item goes to each buyer that can use it, starting with the one that gains most.
   var skipped = copy state, takers = List<(Price, Size)>()
   for at, edit buyer in @buyers {
     if nodes[at].item == first {

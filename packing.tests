@@ -18,8 +18,9 @@ fn drawn_sets(edit rng: Rng) -> List<Mask> {
 test "sets are found exactly when trying every choice finds some" {
   set_time_limit(120s)
 
-  // None of the families is joined, or some are, or all.
+  // None of the families is joined, or some are, or all, and at once or after a little searching.
   max_pairs = each(0, 200, usual_max_pairs)
+  patience = each(0, 2)
   var rng = random.new(1), found_count = 0
   for _ in 0..1500 {
     var choices = List<List<Mask>>()
@@ -29,7 +30,7 @@ test "sets are found exactly when trying every choice finds some" {
     var unions = Set<Mask>.of([mask_of(first_items(14)) - mask_of(items)])
     for sets in choices { unions = Set.of(masks.disjoint_unions(unions.keys(), sets)) }
 
-    found = disjoint_sets(choices.map(sets => family_of(sets)), items, max_pairs)
+    found = disjoint_sets(choices.map(sets => family_of(sets)), items, patience, max_pairs)
     expect (found is none) == unions.is_empty()
 
     sets = found else continue
