@@ -41,16 +41,22 @@ with open(EXAMPLE_LIMITS) as example:
 limits["axle"] = {"diameter_mm": {"watch": 25, "max": 40}, "tread_mm": {"watch": 8, "max": 12}}
 bus = {"axles": [axle(index, tires) for index, tires in enumerate(AXLES)]}
 
-with tempfile.NamedTemporaryFile("w") as limits_file:
-    json.dump(limits, limits_file)
-    limits_file.flush()
-    command = [os.environ["PROGRAM"], "--limits", limits_file.name, "-"]
-    with subprocess.Popen(command, stdin=subprocess.PIPE, stdout=subprocess.PIPE, text=True) as run:
-        try:
-            json.dump(bus, run.stdin)
-            run.stdin.close()
-            assert select.select([run.stdout], [], [], 20)[0], "no verdict after 20 s"
-            assert run.stdout.readline() == "OFF THE ROAD\n"
-            assert "2LO (T10), 2LI (T11)  diameters in the pair" in run.stdout.readline()
-        finally:
-            run.kill()
+
+def expect_at_once(arguments, entry, verdict):
+    with tempfile.NamedTemporaryFile("w") as limits_file:
+        json.dump(limits, limits_file)
+        limits_file.flush()
+        command = [os.environ["PROGRAM"], "--limits", limits_file.name, *arguments]
+        with subprocess.Popen(command, stdin=subprocess.PIPE, stdout=subprocess.PIPE, text=True) as run:
+            try:
+                json.dump(entry, run.stdin)
+                run.stdin.close()
+                assert select.select([run.stdout], [], [], 20)[0], "no verdict after 20 s"
+                assert run.stdout.readline() == verdict
+                assert "2LO (T10), 2LI (T11)  diameters in the pair" in run.stdout.readline()
+            finally:
+                run.kill()
+
+
+expect_at_once(["-"], bus, "OFF THE ROAD\n")
+expect_at_once(["--depot", "-"], {"buses": [{"name": "long", **bus}]}, "Bus LONG: OFF THE ROAD\n")

@@ -1,0 +1,120 @@
+#!/usr/bin/env python3
+# Runs the built program on depots of 40 buses, with racks that are hard to share in different ways.
+# An argument gives the number of nights to draw of each kind, and has their times printed.
+import json
+import os
+import random
+import re
+import subprocess
+import sys
+import time
+
+LIMITS = os.path.join(os.path.dirname(__file__), "..", "examples", "limits.json")
+LAYOUTS = [[2, 4], [2, 4, 2], [2, 4, 4]]
+
+
+def tire(tread, diameter, is_retread=False):
+    return {
+        "grooves_mm": [round(tread, 2)] * 4,
+        "diameter_mm": round(diameter, 2),
+        "repairs": [],
+        "is_retread": is_retread,
+        "single_rating_kg": 3550,
+        "dual_rating_kg": 3250,
+    }
+
+
+def near(rng, tread, diameter, spread, is_retread=False):
+    return tire(tread + rng.uniform(-spread, spread), diameter + 2 * rng.uniform(-spread, spread), is_retread)
+
+
+def bus(number, axles):
+    return {"name": f"B{number}", "axles": [{
+        "role": ["steer", "drive", "trailing"][index],
+        "wheels": "dual" if len(tires) == 4 else "single",
+        "load_kg": 3000 * len(tires),
+        "diameter_mm": {"min": 970, "max": 1030},
+        "tires": [each and {**each, "serial": f"T{number}-{index}{wheel}"} for wheel, each in enumerate(tires)],
+    } for index, tires in enumerate(axles)]}
+
+
+def report(buses, spares):
+    """Returns the report and the seconds that it took, once its spares are all accounted for."""
+    rack = [{**each, "serial": f"S{n}"} for n, each in enumerate(spares)]
+    depot = json.dumps({"buses": [bus(n, axles) for n, axles in enumerate(buses)], "spares": rack})
+    start = time.monotonic()
+    run = subprocess.run(
+        [os.environ["PROGRAM"], "--limits", LIMITS, "--depot", "-"],
+        input=depot, capture_output=True, text=True, timeout=10,
+    )
+    seconds = time.monotonic() - start
+    assert (run.returncode, run.stderr) == (1, ""), run
+
+    mounted = re.findall(r"mount spare (S\d+)", run.stdout)
+    left = re.findall(r"S\d+", run.stdout.splitlines()[-1])
+    assert sorted(mounted + left) == sorted(each["serial"] for each in rack), run.stdout
+    return run.stdout, seconds
+
+
+def planned(buses, spares):
+    """Returns the numbers of the buses that get a plan."""
+    return [int(n) for n in re.findall(r"Bus B(\d+):\nPlan", report(buses, spares)[0])]
+
+
+def scattered(rng):
+    return rng.uniform(5, 16), rng.uniform(990, 1015)
+
+
+# Each kind of rack, as its number of batches, and how far a tire may be from its batch's tread.
+RACKS = {
+    "all alike": (1, 0),
+    "batches": (5, 0),
+    "batches that are nearly alike": (5, 0.5),
+    "no two alike": (30, 0),
+}
+
+
+def night(seed, batch_count, spread):
+    """Draws 40 buses and 30 spares. Eight of the buses have lost from one tire to all of them."""
+    rng = random.Random(seed)
+    batches = [(*scattered(rng), spread, n > 0 and rng.random() < 0.25) for n in range(batch_count)]
+    spares = [near(rng, *batches[n % batch_count]) for n in range(30)]
+
+    buses = []
+    for _ in range(40):
+        kinds = [(count, scattered(rng), rng.choice([0.5, 1, 1.4])) for count in rng.choice(LAYOUTS)]
+        buses.append([[near(rng, *kind, wear) for _ in range(count)] for count, kind, wear in kinds])
+
+    for axles in rng.sample(buses, 8):
+        wheels = [(tires, wheel) for tires in axles for wheel in range(len(tires))]
+        for tires, wheel in rng.sample(wheels, rng.choice([1, 2, 3, 4, 5, 6, len(wheels)])):
+            tires[wheel] = rng.choice([None, tire(1, 984)])
+    return buses, spares
+
+
+rng = random.Random(1)
+sound_rear = [tire(9, 1000, is_retread=True)] * 4
+no_front = [[None] * 2, sound_rear]
+no_rear = [[tire(9, 1000)] * 2, [None] * 4]
+
+# One spare is left over, whether the 25 are just alike or nearly so.
+for spread in [0, 1]:
+    assert planned([no_front] * 13, [near(rng, 9, 1000, spread) for _ in range(25)]) == list(range(12))
+
+# There are enough spares in all, but no two batches match, and each has some left over.
+batches = [(tread, diameter) for tread in [16, 24] for diameter in [980, 998, 1016]]
+assert planned([no_front] * 13, [near(rng, *batch, 1) for batch in batches * 5]) == list(range(12))
+assert planned([no_rear] * 7 + [no_front], [near(rng, *batch, 1) for batch in batches[:2] * 15]) == [
+    0, 1, 2, 3, 4, 5, 7,
+]
+
+# A warehouse of retreads doesn't hide that only three of its tires can steer.
+assert planned([no_front] * 3, [tire(9, 1000, is_retread=True)] * 1000 + [tire(9, 1000)] * 3) == [0]
+
+for name, kind in RACKS.items():
+    runs = [report(*night(seed, *kind)) for seed in range(int(sys.argv[1]) if sys.argv[1:] else 12)]
+    assert any("go to other buses" in text for text, _ in runs)
+    assert report(*night(0, *kind))[0] == runs[0][0]
+    if sys.argv[1:]:
+        times = sorted(seconds for _, seconds in runs)
+        print(f"{name}: median {times[len(times) // 2]:.2f} s, slowest {times[-1]:.2f} s")
