@@ -1,5 +1,5 @@
 #!/bin/sh
-# Adds the library to a new program, as a user would, and has that judge the example bus and its own.
+# Adds the library to a new program, as a user would, and has that judge the examples and its own bus.
 set -eu
 project=$(cd "$(dirname "$0")/.." && pwd)
 work=$(mktemp -d)
@@ -8,7 +8,7 @@ trap 'rm -rf "$work"' EXIT
 stet new "$work/depot" tool empty
 cd "$work/depot"
 stet add "$project" garage/tirefit
-cp "$project/examples/bus.json" "$project/examples/limits.json" src/
+cp "$project"/examples/*.json src/
 rm -f src/main.tests
 cat > src/main.stet <<'END'
 import garage/tirefit
@@ -40,6 +40,47 @@ END
 
 stet run src/main.stet > out
 printf 'true\ntrue\nrefused\nAfterward: FIT\n' | diff - out
+
+# It plans the example depot, and can't give one spare to two buses.
+cat > src/main.stet <<'END'
+import garage/tirefit
+import garage/tirefit/depot_plans { DepotPlan }
+import garage/tirefit/depots
+import garage/tirefit/fleet
+import garage/tirefit/report
+
+const depot_json: Str = embed "depot.json"
+const limits_json: Str = embed "limits.json"
+
+fn main() {
+  depot = depots.read(depot_json)
+  limits = fleet.read(limits_json)
+  answer = tirefit.advise_depot(depot, limits)
+  Console.print("{answer.plan.running_count()} run, and {answer.short_of_spares[0]} waits")
+  Console.print(report.depot_advice_text(answer).lines().last() else "")
+
+  one_at_a_time = List.filled_by(3, bus => {
+    tirefit.advise(depot.inspection(bus), limits).plan.map(plan => copy plan.changes)
+  })
+  _ = DepotPlan(depot, limits, one_at_a_time) catch :in_two_plans(serial) {
+    Console.print("{serial} is wanted twice")
+  }
+}
+END
+
+stet run src/main.stet > out
+printf '2 run, and GREEN waits\nSpares left: none\nS1 is wanted twice\n' | diff - out
+
+# Nor can it make a depot, or its plans, without the checks.
+cp src/main.stet checked
+for edit in \
+  's/depots.read(depot_json)/depots.Depot { ..depots.read(depot_json), spares: [] }/' \
+  's/answer.plan.running/DepotPlan { depot, limits, plans: [] }.running/'
+do
+  sed "$edit" checked > src/main.stet
+  if stet check src/main.stet > out 2>&1; then exit 1; fi
+  grep -q 'error: private-field' out
+done
 
 # A program that builds its own bus gets no verdict or plan with a tire that a file couldn't give.
 cat > src/main.stet <<'END'

@@ -13,6 +13,12 @@ test "$(head -n 1 out)" = "OFF THE ROAD"
 test "$(tail -n 1 out)" = "Afterward: FIT"
 
 code=0
+"$PROGRAM" --limits "$examples/limits.json" --depot "$examples/depot.json" > out || code=$?
+test "$code" = 1
+test "$(tail -n 2 out)" = "Buses that may run afterward: 2 of 3
+Spares left: none"
+
+code=0
 echo '{' | "$PROGRAM" --limits "$examples/limits.json" - > out 2> err || code=$?
 test "$code" = 2
 test ! -s out
@@ -22,5 +28,9 @@ grep -q '^tirefit: bus: ' err
 if [ -w /dev/full ]; then
   code=0
   "$PROGRAM" --limits "$examples/limits.json" "$examples/bus.json" > /dev/full 2> err || code=$?
+  test "$code" = 3
+
+  code=0
+  "$PROGRAM" --limits "$examples/limits.json" --depot "$examples/depot.json" > /dev/full 2> err || code=$?
   test "$code" = 3
 fi
