@@ -7,6 +7,7 @@ import ./checks
 import ./depots { Depot, Name }
 import ./fleet { Limits }
 import ./plans { Change, Plan }
+import ./standards
 import ./tires { Serial, Tire }
 
 pub type DepotPlan {
@@ -34,6 +35,24 @@ pub type DepotPlan {
 spec fn have_tire_in_common(one: Plan?, other: Plan?) -> Bool {
   one is some(a) and other is some(b) and any mine in a.changes {
     any theirs in b.changes { mine.tire.serial == theirs.tire.serial }
+  }
+}
+
+// The harm to rule out is a mechanic sent for a tire that's on another bus. So whether or not the
+// other's plan has been done, it has none of the tires that this bus runs on after its own.
+pub proof fn jobs_are_independent(all: DepotPlan, bus: Size, other: Size, serial: Serial) {
+  require bus < all.plans.size and other < all.plans.size and bus != other
+  require all.plans[bus] is some(plan) and depots.carries(plan.after, serial)
+
+  claim not depots.carries(all.depot.buses[other].axles, serial)
+  claim if all.plans[other] is some(theirs) { not depots.carries(theirs.after, serial) }
+
+  if depots.carries(all.depot.buses[bus].axles, serial) {
+    depots.has_one_owner(all.depot, bus, serial)
+  }
+
+  if depots.carries(all.depot.buses[other].axles, serial) {
+    depots.has_one_owner(all.depot, other, serial)
   }
 }
 
@@ -79,11 +98,25 @@ fn is_used(serial: Serial, plans: [Plan?]) -> Bool {
 
 // Returns the spares that no plan mounts, in the rack's order.
 pub fn DepotPlan.spares_left(self) -> List<Tire> {
+  claim every tire: Tire {
+    result.has(tire)
+      == (@depot.spares.has(tire) and every planned in @plans {
+        if planned is some(plan) {
+          every change in plan.changes { change.tire.serial != tire.serial }
+        }
+      })
+  }
+
   @depot.spares.filter(spare => not is_used(spare.serial, @plans))
 }
 
 // Returns how many buses may run once every plan is done.
 pub fn DepotPlan.running_count(self) -> Size {
+  claim result == range_list(0, @plans.size).count(bus => {
+    axles = if @plans[bus] is some(plan) { plan.after } else { @depot.buses[bus].axles }
+    standards.bus_meets(axles, @limits, :passes)
+  })
+
   var count = 0
   for index, bus in @depot.buses {
     if @plans[index] is not none or checks.check_bus(bus.axles, @limits).verdict != :off_the_road {

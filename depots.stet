@@ -3,7 +3,7 @@
 pub module
 
 import json { Json }
-import ./buses { Axles, Position }
+import ./buses { Axle, Axles, Position }
 import ./inspections { Inspection }
 import ./tires { Serial, Tire }
 
@@ -27,7 +27,39 @@ pub type Depot { pub readonly buses: Buses, pub readonly spares: List<Tire> }
   claim @buses.all_distinct(bus => bus.name)
 
   // No tire is in two places.
-  claim all_tires(@buses, @spares).all_distinct(tire => tire.serial)
+  claim every serial: Serial { times_in(@buses, @spares, serial) <= 1 }
+
+spec fn times_in(buses: [Bus], spares: [Tire], serial: Serial) -> Int {
+  buses.sum(bus => times_on(bus.axles, serial)) + spares.count(tire => tire.serial == serial)
+}
+
+spec fn times_on(axles: [Axle], serial: Serial) -> Int {
+  axles.sum(axle => axle.tires.count(mounted => mounted is some(tire) and tire.serial == serial))
+}
+
+pub spec fn carries(axles: [Axle], serial: Serial) -> Bool {
+  any axle in axles {
+    any mounted in axle.tires { mounted is some(tire) and tire.serial == serial }
+  }
+}
+
+// A serial number that's on one bus is on no other, and not in the rack.
+pub proof fn has_one_owner(depot: Depot, bus: Size, serial: Serial) {
+  require bus < depot.buses.size and carries(depot.buses[bus].axles, serial)
+
+  claim every index, other in depot.buses { index == bus or not carries(other.axles, serial) }
+  claim every spare in depot.spares { spare.serial != serial }
+
+  prove times_in(depot.buses, depot.spares, serial) <= 1
+  prove every other in depot.buses {
+    times_on(other.axles, serial) >= Int(carries(other.axles, serial))
+  }
+
+  prove depot.buses.sum(other => times_on(other.axles, serial)) >= 1
+
+  sum_without(depot.buses, bus, other => times_on(other.axles, serial))
+  prove every other in depot.buses.without(bus) { times_on(other.axles, serial) == 0 }
+}
 
 // Where a tire is. `bus` and `index` count from 0.
 pub type Place = on_bus(bus: Size, at: Position) | in_rack(index: Size)
@@ -57,9 +89,11 @@ pub Repeat is Shown {
 }
 
 pub fn Depot.new(take buses: Buses, take spares: List<Tire>) -> Depot fails Repeat {
-  claim succeeds
-    == (buses.all_distinct(bus => bus.name)
-      and all_tires(buses, spares).all_distinct(tire => tire.serial))
+  claim if buses.all_distinct(bus => bus.name)
+      and every serial: Serial { times_in(buses, spares, serial) <= 1 } {
+    succeeds
+  }
+
   claim if succeeds { result.buses == buses and result.spares == spares }
 
   for again, bus in buses {
@@ -86,6 +120,11 @@ pub fn Depot.inspection(self, bus: Size) -> Inspection {
 }
 
 fn all_tires(buses: [Bus], spares: [Tire]) -> List<Tire> {
+  // No tire is left out, so a serial number that's in two places is in the result twice.
+  claim every serial: Serial {
+    result.count(tire => tire.serial == serial) == times_in(buses, spares, serial)
+  }
+
   buses.flat_map(bus => inspections.mounted_tires(bus.axles)) + spares
 }
 
