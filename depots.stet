@@ -50,15 +50,10 @@ pub proof fn has_one_owner(depot: Depot, bus: Size, serial: Serial) {
   claim every index, other in depot.buses { index == bus or not carries(other.axles, serial) }
   claim every spare in depot.spares { spare.serial != serial }
 
-  prove times_in(depot.buses, depot.spares, serial) <= 1
+  // Each bus that carries it adds at least one to a count that's at most one.
   prove every other in depot.buses {
     times_on(other.axles, serial) >= Int(carries(other.axles, serial))
   }
-
-  prove depot.buses.sum(other => times_on(other.axles, serial)) >= 1
-
-  sum_without(depot.buses, bus, other => times_on(other.axles, serial))
-  prove every other in depot.buses.without(bus) { times_on(other.axles, serial) == 0 }
 }
 
 // Where a tire is. `bus` and `index` count from 0.

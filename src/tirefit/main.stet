@@ -8,7 +8,7 @@ import io
 import system
 import tirefit
 import tirefit/checks
-import tirefit/depots
+import tirefit/depots { Depot }
 import tirefit/fleet { Limits }
 import tirefit/inspections
 import tirefit/report
@@ -21,7 +21,9 @@ data Options {
 } where (bus is none) != (depot is none), "give either BUS or --depot, and not both"
 
 Options is cli.Cli {
-  bus as "BUS", depot as "--depot FILE", limits as "--limits FILE"
+  bus as "BUS"
+  depot as "--depot FILE"
+  limits as "--limits FILE"
 }
 
 // The search has no time limit, so it never starts until the verdict and the faults have been
@@ -34,6 +36,10 @@ claim before tirefit.advise(inspection, limits) {
 
 claim before tirefit.advise_depot(depot, limits) {
   io.write_stdout(report.depot_judgment_text(depot, checks.check_depot(depot, limits))) returned _
+}
+
+spec fn all_may_run(depot: Depot, limits: Limits) -> Bool {
+  every bus in depot.buses { checks.check_bus(bus.axles, limits).verdict != :off_the_road }
 }
 
 fn complain(exit_code: u8, message: Str) -> u8 {
@@ -53,15 +59,7 @@ fn main() -> u8 {
   // Once a depot has been read, 0 always means that every bus may run, and 1 that one may not.
   claim every depots.read(_) returned depot {
     every fleet.read(_) returned limits {
-      result == 3
-        or result
-          == if depot.buses.any(
-            bus => checks.check_bus(bus.axles, limits).verdict is :off_the_road
-          ) {
-            1
-          } else {
-            0
-          }
+      result == 3 or result == if all_may_run(depot, limits) { 0 } else { 1 }
     }
   }
 
