@@ -1,5 +1,6 @@
 // Checks the advice for a depot against the rules for sharing, by trying every set of spares.
-import ./buses { Axles }
+import random
+import ./buses { Axle, Axles, DiameterRange }
 import ./masks { Mask }
 import ./model
 import ./samples { axle, bus, tire }
@@ -141,4 +142,56 @@ test "a whole row of buses changes spares for the last one" {
   })
 
   expect tirefit.advise_depot(Depot(buses, spares), samples.limits).plan.running_count() == 9
+}
+
+// FIRST takes the pair A and B, and has to give it up for LAST, which can only take A.
+test "a spare that's freed for one bus lets another end fit" {
+  spares: List<Tire> = [
+    tire("A", [12], 1000),
+    tire("B", [12], 1008),
+    tire("C", [12], 1028),
+    tire("D", [12], 1100),
+    tire("E", [12], 1112),
+  ]
+  small = Axle {
+    ..axle(:steer, [none, tire("L", [12], 990)]),
+    diameter_mm: DiameterRange { min: 990, max: 1000 },
+  }
+
+  buses = [
+    bus("FIRST", [axle(:steer, [none, none])]),
+    bus("SECOND", [axle(:steer, [none, tire("S", [12], 1016)])]),
+    bus("LAST", [small]),
+  ]
+  depot = Depot(buses, spares)
+  _ = checked_advice(depot, samples.limits)
+  expect tirefit.advise_depot(depot, samples.limits).plan.spares_left() == [spares[2]]
+}
+
+// Few drawn depots leave a plan to improve, so this starts from spares that are dealt at random.
+test "however the rack was shared, each plan ends as the best for what the others leave" {
+  set_time_limit(120s)
+  for seed in 0..1500 {
+    (depot, limits) = varied.depot(seed)
+    verdicts = checks.check_depot(depot, limits).map(judgment => judgment.verdict)
+    sharing = Sharing { depot, limits, verdicts, rack: Rack(depot.spares, limits) }
+
+    var rng = random.new(seed), plans = Plans()
+    hands = depot.spares.group_by(_ => rng.below(depot.buses.size))
+    for index, hand in hands {
+      if sharing.plan_with(index, hand) is some(plan) { plans[index] = plan }
+    }
+
+    planned = plans.keys()
+    sharing.improve(edit plans)
+    expect plans.keys() == planned
+    for index, plan in plans {
+      left = depot.spares.filter(spare => {
+        plans.all((other, theirs) => other == index or not mounts(theirs, spare))
+      })
+
+      expect best_outcome(depot.buses[index].axles, left, limits)
+        == (Int(plan.changes.size), plan.judgment.verdict)
+    }
+  }
 }
