@@ -1,6 +1,6 @@
 # Bus Tire Fitness
 
-A library, and a small command, that judges every tire on a bus by its position and its neighbors. The verdict is **fit**, **watch** (it may run, but needs another look soon) or **off the road**. If swaps and spares can improve the verdict, it gives the plan that changes the fewest wheels.
+A library, and a small command, that judges every tire on a bus by its position and its neighbors. The verdict is **fit**, **watch** (it may run, but needs another look soon) or **off the road**. If swaps and spares can improve the verdict, it gives the plan that changes the fewest wheels. It can also plan a whole depot from one rack of spares.
 
 ## Running it
 
@@ -29,8 +29,50 @@ Afterward: FIT
 
 Give `-` for the bus to read it from standard input. The exit code is 0 if the bus may run as it stands, 1 if it's off the road (with or without a plan), 2 for wrong input, and 3 if the report couldn't be written. The verdict and the faults are printed before the search for a plan begins, so a reader that stops early, such as `head`, may cause a 3.
 
+## A whole depot
+    tmp/tirefit --limits examples/limits.json --depot examples/depot.json
+
+```text
+Bus RED: OFF THE ROAD
+  off the road  2LO  no tire
+Bus BLUE: OFF THE ROAD
+  off the road  1L  no tire
+Bus GREEN: OFF THE ROAD
+  off the road  1L  no tire
+
+Bus RED:
+Plan, for 1 wheel:
+  At 2LO, mount spare S2.
+
+Afterward: WATCH
+  watch  2LO (S2), 2LI (R4)  treads in the pair differ by 2.5 mm (watch above 2 mm)
+
+Bus BLUE:
+Plan, for 1 wheel:
+  At 1L, mount spare S1.
+
+Afterward: FIT
+
+Bus GREEN:
+No plan: the spares that it needs go to other buses.
+
+Buses that may run afterward: 2 of 3
+Spares left: none
+```
+
+By itself, RED would take S1 and be fit. But S2 is a retread, which can't steer, so RED takes that and leaves S1 for BLUE.
+
+The depot's file has `buses`, with the most needed first, and optional `spares`. Each bus has only a `name` and its `axles`. The whole depot is refused for anything that would refuse one bus, a repeated name, or a serial number that appears twice anywhere.
+
+1. A plan uses only its own bus's tires and the rack. A tire that comes off isn't offered to another bus, so the jobs can be done in any order, or skipped.
+2. Buses that are off the road come first, in the file's order. Each gets a plan exactly when there's any way for it to pass along with the earlier ones that got a plan. An earlier bus may have to take another spare or a longer plan, or end on watch, but it never loses its plan.
+3. Each of those plans changes the fewest wheels, and leaves the bus fit if one as short does, for the spares that the others of them leave.
+4. Buses on watch come last, in the file's order, and get what's still left.
+
+Give a bus or a depot, and not both. `--depot -` reads standard input. The exit code is 1 if any bus is off the road as it stands, and otherwise as for one bus. Every verdict is printed before any search.
+
 ## What to enter
-Start from the two files in examples/. Lengths are in millimeters, to at most two places, and loads are in whole kilograms. **The example's limits are only an illustration.** Use your fleet's.
+Start from the files in examples/. Lengths are in millimeters, to at most two places, and loads are in whole kilograms. **The example's limits are only an illustration.** Use your fleet's.
 
 | In the bus's file | |
 |-|-|
@@ -74,8 +116,9 @@ pub fn wheels_to_change(bus_json: Str, limits_json: Str) -> Int? {
 - `checks.check_tire`, `check_pair`, `check_axle` and `check_bus` judge without planning.
 - `Tire.uneven_wear` tells wear in the center, on both shoulders, on one shoulder, or irregular.
 - `plans.Plan.new` checks changes of your own, and says why if it refuses them.
+- For a depot, `depots.read` or `Depot.new` makes one, `checks.check_depot` judges its buses, `tirefit.advise_depot` shares the rack, and `report.depot_advice_text` puts that into words. `depot_plans.DepotPlan.new` checks your own changes for all the buses together.
 
-`inspections.read` fails on wrong input, and says where it is. If you build a bus yourself, an `Axle` without its diameters doesn't compile, and making or changing a `Tire` so that it's beyond the bounds is a panic, as a groove below 0 mm is.
+`inspections.read` and `depots.read` fail on wrong input, and say where it is. If you build a bus yourself, an `Axle` without its diameters doesn't compile, and making or changing a `Tire` so that it's beyond the bounds is a panic, as a groove below 0 mm is.
 
 ## What's proved, and what isn't
 The proofs start from the measurements once they've been read, and don't cover the words that an answer is put into. They're about calls that return: none says that the search ends, or that nothing panics.
@@ -92,19 +135,23 @@ The proofs start from the measurements once they've been read, and don't cover t
 - An inspection is refused exactly when a serial number appears twice, and the refusal names one that does.
 - `Plan.new` accepts changes exactly when each puts a tire from the bus or its spares on a real position of its own, and the bus that they give passes with no serial number on it twice. The reason that it gives for a refusal is true.
 - A fit bus gets no plan.
-- The command doesn't search for a plan until it has written the verdict and the faults.
-- Once both files have been read, the exit code is 1 if the bus is off the road and 0 if it isn't, unless it's 3.
+- A depot is refused exactly when a name or a serial number appears twice. Each of its buses gets the verdict and the faults that it would by itself.
+- The spares that are left are just those that no plan mounts, and the buses that may run afterward are just those that pass once every plan is done.
+- The command doesn't search for a plan until it has written the verdict and the faults, of every bus if it's given a depot.
+- Once both files have been read, the exit code is 1 if any bus is off the road and 0 if none is, unless it's 3.
 
 **Checked on every call,** with a proof that no plan can get past the check:
 - A plan fills every wheel position, uses each serial number at most once, uses only tires from the bus and its spares, and leaves the whole bus passing.
 - A plan from `advise` changes at least one wheel, and improves the verdict.
+- In a depot, each plan uses only its own bus's tires and the rack, and improves that bus's verdict. No serial number is in two plans. So no tire that a bus runs on after its plan is on another bus, whether or not the other's plan is done.
 
 If the search ever proposed changes that failed those checks, the program would stop with an error and exit code 101.
 
 **Only tested:**
 - That a plan is found whenever there is one, that none is shorter, and that it leaves the bus fit if one as short does. The tests compare with trying every lineup, on 5,000 buses of up to 10 wheels, half through `advise` and half through the search alone. 3,000 of them have drawn limits, diameter ranges, repairs, weak or missing ratings, and axles of any role. They also compare 60 buses of 12 and 14 wheels, with up to 2 spares. Two of the search's steps, narrowing a branch and splitting one, are proved to lose no lineup whose tires match. How it's set up, its bounds and its choice of the cheapest lineup aren't proved.
-- The printed report. On 800 drawn buses, a test follows every word of the plan's steps, and expects the bus that was checked and the verdict after "Afterward". On 500, each fault has to get its line, with its wheels and serial numbers. The words for each fault are tested by example.
-- Reading the files, the words that refuse one, the spelling of serial numbers, and when the exit code is 2 or 3. That a tire within the bounds is accepted is tested on 450 tires at and around them.
+- That the rack is shared by rules 2 to 4, so that no bus is left off the road for nothing, and that a bus is rightly told whether its spares go to others. The tests compare with trying every set of spares and every lineup, on 1,200 depots of up to 6 buses, 6 wheels and 7 spares. The steps that find each bus's sets of spares, and that choose among them, are also compared with trying everything. Depots of 40 buses are tested for their time, that they give the same report twice, and that each spare is mounted once or left.
+- The printed report. A depot's is tested by example. On 800 drawn buses, a test follows every word of the plan's steps, and expects the bus that was checked and the verdict after "Afterward". On 500, each fault has to get its line, with its wheels and serial numbers. The words for each fault are tested by example.
+- Reading the files, the words and places that refuse one, the spelling of serial numbers and names, and when the exit code is 2 or 3. That a tire within the bounds is accepted is tested on 450 tires at and around them.
 
 ## Speed
 The verdict comes at once. The search for a plan is exact, and has no time limit. Its time grows exponentially with the number of axles when few tires match, and is longest where there turns out to be no plan.
@@ -116,3 +163,24 @@ The verdict comes at once. The search for a plan is exact, and has no time limit
 | 18 | 6 of 400 took over 30 s, and one of those over 3 minutes | Not tried |
 
 Those aren't upper bounds. A large stock isn't slow by itself: 14 wheels and 10,000 spares with many matches took under 1 s.
+
+Sharing a rack is exact too, and has no time limit. These times are for whole nights of 40 buses with 6 to 10 wheels, and 30 spares. Eight of the buses have lost anything from one tire to all of them. `PROGRAM=tmp/tirefit test/depot.py 1000` draws the 1,000 nights of each row, and measures them again.
+
+| The rack | Median | Slowest |
+|-|-|-|
+| All alike | 0.02 s | 0.07 s |
+| Five batches | 0.02 s | 0.2 s |
+| Five batches, whose tires are only nearly alike | 0.04 s | 0.5 s |
+| No two alike | 0.3 s | 6.6 s |
+
+Those aren't upper bounds either. Beyond an ordinary night, the time is exponential when buses compete for spares, and no two of those are alike.
+
+| Beyond an ordinary night | Time |
+|-|-|
+| 4,000 buses, 8 of them off the road, and 30 spares | Under 1 s |
+| 1,000 buses, 200 of them off the road, and 30 spares | 4 to 12 s |
+| 200 spares, with enough to go around | 0.1 s |
+| Three buses that compete, with 1,000 or 5,000 spares that are alike | 0.2 s or 5 s |
+| The same, with 60 or 100 spares that all differ | 0.3 to 16 s, in three trials |
+| The same, with 200 | Stopped by hand after 30 s |
+| Eight buses of 12 or 14 wheels off the road, and 30 spares that all differ | 4 of 12 nights took over 10 s, with up to 600 MB. One was stopped by hand after 30 s |
