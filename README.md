@@ -182,5 +182,5 @@ Those aren't upper bounds either. Beyond an ordinary night, the time is exponent
 | 200 spares, with enough to go around | 0.1 s |
 | Three buses that compete, with 1,000 or 5,000 spares that are alike | 0.2 s or 5 s |
 | The same, with 60 or 100 spares that all differ | 0.3 to 16 s, in three trials |
-| The same, with 200 | Stopped by hand after 30 s |
-| Eight buses of 12 or 14 wheels off the road, and 30 spares that all differ | 4 of 12 nights took over 10 s, with up to 600 MB. One was stopped by hand after 30 s |
+| The same, with 200 | Still running when the trial ended at 30 s |
+| Eight buses of 12 or 14 wheels off the road, and 30 spares that all differ | 4 of 12 nights took over 10 s, with up to 600 MB. One was still running when the trial ended at 30 s |
