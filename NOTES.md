@@ -1,12 +1,16 @@
 # Notes
 
+## Open questions
+- With `--fit`, should an earlier bus be made fit even if that leaves a later one off the road? The ticket gives a spare to the earlier of two buses that want it "in order to be fit", and doesn't mention rule 16. So rule 16 stands: the same buses get back on the road as without `--fit`, and an earlier one may end on watch for that.
+- With `--fit`, should an earlier bus keep its shortest fit plan, if a longer one would let a later bus be fit too? For now it takes the longer one, as it already does to let a later bus pass. It only keeps a spare from a later bus if they can't both be fit.
+
 ## Rules that must always hold
 1. The shallowest groove decides whether a tire has enough tread. Deep grooves beside it never make up for it.
 2. A bus is off the road exactly when a wheel position is empty, or a tire, a pair or an axle breaks one of the fleet's limits for where it is.
 3. A plan puts a tire on every wheel position.
 4. A plan uses each serial number at most once, and only tires that are on the bus or among the spares.
 5. A plan is offered only if the whole bus passes afterward.
-6. If swaps and spares can get a bus back on the road, I'm given a plan, and no other plan changes fewer wheels. In a depot, that's with the spares that the other off-the-road buses' plans leave.
+6. If swaps and spares can get a bus back on the road, I'm given a plan, and no other plan changes fewer wheels. With `--fit`, if any plan leaves it fit, I'm given one that does, and no other that does changes fewer wheels. In a depot, that's with the spares that the other off-the-road buses' plans leave.
 7. I'm told of every fault, once, on the wheels that have it.
 8. A plan that I'm offered improves the verdict.
 9. Doing what the printed steps say gives the bus that was checked, and the verdict after "Afterward".
@@ -20,13 +24,15 @@
 17. A bus on watch only gets spares that the off-the-road buses, and the earlier buses on watch, have left. No other plan changes for its sake.
 18. A depot gets no verdict if it repeats a name, or has a serial number twice anywhere.
 19. The same input always gives the same report.
+20. With `--fit`, no plan leaves a bus on watch if its own tires and the spares that go unused could have made it fit.
+21. With `--fit`, a bus that gets back on the road ends fit if it can while all the others still get back on it, and the earlier-listed ones that end fit still do. No bus ends on watch so that a later one can be fit.
 
 ## Other rules that a user would notice
 - A bus on watch passes. So a plan for a bus that's off the road may leave it on watch, and says so.
 - A short plan is one that changes the fewest wheels. A swap counts as two, and a spare as one.
 - Lengths are in millimeters, to two places, and loads are in whole kilograms.
 - A measurement that's exactly at a limit is within it.
-- A bus that's off the road gets the shortest plan that passes, even if a longer one would leave it fit. If one that's just as short leaves it fit, that's chosen. Among plans that leave it on watch, the one that's offered may not leave the least to watch.
+- Without `--fit`, or if no plan would leave it fit, a bus that's off the road gets the shortest plan that passes. If one that's just as short leaves it fit, that's chosen. Among plans that leave it on watch, the one that's offered may not leave the least to watch.
 - A bus on watch gets a plan only if that leaves it fit. A fit bus gets none.
 - A plan may move or take off a good tire, to find its neighbor a match.
 - Changes of your own don't have to be the fewest, or improve the verdict, as long as the bus passes afterward. One that names a tire that's already in place is counted, and its step says to leave the tire where it is.
