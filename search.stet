@@ -39,7 +39,12 @@ type Search {
 }
 
 // Returns the changes to offer for a bus with this verdict, or none if nothing would improve it.
-pub fn propose(inspection: Inspection, limits: Limits, verdict: Verdict) -> List<Change>? {
+pub fn propose(
+  inspection: Inspection,
+  limits: Limits,
+  verdict: Verdict,
+  aim: Standard,
+) -> List<Change>? {
   // So a fit bus gets no plan without ever reaching the checks in `advise`, which would panic.
   claim if verdict == :fit { result is none }
 
@@ -49,8 +54,10 @@ pub fn propose(inspection: Inspection, limits: Limits, verdict: Verdict) -> List
     :watch => fewest_changes(inspection, limits, :fit, every_wheel)
     :off_the_road => {
       // Getting back on the road comes first, but the same amount of work may leave the bus fit.
+      // If that's the aim, it's worth any amount.
       passing = try fewest_changes(inspection, limits, :passes, every_wheel)
-      fewest_changes(inspection, limits, :fit, passing.size) else passing
+      max_changes = if aim is :fit { every_wheel } else { passing.size }
+      fewest_changes(inspection, limits, :fit, max_changes) else passing
     }
   }
 }

@@ -65,7 +65,7 @@ fn Sharing.plan_with(self, bus: BusIndex, spares: [Tire]) -> Plan? {
     panic("a depot repeats no serial number")
   }
 
-  changes = try search.propose(inspection, @limits, @verdicts[bus])
+  changes = try search.propose(inspection, @limits, @verdicts[bus], :passes)
   Plan(inspection, @limits, changes) catch _ { panic("the search's changes fail the check") }
 }
 

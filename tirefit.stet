@@ -6,7 +6,7 @@ import ./checks { Judgment }
 import ./depot_plans { DepotPlan }
 import ./depots { Depot, Name }
 import ./diagnosis
-import ./faults { Verdict }
+import ./faults { Standard, Verdict }
 import ./fleet { Limits }
 import ./inspections { Inspection }
 import ./plans { Change, Plan }
@@ -17,7 +17,9 @@ import ./standards
 // `plan` is none if the bus is fit, or if no swaps and spares would improve its verdict.
 pub data Advice { judgment: Judgment, plan: Plan? }
 
-pub fn advise(inspection: Inspection, limits: Limits) -> Advice {
+// A bus that's off the road gets the shortest plan that meets the aim. If the aim is `:fit` and no
+// plan meets it, the bus gets the shortest that passes.
+pub fn advise(inspection: Inspection, limits: Limits, aim: Standard = :passes) -> Advice {
   spec verdict = result.judgment.verdict
 
   claim (verdict != :off_the_road) == standards.bus_meets(inspection.axles, limits, :passes)
@@ -38,7 +40,7 @@ pub fn advise(inspection: Inspection, limits: Limits) -> Advice {
   }
 
   judgment = checks.check_bus(inspection.axles, limits)
-  changes = search.propose(inspection, limits, judgment.verdict)
+  changes = search.propose(inspection, limits, judgment.verdict, aim)
     else return Advice { judgment, plan: none }
   plan = Plan(inspection, limits, changes) catch _ { panic("the search's changes fail the check") }
   if plan.judgment.verdict == judgment.verdict { panic("the search's changes don't help") }

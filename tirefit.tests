@@ -5,8 +5,8 @@ import ./tires { Tire }
 import ./varied
 
 // Returns the plan's changes, each as "axle.wheel=serial", and its verdict.
-fn outline(axles: Axles, spares: List<Tire>) -> Text {
-  plan = advise(Inspection(axles, spares), limits).plan else return "no plan"
+fn outline(axles: Axles, spares: List<Tire>, aim: Standard = :passes) -> Text {
+  plan = advise(Inspection(axles, spares), limits, aim).plan else return "no plan"
   changes = plan.changes.map(
     change => "{change.position.axle}.{change.position.wheel}={change.tire.serial}"
   )
@@ -51,7 +51,17 @@ test "the better spare is chosen, even if the bus stays on watch" {
   expect outline(axles, [tire("S", [4]), tire("T", [6]), tire("U", [4])]) == "0.0=T: watch"
 }
 
-// Returns the advice, once it has been compared with trying every lineup.
+test "to be fit, a bus may have every wheel changed" {
+  axles = [axle(:steer, [none, tire("A", [4])]), axle(:drive, [tire("B", [2]), tire("C", [2])])]
+  spares: List<Tire> = [tire("S", [6]), tire("T", [6]), tire("U"), tire("V")]
+  expect outline(axles, spares) is "0.0=S: watch" | "0.0=T: watch"
+  expect advise(Inspection(axles, spares), limits, :fit).plan?.changes.size == 4
+  expect outline(axles, spares, :fit).ends_with(": fit")
+  expect outline(axles, spares[..2], :fit) == outline(axles, spares[..2])
+}
+
+// Returns the advice, once it has been compared with trying every lineup, as has the advice that
+// aims for fit.
 fn best_advice(inspection: Inspection, fleet_limits: Limits) -> Advice {
   Advice { judgment, plan } = advise(inspection, fleet_limits)
   to_pass = model.fewest_changes(inspection, fleet_limits, :passes)
@@ -69,6 +79,14 @@ fn best_advice(inspection: Inspection, fleet_limits: Limits) -> Advice {
     expect found.judgment.verdict == if to_be_fit == found.changes.size { :fit } else { :watch }
   }
 
+  aimed = advise(inspection, fleet_limits, :fit)
+  if judgment.verdict is :off_the_road and to_be_fit is not none {
+    expect aimed.judgment == judgment
+    expect aimed.plan?.changes.size == to_be_fit and aimed.plan?.judgment.verdict == :fit
+  } else {
+    expect aimed == Advice { judgment, plan }
+  }
+
   Advice { judgment, plan }
 }
 
@@ -79,15 +97,21 @@ test "a plan is the shortest that improves the verdict, and reaches fit if one a
 
 test "the advice is the best on buses of up to 10 wheels, under every rule" {
   set_time_limit(120s)
-  var outcomes = Set<(Verdict, Verdict?)>()
+  var outcomes = Set<(Verdict, Verdict?)>(), aimed_from_watch = Set<Verdict?>()
   for seed in 1500..3000 {
     (inspection, fleet_limits) = varied.bus(seed)
     Advice { judgment, plan } = best_advice(inspection, fleet_limits)
     _ = outcomes.add((judgment.verdict, plan?.judgment.verdict))
+    if plan?.judgment.verdict == :watch {
+      _ = aimed_from_watch.add(advise(inspection, fleet_limits, :fit).plan?.judgment.verdict)
+    }
   }
 
   // Each verdict came without a plan, and with a plan for each better verdict.
   expect outcomes.size == 6
+
+  // Aiming for fit helped some of the buses that were left on watch, and not others.
+  expect aimed_from_watch == Set<Verdict?>.of([:fit, :watch])
 }
 
 // The model is slow on these, and few of them are on watch. So it judges the first ten buses that
