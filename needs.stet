@@ -1,5 +1,5 @@
-// Works out every set of spares that's enough for a bus to pass. With that, a rack can be
-// shared without looking at a wheel again.
+// Works out every set of spares that's enough for a bus to meet a standard. With that, a rack can
+// be shared without looking at a wheel again.
 import ./buses { Axle, Axles }
 import ./checks
 import ./faults { Standard }
@@ -38,15 +38,15 @@ fn count_matches(tires: [Tire], measure: Measure, limits: Limits) -> Int {
 }
 
 // Returns the sets as indexes into `spares`.
-pub fn Rack.spare_sets(self, axles: Axles, limits: Limits) -> Family {
+pub fn Rack.spare_sets(self, axles: Axles, limits: Limits, standard: Standard) -> Family {
   stock = in_order(@spares + inspections.mounted_tires(axles), @measure)
 
   // Axles only affect each other by the tires that they use up. The first one has the fewest ways
   // to be filled, so it's kept for the slow join, in which the bus's own tires are dropped.
   var rear = Builder().finish(complete)
-  for axle in axles[1..] { rear = rear.join(tire_sets(axle, stock, limits)) }
+  for axle in axles[1..] { rear = rear.join(tire_sets(axle, stock, limits, standard)) }
 
-  front = tire_sets(axles[0], stock, limits)
+  front = tire_sets(axles[0], stock, limits, standard)
   front.join_as(rear, item => @spares.find(stock[item]).map(index => Item(index))).trimmed()
 }
 
@@ -64,17 +64,17 @@ type Filling {
 // Whether a tire matches each of the others, on the axle and beside it.
 type Matches { on_axle: List<Bool>, in_pair: List<Bool> }
 
-// Returns the sets of tires that would fill an axle so that it passes.
-fn tire_sets(axle: Axle, stock: [Tire], limits: Limits) -> Family {
+// Returns the sets of tires that would fill an axle so that it meets the standard.
+fn tire_sets(axle: Axle, stock: [Tire], limits: Limits, standard: Standard) -> Family {
   var items = List<Item>()
   for item, tire in stock {
-    if Standard.passes.allows_all(checks.check_tire(tire, axle, limits)) { items.push(Item(item)) }
+    if standard.allows_all(checks.check_tire(tire, axle, limits)) { items.push(Item(item)) }
   }
 
   tires = items.map(item => stock[item])
   matches = tires.map(tire => Matches {
-    on_axle: tires.map(other => do_match(tire, other, :axle, limits)),
-    in_pair: tires.map(other => do_match(tire, other, :pair, limits)),
+    on_axle: tires.map(other => do_match(tire, other, :axle, limits, standard)),
+    in_pair: tires.map(other => do_match(tire, other, :pair, limits, standard)),
   })
 
   var kinds = List<Size>(), firsts = Map<Matches, Size>()
@@ -85,8 +85,10 @@ fn tire_sets(axle: Axle, stock: [Tire], limits: Limits) -> Family {
   filling.builder.finish(root)
 }
 
-fn do_match(a: Tire, b: Tire, among: Neighbors, limits: Limits) -> Bool {
-  Measure.all.all(measure => a.gap_to(b, measure) <= limits.tolerance(among, measure).max)
+fn do_match(a: Tire, b: Tire, among: Neighbors, limits: Limits, standard: Standard) -> Bool {
+  Measure.all.all(measure => {
+    a.gap_to(b, measure) <= standard.max_gap(limits.tolerance(among, measure))
+  })
 }
 
 // Returns the ways to fill the axle with the kinds that are `chosen`, and tires from `next` on.

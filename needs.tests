@@ -8,8 +8,9 @@ fn spares_in(set: Mask, rack: [Tire]) -> List<Tire> {
   List.filled_by(rack.size, i => i).filter(i => (set & (1 << i)) != 0).map(i => rack[i])
 }
 
-test "the sets are the smallest with which trying every lineup gets a bus to pass" {
+test "the sets are the smallest with which trying every lineup meets the standard" {
   set_time_limit(120s)
+  standard = each(Standard.all)
   var sizes_seen = Set<Int>()
   for seed in 0..500 {
     (inspection, fleet_limits) = varied.bus(seed)
@@ -21,10 +22,10 @@ test "the sets are the smallest with which trying every lineup gets a bus to pas
     rack = Rack(inspection.spares, fleet_limits)
     enough = List.filled_by(1 << rack.spares.size, set => set).filter(set => {
       alone = Inspection(axles, spares_in(set, rack.spares))
-      model.fewest_changes(alone, fleet_limits, :passes) is not none
+      model.fewest_changes(alone, fleet_limits, standard) is not none
     })
 
-    found = masks.sets_of(rack.spare_sets(axles, fleet_limits))
+    found = masks.sets_of(rack.spare_sets(axles, fleet_limits, standard))
     expect found == masks.smallest(enough)
     sizes_seen.extend(found.map(set => spares_in(set, rack.spares).size))
   }
@@ -34,18 +35,19 @@ test "the sets are the smallest with which trying every lineup gets a bus to pas
 
 test "a bus takes one spare that matches the tire that it has, or two that match each other" {
   rack = [tire("S0", [6]), tire("S1", [12]), tire("S2", [13]), tire("S3", [20])]
-  sets = Rack(rack, limits).spare_sets([axle(:steer, [none, tire("A", [5])])], limits)
+  sets = Rack(rack, limits).spare_sets([axle(:steer, [none, tire("A", [5])])], limits, :passes)
   expect masks.sets_of(sets) == [masks.mask_of([0]), masks.mask_of([1, 2])]
 }
 
 test "a bare bus can take any of 300 spares that are nearly alike" {
   rack = List.filled_by(300, i => tire("S{i}", [9], 1000 + tires.Millimeters.units(i)))
   bare = [axle(:steer, [none, none]), axle(:drive, [none, none, none, none])]
-  expect Rack(rack, limits).spare_sets(bare, limits).nodes.size == 2 + 6 * 295
+  expect Rack(rack, limits).spare_sets(bare, limits, :passes).nodes.size == 2 + 6 * 295
 }
 
 test "a bus with no tires and no rack has no way to pass" {
-  expect masks.sets_of(Rack([], limits).spare_sets([axle(:steer, [none, none])], limits)).is_empty()
+  expect masks.sets_of(Rack([], limits).spare_sets([axle(:steer, [none, none])], limits, :passes))
+    .is_empty()
 }
 
 test "a rack is put in order of the measure that tells its spares apart" {

@@ -128,7 +128,7 @@ fn Sharing.make_room(edit self, plans: Plans, newcomer: BusIndex, first_choice: 
 fn Sharing.share_exactly(edit self, buses: [BusIndex]) -> Plans? {
   for bus in buses {
     if not @spare_sets.has(bus) {
-      @spare_sets[bus] = @rack.spare_sets(@depot.buses[bus].axles, @limits)
+      @spare_sets[bus] = @rack.spare_sets(@depot.buses[bus].axles, @limits, :passes)
     }
   }
 
