@@ -2,7 +2,7 @@
 import ./checks
 import ./depots { Depot, Name }
 import ./families { Family, Item }
-import ./faults { Verdict }
+import ./faults { Standard, Verdict }
 import ./fleet { Limits }
 import ./inspections { Inspection }
 import ./needs { Rack }
@@ -24,10 +24,11 @@ type Sharing {
   limits: Limits,
   verdicts: List<Verdict>,
   rack: Rack,
-  spare_sets: Map<BusIndex, Family> = Map(),  // for the buses that have had to compete so far
+  kept_fit: Set<BusIndex> = Set(),  // the buses off the road whose plans have to leave them fit
+  spare_sets: Map<(BusIndex, Standard), Family> = Map(),  // for those that have had to compete
 }
 
-pub fn propose(depot: Depot, limits: Limits) -> Proposal {
+pub fn propose(depot: Depot, limits: Limits, aim: Standard) -> Proposal {
   claim result.changes.size == depot.buses.size
 
   verdicts = checks.check_depot(depot, limits).map(judgment => judgment.verdict)
@@ -41,6 +42,11 @@ pub fn propose(depot: Depot, limits: Limits) -> Proposal {
     } else {
       is_short[bus] = true
     }
+  }
+
+  // It's settled who gets back on the road, so no bus is made fit at the cost of another's plan.
+  if aim is :fit {
+    for bus in plans.keys().sorted() { sharing.make_fit(edit plans, bus) }
   }
 
   sharing.improve(edit plans)
@@ -59,13 +65,27 @@ pub fn propose(depot: Depot, limits: Limits) -> Proposal {
   Proposal { changes, short_of_spares }
 }
 
-// Returns the plan that a bus would get by itself, if it had just these spares.
+fn Sharing.standard_for(self, bus: BusIndex) -> Standard {
+  if @kept_fit.has(bus) { :fit } else { :passes }
+}
+
+// Returns the plan that a bus would get by itself, if it had just these spares. A bus that's kept
+// fit gets none that would leave it on watch.
 fn Sharing.plan_with(self, bus: BusIndex, spares: [Tire]) -> Plan? {
   inspection = Inspection(@depot.buses[bus].axles, copy spares) catch _ {
     panic("a depot repeats no serial number")
   }
 
-  changes = try search.propose(inspection, @limits, @verdicts[bus], :passes)
+  changes = try match @standard_for(bus) {
+    :passes => search.propose(inspection, @limits, @verdicts[bus], :passes)
+    :fit => search.fewest_changes(
+      inspection,
+      @limits,
+      :fit,
+      inspection.axles.sum(axle => axle.tires.size),
+    )
+  }
+
   Plan(inspection, @limits, changes) catch _ { panic("the search's changes fail the check") }
 }
 
@@ -94,11 +114,28 @@ fn Sharing.plan_from_rest(self, edit plans: Plans, bus: BusIndex) -> Bool {
 // A lower rank is better.
 fn rank(plan: Plan) -> (Size, Bool) { (plan.changes.size, plan.judgment.verdict != :fit) }
 
-// Returns plans for the newcomer and every bus that has one, or none if they can't all pass.
+// Gives a bus a plan that leaves it fit, and keeps it fit from then on, if every other bus that has
+// a plan can still meet its standard. Otherwise nothing changes.
+fn Sharing.make_fit(edit self, edit plans: Plans, bus: BusIndex) {
+  @kept_fit.add(bus)
+  var trial = copy plans
+  _ = trial.swap_remove(bus)
+  if @plan_from_rest(edit trial, bus) {
+    plans = trial
+  } else if @plan_with(bus, @depot.spares) is some(first_choice)
+      and @make_room(trial, bus, first_choice) is some(rearranged) {
+    plans = rearranged
+  } else {
+    _ = @kept_fit.swap_remove(bus)
+  }
+}
+
+// Returns plans for the newcomer and every bus that has one, or none if they can't all meet their
+// standards.
 //
 // The newcomer takes its first choice, and the buses that lose a spare to it look among the rest.
 // Any that can't manage become its rivals, and it's tried again with the rack shared exactly among
-// those. If they can't all pass with the whole rack, neither can all the buses. So a bus that can
+// those. If they can't all manage with the whole rack, neither can all the buses. So a bus that can
 // make do stays out of the slow search.
 fn Sharing.make_room(edit self, plans: Plans, newcomer: BusIndex, first_choice: Plan) -> Plans? {
   var rivals = Plans.of_pairs([(newcomer, first_choice)])
@@ -124,17 +161,18 @@ fn Sharing.make_room(edit self, plans: Plans, newcomer: BusIndex, first_choice: 
   }
 }
 
-// Returns a plan for each of the buses, or none if no way to share the rack lets them all pass.
+// Returns a plan for each of the buses, or none if no way to share the rack meets their standards.
 fn Sharing.share_exactly(edit self, buses: [BusIndex]) -> Plans? {
-  for bus in buses {
-    if not @spare_sets.has(bus) {
-      @spare_sets[bus] = @rack.spare_sets(@depot.buses[bus].axles, @limits, :passes)
+  demands = buses.map(bus => (bus, @standard_for(bus)))
+  for (bus, standard) in demands {
+    if not @spare_sets.has((bus, standard)) {
+      @spare_sets[(bus, standard)] = @rack.spare_sets(@depot.buses[bus].axles, @limits, standard)
     }
   }
 
   every_spare = List.filled_by(@rack.spares.size, item => Item(item))
   var plans = Plans()
-  for at, share in try packing.disjoint_sets(buses.map(bus => @spare_sets[bus]), every_spare) {
+  for at, share in try packing.disjoint_sets(demands.map(key => @spare_sets[key]), every_spare) {
     plans[buses[at]] = @plan_with(buses[at], share.map(item => @rack.spares[item]))
       else panic("each of a bus's sets is enough for it")
   }

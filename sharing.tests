@@ -8,12 +8,18 @@ import ./tirefit
 import ./varied
 
 // What the rules give a bus by itself: the number of wheels to change, and the verdict afterward.
-fn best_outcome(axles: Axles, spares: List<Tire>, limits: Limits) -> (Int, Verdict)? {
+fn best_outcome(
+  axles: Axles,
+  spares: List<Tire>,
+  limits: Limits,
+  aim: Standard = :passes,
+) -> (Int, Verdict)? {
   inspection = Inspection(axles, spares)
   to_pass = try model.fewest_changes(inspection, limits, :passes)
   to_be_fit = model.fewest_changes(inspection, limits, :fit)
   if to_be_fit == 0 { return none }
   if to_pass == 0 { return (try to_be_fit, Verdict.fit) }
+  if aim is :fit and to_be_fit is some(length) { return (length, Verdict.fit) }
   (to_pass, if to_be_fit == to_pass { Verdict.fit } else { Verdict.watch })
 }
 
@@ -24,16 +30,18 @@ fn spares_in(set: Mask, depot: Depot) -> List<Tire> {
     .map(i => depot.spares[i])
 }
 
+// Returns the smallest sets of spares with which a bus can meet the standard.
+fn enough_for(axles: Axles, depot: Depot, limits: Limits, standard: Standard) -> List<Mask> {
+  masks.smallest(List.filled_by(1 << depot.spares.size, set => set).filter(set => {
+    model.fewest_changes(Inspection(axles, spares_in(set, depot)), limits, standard) is not none
+  }))
+}
+
 // Returns the buses that are off the road and can pass along with the earlier ones of those.
 fn rescued(depot: Depot, limits: Limits) -> List<BusIndex> {
   var chosen = List<BusIndex>(), unions: List<Mask> = [0]
   for index, bus in depot.buses {
-    enough = List.filled_by(1 << depot.spares.size, set => set).filter(set => {
-      model.fewest_changes(Inspection(bus.axles, spares_in(set, depot)), limits, :passes)
-        is not none
-    })
-
-    together = masks.disjoint_unions(unions, masks.smallest(enough))
+    together = masks.disjoint_unions(unions, enough_for(bus.axles, depot, limits, :passes))
     if model.fewest_changes(Inspection(bus.axles, []), limits, :passes) != 0
         and not together.is_empty() {
       chosen.push(index)
@@ -44,13 +52,35 @@ fn rescued(depot: Depot, limits: Limits) -> List<BusIndex> {
   chosen
 }
 
+// Returns which of the buses end fit. Of all the ways for every one of them to pass, the best has
+// the first one fit if any does, then the second, and so on.
+fn made_fit(buses: [BusIndex], depot: Depot, limits: Limits) -> List<BusIndex> {
+  // Each way is which buses are fit so far, and the spares that are taken.
+  var ways = Set<(List<Bool>, Mask)>.of([([], 0)])
+  for index in buses {
+    var next = Set<(List<Bool>, Mask)>()
+    for standard in Standard.all {
+      for set in enough_for(depot.buses[index].axles, depot, limits, standard) {
+        for (are_fit, taken) in ways {
+          if (taken & set) == 0 { next.add((are_fit + [standard == :fit], taken | set)) }
+        }
+      }
+    }
+
+    ways = next
+  }
+
+  (best, _) = ways.keys().max() else panic("the buses can all pass")
+  List.filled_by(buses.size, at => at).filter(at => best[at]).map(at => buses[at])
+}
+
 fn mounts(plan: Plan?, tire: Tire) -> Bool {
   plan is some(own) and own.after.any(axle => axle.tires.has(tire))
 }
 
 // Returns the kinds of outcome that the depot had.
-fn checked_advice(depot: Depot, limits: Limits) -> List<Text> {
-  advice = tirefit.advise_depot(depot, limits)
+fn checked_advice(depot: Depot, limits: Limits, aim: Standard = :passes) -> List<Text> {
+  advice = tirefit.advise_depot(depot, limits, aim)
   plans = advice.plan.plans
   indexes = List.filled_by(plans.size, index => index)
   is_off = advice.judgments.map(judgment => judgment.verdict == :off_the_road)
@@ -60,6 +90,19 @@ fn checked_advice(depot: Depot, limits: Limits) -> List<Text> {
   expect advice.plan.spares_left()
     == depot.spares.filter(spare => not plans.any(plan => mounts(plan, spare)))
 
+  if aim is :fit {
+    expect back_on_the_road.filter(index => plans[index]?.judgment.verdict == :fit)
+      == made_fit(back_on_the_road, depot, limits)
+
+    // No bus is left on watch while the rack still holds what would make it fit.
+    for plan in plans.filter_map(planned => planned) {
+      if plan.judgment.verdict is :watch {
+        unused = advice.plan.spares_left() + depot.spares.filter(spare => mounts(plan, spare))
+        expect model.fewest_changes(Inspection(plan.inspection.axles, unused), limits, :fit) is none
+      }
+    }
+  }
+
   var kinds = List<Text>()
   for index, bus in depot.buses {
     ahead = indexes.filter(other => {
@@ -68,9 +111,9 @@ fn checked_advice(depot: Depot, limits: Limits) -> List<Text> {
 
     left = depot.spares.filter(spare => not ahead.any(other => mounts(plans[other], spare)))
     outcome = plans[index].map(plan => (Int(plan.changes.size), plan.judgment.verdict))
-    expect outcome == best_outcome(bus.axles, left, limits)
+    expect outcome == best_outcome(bus.axles, left, limits, aim)
 
-    alone = best_outcome(bus.axles, depot.spares, limits)
+    alone = best_outcome(bus.axles, depot.spares, limits, aim)
     expect advice.short_of_spares.has(bus.name) == (outcome is none and alone is not none)
 
     kind = if outcome == alone { "as alone" } else if outcome is none { "short" } else { "worse" }
@@ -101,11 +144,12 @@ fn checked_advice(depot: Depot, limits: Limits) -> List<Text> {
 
 test "the rack is shared by the rules" {
   set_time_limit(120s)
+  aim = each(Standard.all)
   first_seed = each(0, 300, 600, 900)
   var kinds = Set<Text>()
   for seed in first_seed..first_seed + 300 {
     (depot, limits) = varied.depot(seed)
-    kinds.extend(checked_advice(depot, limits))
+    kinds.extend(checked_advice(depot, limits, aim))
   }
 
   expect kinds.has_all(Set.of([
@@ -120,15 +164,16 @@ test "the rack is shared by the rules" {
 test "the rack is shared by the rules for any seed" (seed: u32) {
   set_time_limit(120s)
   (depot, limits) = varied.depot(seed)
-  _ = checked_advice(depot, limits)
+  for aim in Standard.all { _ = checked_advice(depot, limits, aim) }
 }
 
 test "a depot of one bus gets that bus's plan" {
+  aim = each(Standard.all)
   for seed in 0..300 {
     (inspection, limits) = varied.bus(seed)
     depot = Depot([bus("ONE", inspection.axles)], inspection.spares)
-    expect tirefit.advise_depot(depot, limits).plan.plans[0]?.changes
-      == tirefit.advise(inspection, limits).plan?.changes
+    expect tirefit.advise_depot(depot, limits, aim).plan.plans[0]?.changes
+      == tirefit.advise(inspection, limits, aim).plan?.changes
   }
 }
 
@@ -194,4 +239,52 @@ test "however the rack was shared, each plan ends as the best for what the other
         == (Int(plan.changes.size), plan.judgment.verdict)
     }
   }
+}
+
+// Each bus is one steering axle, which has a tire of this diameter and an empty position. A spare
+// within 10 mm of the tire leaves it fit, and one within 13 mm passes. Returns each bus's spares,
+// and its verdict afterward.
+fn shared_for_fit(mounted: [tires.Diameter], rack: [tires.Diameter]) -> List<Text> {
+  buses = List.filled_by(mounted.size, n => {
+    bus("B{n}", [axle(:steer, [none, tire("T{n}", [12], mounted[n])])])
+  })
+
+  depot = Depot(buses, List.filled_by(rack.size, n => tire("S{n}", [12], rack[n])))
+  _ = checked_advice(depot, samples.limits, :fit)
+  tirefit.advise_depot(depot, samples.limits, :fit).plan.plans.map(planned => {
+    plan = planned else return "no plan"
+    serials = plan.changes.map(change => "{change.tire.serial}").sorted()
+    "{serials.join(" ")}: {plan.judgment.verdict.name}"
+  })
+}
+
+test "the earlier of two buses gets the spare that would make either fit" {
+  expect shared_for_fit([1000, 1000], [1012, 1000]) == ["S1: fit", "S0: watch"]
+}
+
+test "no bus is left off the road so that an earlier one can be fit" {
+  expect shared_for_fit([1000, 990], [1012, 1000]) == ["S0: watch", "S1: fit"]
+  expect shared_for_fit([1000, 988], [1012, 1000]) == ["S0: watch", "S1: watch"]
+}
+
+test "a bus that stays off the road doesn't hold back a spare that would make another fit" {
+  expect shared_for_fit([1000, 900], [1012, 1000]) == ["S1: fit", "no plan"]
+}
+
+// Only A would make LAST fit. FIRST would be fit with just that too, but can take C and D instead.
+test "an earlier bus takes a longer plan that's still fit, so that a later one can be fit too" {
+  spares: List<Tire> = [
+    tire("A", [12], 995),
+    tire("B", [12], 978),
+    tire("C", [12], 1100),
+    tire("D", [12], 1100),
+  ]
+  small = Axle {
+    ..axle(:steer, [none, tire("L", [12], 990)]),
+    diameter_mm: DiameterRange { min: 970, max: 1000 },
+  }
+
+  depot = Depot([bus("FIRST", [axle(:steer, [none, tire("F")])]), bus("LAST", [small])], spares)
+  _ = checked_advice(depot, samples.limits, :fit)
+  expect tirefit.advise_depot(depot, samples.limits, :fit).plan.spares_left() == [spares[1]]
 }

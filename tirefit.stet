@@ -54,8 +54,9 @@ pub data DepotAdvice {
 }
 
 // Shares the rack among the buses that are off the road, in the depot's order, and then among those
-// on watch.
-pub fn advise_depot(depot: Depot, limits: Limits) -> DepotAdvice {
+// on watch. If the aim is `:fit`, the same buses get back on the road, and they're then made fit
+// where the rack allows, in that order, before any bus on watch gets a spare.
+pub fn advise_depot(depot: Depot, limits: Limits, aim: Standard = :passes) -> DepotAdvice {
   // What's claimed of every DepotPlan is then true of this depot, under these limits.
   claim result.plan.depot == depot and result.plan.limits == limits
 
@@ -76,7 +77,7 @@ pub fn advise_depot(depot: Depot, limits: Limits) -> DepotAdvice {
   }
 
   judgments = checks.check_depot(depot, limits)
-  proposal = sharing.propose(depot, limits)
+  proposal = sharing.propose(depot, limits, aim)
   plan = DepotPlan(depot, limits, proposal.changes) catch _ {
     panic("the shared changes fail the check")
   }
