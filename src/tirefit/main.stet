@@ -1,5 +1,5 @@
-// tirefit --limits LIMITS BUS
-// tirefit --limits LIMITS --depot DEPOT
+// tirefit --limits LIMITS [--fit] BUS
+// tirefit --limits LIMITS [--fit] --depot DEPOT
 //
 // Exits with 0 if every bus may run as it stands, 1 if any is off the road, 2 if they couldn't be
 // judged, and 3 if the report couldn't be written.
@@ -9,15 +9,17 @@ import system
 import tirefit
 import tirefit/checks
 import tirefit/depots { Depot }
+import tirefit/faults { Standard }
 import tirefit/fleet { Limits }
 import tirefit/inspections
 import tirefit/report
 
 // Judges the tires on a bus or a depot's buses, and plans swaps or spares to improve each verdict.
 data Options {
-  bus: cli.FileOrDash?,    // the bus's tires and spares, in JSON, or - for standard input
+  bus: cli.FileOrDash?,  // the bus's tires and spares, in JSON, or - for standard input
   depot: cli.FileOrDash?,  // in place of BUS, several buses and the rack that they share
-  limits: cli.File,        // the fleet's limits, in JSON
+  fit: Bool,  // plan to leave a bus that's off the road fit, however many more wheels it takes
+  limits: cli.File,  // the fleet's limits, in JSON
 } where (bus is none) != (depot is none), "give either BUS or --depot, and not both"
 
 Options is cli.Cli {
@@ -28,13 +30,13 @@ Options is cli.Cli {
 
 // The search has no time limit, so it never starts until the verdict and the faults have been
 // written.
-claim before tirefit.advise(inspection, limits) {
+claim before tirefit.advise(inspection, limits, _) {
   io.write_stdout(
     report.judgment_text(inspection.axles, checks.check_bus(inspection.axles, limits))
   ) returned _
 }
 
-claim before tirefit.advise_depot(depot, limits) {
+claim before tirefit.advise_depot(depot, limits, _) {
   io.write_stdout(report.depot_judgment_text(depot, checks.check_depot(depot, limits))) returned _
 }
 
@@ -65,11 +67,12 @@ fn main() -> u8 {
 
   options = cli.read<Options>("tirefit") catch e { return cli.report(e) }
   limits = fleet.read(io.read(options.limits.path())) catch e { return complain(2, "limits: {e}") }
-  if options.depot is some(file) { return plan_depot(file, limits) }
-  plan_bus(options.bus else panic("the options have a bus or a depot"), limits)
+  aim: Standard = if options.fit { :fit } else { :passes }
+  if options.depot is some(file) { return plan_depot(file, limits, aim) }
+  plan_bus(options.bus else panic("the options have a bus or a depot"), limits, aim)
 }
 
-fn plan_bus(file: cli.FileOrDash, limits: Limits) -> u8 {
+fn plan_bus(file: cli.FileOrDash, limits: Limits, aim: Standard) -> u8 {
   inspection = inspections.read(io.reader_or_stdin(file.path()).read_all()) catch e {
     return complain(2, "bus: {e}")
   }
@@ -77,7 +80,7 @@ fn plan_bus(file: cli.FileOrDash, limits: Limits) -> u8 {
   judgment = checks.check_bus(inspection.axles, limits)
   {
     io.write_stdout(report.judgment_text(inspection.axles, judgment))
-    io.write_stdout(report.outlook_text(tirefit.advise(inspection, limits)))
+    io.write_stdout(report.outlook_text(tirefit.advise(inspection, limits, aim)))
   } catch e {
     return complain(3, "the report is incomplete: {e}")
   }
@@ -85,7 +88,7 @@ fn plan_bus(file: cli.FileOrDash, limits: Limits) -> u8 {
   if judgment.verdict is :off_the_road { 1 } else { 0 }
 }
 
-fn plan_depot(file: cli.FileOrDash, limits: Limits) -> u8 {
+fn plan_depot(file: cli.FileOrDash, limits: Limits, aim: Standard) -> u8 {
   depot = depots.read(io.reader_or_stdin(file.path()).read_all()) catch e {
     return complain(2, "depot: {e}")
   }
@@ -93,7 +96,7 @@ fn plan_depot(file: cli.FileOrDash, limits: Limits) -> u8 {
   judgments = checks.check_depot(depot, limits)
   {
     io.write_stdout(report.depot_judgment_text(depot, judgments))
-    io.write_stdout(report.depot_outlook_text(tirefit.advise_depot(depot, limits)))
+    io.write_stdout(report.depot_outlook_text(tirefit.advise_depot(depot, limits, aim)))
   } catch e {
     return complain(3, "the report is incomplete: {e}")
   }

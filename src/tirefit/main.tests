@@ -8,7 +8,9 @@ fn with_tool(scene: fn()) {
   scenarios.run(main, autostart: false, files: [("limits", limits_file), ("bus", bus_file)], scene)
 }
 
-fn judge(bus: Str) -> CommandResult { run_command("--limits limits -", input: bus) }
+fn judge(bus: Str, options: Str = "") -> CommandResult {
+  run_command("--limits limits - {options}", input: bus)
+}
 
 // The example bus with its faults mended, and B204's grooves as given.
 fn mended_bus(grooves: Str) -> Text {
@@ -245,13 +247,13 @@ fn depot_file(buses: List<Text>, spares: List<Text>) -> Text {
   "\{\"buses\": [{buses.join(", ")}], \"spares\": [{spares.join(", ")}]}"
 }
 
-fn judge_depot(depot: Str) -> CommandResult {
-  run_command("--limits limits --depot -", input: depot)
+fn judge_depot(depot: Str, options: Str = "") -> CommandResult {
+  run_command("--limits limits --depot - {options}", input: depot)
 }
 
 // Returns the report from its first plan on.
-fn outlook(buses: List<Text>, spares: List<Text>, exit_code: u8 = 1) -> Text {
-  result = judge_depot(depot_file(buses, spares))
+fn outlook(buses: List<Text>, spares: List<Text>, exit_code: u8 = 1, options: Str = "") -> Text {
+  result = judge_depot(depot_file(buses, spares), options)
   expect result.exit_code == exit_code and result.stderr == ""
   result.stdout.cut_text("\n\n").1 else panic("a report ends with its totals")
 }
@@ -419,5 +421,170 @@ test "25 spares that are alike go to the first 12 of 13 buses" with scenarios {
     for n in 0..12 { expect text.contains("Bus BUS{n}:\nPlan, for 2 wheels:\n") }
     expect text.contains(goes_without("BUS12") + "Buses that may run afterward: 12 of 13\n")
     expect text.lines().last()?.words().count() == 3
+  })
+}
+
+// The file for one of the depot's buses by itself.
+fn alone(prefix: Str, odd: List<(Int, Text)>, spares: List<Text>) -> Text {
+  depot_bus("", prefix, odd).replace(`"name": "",`, "\"spares\": [{spares.join(", ")}],")
+}
+
+fn half_worn(count: Size) -> List<Text> {
+  List.filled_by(count, n => casing("S{n + 1}", "6.5", is_retread: true))
+}
+
+fn without_2lo(spares: List<Text>) -> Text { alone("R", [(3, "null")], spares) }
+
+fn report_without_2lo(outlook_text: Str) -> CommandResult {
+  CommandResult {
+    exit_code: 1,
+    stdout: "OFF THE ROAD\n  off the road  2LO  no tire\n\n{outlook_text}",
+  }
+}
+
+// The plan that puts a half-worn spare beside a tire that isn't.
+fn ends_on_watch(spare: Str, beside: Str) -> Text {
+  """
+    Plan, for 1 wheel:
+      At 2LO, mount spare {spare}.
+
+    Afterward: WATCH
+      watch  2LO ({spare}), 2LI ({beside})  treads in the pair differ by 2.5 mm (watch above 2 mm)
+
+    """
+}
+
+fn gets_a_pair(outer: Str, inner: Str, outgoing: Str) -> Text {
+  """
+    Plan, for 2 wheels:
+      At 2LO, mount spare {outer}.
+      At 2LI, mount spare {inner}. {outgoing} leaves the bus.
+
+    Afterward: FIT
+
+    """
+}
+
+test "--fit changes another wheel to leave a bus fit" with scenarios {
+  bus = without_2lo(half_worn(2))
+  with_tool(() => {
+    expect [gets_a_pair("S1", "S2", "R4"), gets_a_pair("S2", "S1", "R4")]
+      .map(plan => report_without_2lo(plan))
+      .has(judge(bus, "--fit"))
+    expect ["S1", "S2"].map(spare => report_without_2lo(ends_on_watch(spare, "R4"))).has(judge(bus))
+  })
+}
+
+test "--fit changes no more wheels than it has to" with scenarios {
+  with_tool(() => {
+    expect judge(without_2lo(half_worn(2) + [casing("S3")]), "--fit")
+      == report_without_2lo("Plan, for 1 wheel:\n  At 2LO, mount spare S3.\n\nAfterward: FIT\n")
+  })
+}
+
+test "--fit makes no difference if no plan would leave the bus fit" with scenarios {
+  options = each("", "--fit")
+  with_tool(() => {
+    expect judge(without_2lo(half_worn(1)), options)
+      == report_without_2lo(ends_on_watch("S1", "R4"))
+    expect judge(without_2lo([]), options)
+      == report_without_2lo("No plan: no swaps or spares would get the whole bus to pass.\n")
+  })
+}
+
+test "--fit moves a bus's own tire to give another a match" with scenarios {
+  larger = casing("R6", diameter: 1005, is_retread: true)
+  bus = alone("R", [(3, "null"), (6, larger)], [casing("S1", diameter: 1005, is_retread: true)])
+  with_tool(() => {
+    expect judge(bus, "--fit") == CommandResult {
+      exit_code: 1,
+      stdout: """
+        OFF THE ROAD
+          off the road  2LO                 no tire
+          watch         2RI (R5), 2RO (R6)  diameters in the pair differ by 5 mm (watch above 4 mm)
+
+        Plan, for 2 wheels:
+          At 2LO, mount R5 from 2RI.
+          At 2RI, mount spare S1. R5 goes to 2LO.
+
+        Afterward: FIT
+
+        """,
+    }
+  })
+}
+
+fn half_worn_g3() -> List<(Int, Text)> { [(3, casing("G3", "6.5", is_retread: true))] }
+
+test "--fit makes no difference to a bus that may run" with scenarios {
+  options = each("", "--fit")
+  faults =
+    "WATCH\n  watch  2LO (G3), 2LI (G4)  treads in the pair differ by 2.5 mm (watch above 2 mm)\n"
+  with_tool(() => {
+    expect judge(alone("G", half_worn_g3(), half_worn(1)), options) == CommandResult {
+      stdout: "{faults}\nPlan, for 1 wheel:\n  At 2LI, mount spare S1. G4 leaves the bus.\n\nAfterward: FIT\n",
+    }
+
+    expect judge(alone("G", half_worn_g3(), []), options) == CommandResult {
+      stdout: "{faults}\nNo plan: the bus may run, but no swaps or spares would make it fit.\n",
+    }
+
+    expect judge(alone("B", [], []), options) == fit
+  })
+}
+
+test "--fit takes no value" with scenarios {
+  with_tool(() => {
+    result = judge(bus_file, each("--fit=yes", "--fit yes"))
+    expect result.exit_code == 2 and result.stdout == ""
+  })
+}
+
+// The half-worn spares are alike, so this calls each of them S.
+fn outlook_with_half_worn(buses: List<Text>, spare_count: Size, options: Str) -> Text {
+  var text = outlook(buses, half_worn(spare_count), options: options)
+  for n in reverse 1..=spare_count { text = text.replace("S{n}", "S") }
+  text
+}
+
+test "with --fit, a depot's earlier bus is made fit first" with scenarios {
+  buses: List<Text> = [depot_bus("RED", "R", [(3, "null")]), depot_bus("BLUE", "B", [(3, "null")])]
+  red_is_fit = "Bus RED:\n{gets_a_pair("S", "S", "R4")}\n"
+  all_run = totals("2 of 2", "none")
+  with_tool(() => {
+    expect outlook_with_half_worn(buses, 4, "--fit")
+      == "{red_is_fit}Bus BLUE:\n{gets_a_pair("S", "S", "B4")}\n{all_run}"
+    expect outlook_with_half_worn(buses, 3, "--fit")
+      == "{red_is_fit}Bus BLUE:\n{ends_on_watch("S", "B4")}\n{all_run}"
+
+    // RED could be fit with both spares, but BLUE would then stay off the road.
+    expect outlook_with_half_worn(buses, 2, "--fit")
+      == "Bus RED:\n{ends_on_watch("S", "R4")}\nBus BLUE:\n{ends_on_watch("S", "B4")}\n{all_run}"
+  })
+}
+
+test "with --fit, a bus on watch still comes last" with scenarios {
+  buses: List<Text> = [
+    depot_bus("GREEN", "G", half_worn_g3()),
+    depot_bus("RED", "R", [(3, "null")]),
+  ]
+  all_run = totals("2 of 2", "none")
+  with_tool(() => {
+    expect outlook_with_half_worn(buses, 2, "--fit")
+      == "{goes_without("GREEN")}Bus RED:\n{gets_a_pair("S", "S", "R4")}\n{all_run}"
+    expect outlook_with_half_worn(buses, 2, "")
+      == "{mounts("GREEN", "2LI", "S", "G4")}Bus RED:\n{ends_on_watch("S", "R4")}\n{all_run}"
+  })
+}
+
+test "with --fit, eight of 40 buses get two spares each" with scenarios {
+  buses = List.filled_by(40, n => {
+    depot_bus("N{n}", "T{n}-", if n % 5 == 0 { [(3, "null")] } else { [] })
+  })
+
+  plans = List.filled_by(8, n => "Bus N{5 * n}:\n{gets_a_pair("S", "S", "T{5 * n}-4")}\n")
+  with_tool(() => {
+    expect outlook_with_half_worn(buses, 30, "--fit")
+      == plans.join("") + totals("40 of 40", List.filled(14, "S").join(", "))
   })
 }
