@@ -50,6 +50,16 @@ pub fn Rack.spare_sets(self, axles: Axles, limits: Limits, standard: Standard) -
   front.join_as(rear, item => @spares.find(stock[item]).map(index => Item(index))).trimmed()
 }
 
+// No set that's enough has fewer spares than this. It's one for each wheel, less the bus's own
+// tires that could run on one of its axles.
+pub fn least_spares(axles: Axles, limits: Limits, standard: Standard) -> Int {
+  usable = inspections.mounted_tires(axles).count(tire => {
+    axles.any(axle => standard.allows_all(checks.check_tire(tire, axle, limits)))
+  })
+
+  axles.sum(axle => axle.tires.size) - usable
+}
+
 // The tires that could each run on an axle. Tires that match the same others are of one kind, so a
 // rack of hundreds that are alike takes little work.
 type Filling {

@@ -27,7 +27,9 @@ test "the sets are the smallest with which trying every lineup meets the standar
 
     found = masks.sets_of(rack.spare_sets(axles, fleet_limits, standard))
     expect found == masks.smallest(enough)
-    sizes_seen.extend(found.map(set => spares_in(set, rack.spares).size))
+    sizes = found.map(set => spares_in(set, rack.spares).size)
+    expect sizes.all(size => size >= least_spares(axles, fleet_limits, standard))
+    sizes_seen.extend(sizes)
   }
 
   expect sizes_seen.has_all(Set.of([0, 1, 2, 3, 4]))
@@ -55,4 +57,10 @@ test "a rack is put in order of the measure that tells its spares apart" {
   expect Rack([b, a], limits).spares == [a, b]
   c = tire("C", [18], 1000)
   expect Rack([c, a], limits).spares == [a, c]
+}
+
+test "a tire that could run on another axle doesn't call for a spare" {
+  axles = [axle(:steer, [none, tire("A", [3])]), axle(:drive, [tire("B", [2]), tire("C", [1])])]
+  expect least_spares(axles, limits, :passes) == 2
+  expect least_spares(axles, limits, :fit) == 3
 }

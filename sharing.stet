@@ -122,12 +122,21 @@ fn Sharing.make_fit(edit self, edit plans: Plans, bus: BusIndex) {
   _ = trial.swap_remove(bus)
   if @plan_from_rest(edit trial, bus) {
     plans = trial
-  } else if @plan_with(bus, @depot.spares) is some(first_choice)
+  } else if not @has_too_few_spares(plans.keys())
+      and @plan_with(bus, @depot.spares) is some(first_choice)
       and @make_room(trial, bus, first_choice) is some(rearranged) {
     plans = rearranged
   } else {
     _ = @kept_fit.swap_remove(bus)
   }
+}
+
+// Making buses fit often empties the rack. Counting shows that at once, where `make_room` would
+// first work out every bus's sets of spares.
+fn Sharing.has_too_few_spares(self, buses: [BusIndex]) -> Bool {
+  needed =
+    buses.sum(bus => needs.least_spares(@depot.buses[bus].axles, @limits, @standard_for(bus)))
+  needed > @depot.spares.size
 }
 
 // Returns plans for the newcomer and every bus that has one, or none if they can't all meet their
