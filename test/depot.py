@@ -1,5 +1,6 @@
 #!/usr/bin/env python3
-# Runs the built program on depots of 40 buses, with racks that are hard to share in different ways.
+# Runs the built program on depots of 40 buses, with racks that are hard to share in different ways,
+# with and without --fit.
 # An argument gives the number of nights to draw of each kind, and has their times printed.
 import json
 import os
@@ -38,13 +39,13 @@ def bus(number, axles):
     } for index, tires in enumerate(axles)]}
 
 
-def report(buses, spares):
+def report(buses, spares, *options):
     """Returns the report and the seconds that it took, once its spares are all accounted for."""
     rack = [{**each, "serial": f"S{n}"} for n, each in enumerate(spares)]
     depot = json.dumps({"buses": [bus(n, axles) for n, axles in enumerate(buses)], "spares": rack})
     start = time.monotonic()
     run = subprocess.run(
-        [os.environ["PROGRAM"], "--limits", LIMITS, "--depot", "-"],
+        [os.environ["PROGRAM"], "--limits", LIMITS, "--depot", "-", *options],
         input=depot, capture_output=True, text=True, timeout=10,
     )
     seconds = time.monotonic() - start
@@ -57,8 +58,20 @@ def report(buses, spares):
 
 
 def planned(buses, spares):
-    """Returns the numbers of the buses that get a plan."""
-    return [int(n) for n in re.findall(r"Bus B(\d+):\nPlan", report(buses, spares)[0])]
+    """Returns the numbers of the buses that get a plan, which --fit mustn't change."""
+    usual, aimed = (
+        [int(n) for n in re.findall(r"Bus B(\d+):\nPlan", report(buses, spares, *options)[0])]
+        for options in [[], ["--fit"]]
+    )
+    assert aimed == usual
+    return usual
+
+
+def rescued(text):
+    """Returns each bus that a report gets back on the road, and whether it ends fit."""
+    off = re.findall(r"Bus (\w+): OFF THE ROAD", text)
+    ends = re.findall(r"Bus (\w+):\nPlan.*?Afterward: (\w+)", text, re.DOTALL)
+    return {name: verdict == "FIT" for name, verdict in ends if name in off}
 
 
 def scattered(rng):
@@ -92,6 +105,40 @@ def night(seed, batch_count, spread):
     return buses, spares
 
 
+def worn_night(seed):
+    """Draws a night whose eight buses have ten wheels. Each needs a few spares to pass, and many to be fit."""
+    rng = random.Random(seed)
+    spread, uneven_share = rng.uniform(2, 6), rng.uniform(0.2, 0.8)
+    spares = [near(rng, 9, 1000, spread, rng.random() < 0.25) for _ in range(30)]
+
+    buses = [[[near(rng, 9, 1000, 1.5) for _ in range(count)] for count in [2, 4, 4]] for _ in range(8)]
+    for axles in buses:
+        wheels = [(tires, wheel) for tires in axles for wheel in range(len(tires))]
+        for tires, wheel in wheels:
+            if rng.random() < uneven_share:
+                tires[wheel]["grooves_mm"][0] = 14
+        for tires, wheel in rng.sample(wheels, rng.randint(1, 4)):
+            tires[wheel] = None
+    return buses + [[[tire(9, 1000)] * 2, [tire(9, 1000)] * 4]] * 32, spares
+
+
+def run_nights(name, draw):
+    """Returns the reports without --fit, once they've been compared with those that have it."""
+    seeds = range(int(sys.argv[1]) if sys.argv[1:] else 12)
+    usual, aimed = ([report(*draw(seed), *options) for seed in seeds] for options in [[], ["--fit"]])
+    for options, runs in [([], usual), (["--fit"], aimed)]:
+        assert report(*draw(0), *options)[0] == runs[0][0]
+        if sys.argv[1:]:
+            times = sorted(seconds for _, seconds in runs)
+            print(f"{name}:", *options, f"median {times[len(times) // 2]:.2f} s, slowest {times[-1]:.2f} s")
+
+    # The same buses get back on the road. The first one whose verdict differs is the better for --fit.
+    for (usual_text, _), (aimed_text, _) in zip(usual, aimed):
+        before, after = rescued(usual_text), rescued(aimed_text)
+        assert list(after) == list(before) and list(after.values()) >= list(before.values())
+    return [text for text, _ in usual]
+
+
 rng = random.Random(1)
 sound_rear = [tire(9, 1000, is_retread=True)] * 4
 no_front = [[None] * 2, sound_rear]
@@ -111,10 +158,13 @@ assert planned([no_rear] * 7 + [no_front], [near(rng, *batch, 1) for batch in ba
 # A warehouse of retreads doesn't hide that only three of its tires can steer.
 assert planned([no_front] * 3, [tire(9, 1000, is_retread=True)] * 1000 + [tire(9, 1000)] * 3) == [0]
 
+# Eight buses each take a pair of half-worn spares, where one spare would have left them on watch.
+sound = [[tire(9, 1000)] * 2, sound_rear]
+one_short = [sound[0], [None] + sound_rear[1:]]
+text, _ = report([one_short] * 8 + [sound] * 32, [tire(6.5, 1000, is_retread=True)] * 30, "--fit")
+assert text.count("Plan, for 2 wheels") == text.count("Afterward: FIT") == 8 and "40 of 40" in text
+
 for name, kind in RACKS.items():
-    runs = [report(*night(seed, *kind)) for seed in range(int(sys.argv[1]) if sys.argv[1:] else 12)]
-    assert any("go to other buses" in text for text, _ in runs)
-    assert report(*night(0, *kind))[0] == runs[0][0]
-    if sys.argv[1:]:
-        times = sorted(seconds for _, seconds in runs)
-        print(f"{name}: median {times[len(times) // 2]:.2f} s, slowest {times[-1]:.2f} s")
+    assert any("go to other buses" in text for text in run_nights(name, lambda seed: night(seed, *kind)))
+
+assert any("Afterward: WATCH" in text for text in run_nights("unevenly worn buses", worn_night))
