@@ -82,6 +82,39 @@ do
   grep -q 'error: private-field' out
 done
 
+# It can aim for fit, for a bus or a depot, and still pass either call as a function with no aim.
+cat > src/main.stet <<'END'
+import garage/tirefit { Advice, DepotAdvice }
+import garage/tirefit/depots { Bus, Depot, Name }
+import garage/tirefit/fleet { Limits }
+import garage/tirefit/inspections { Inspection }
+import garage/tirefit/plans { Plan }
+
+const bus_json: Str = embed "half_worn.json"
+const limits_json: Str = embed "limits.json"
+
+data Advisers { bus: fn(Inspection, Limits) -> Advice, depot: fn(Depot, Limits) -> DepotAdvice }
+
+fn show(planned: Plan?) {
+  if planned is some(plan) { Console.print("{plan.changes.size} {plan.judgment.verdict.name}") }
+}
+
+fn main() {
+  inspection = inspections.read(bus_json)
+  limits = fleet.read(limits_json)
+  depot = Depot([Bus { name: Name.read("RED") else return, axles: inspection.axles }], inspection.spares)
+  show(tirefit.advise(inspection, limits, aim: :fit).plan)
+  show(tirefit.advise_depot(depot, limits, aim: :fit).plan.plans[0])
+
+  usual = Advisers { bus: tirefit.advise, depot: tirefit.advise_depot }
+  show(usual.bus(inspection, limits).plan)
+  show(usual.depot(depot, limits).plan.plans[0])
+}
+END
+
+stet run src/main.stet > out
+printf '2 fit\n2 fit\n1 watch\n1 watch\n' | diff - out
+
 # A program that builds its own bus gets no verdict or plan with a tire that a file couldn't give.
 cat > src/main.stet <<'END'
 import garage/tirefit

@@ -19,6 +19,12 @@ test "$(tail -n 2 out)" = "Buses that may run afterward: 2 of 3
 Spares left: none"
 
 code=0
+"$PROGRAM" --limits "$examples/limits.json" --fit "$examples/half_worn.json" > out || code=$?
+test "$code" = 1
+grep -q '^Plan, for 2 wheels:$' out
+test "$(tail -n 1 out)" = "Afterward: FIT"
+
+code=0
 echo '{' | "$PROGRAM" --limits "$examples/limits.json" - > out 2> err || code=$?
 test "$code" = 2
 test ! -s out
