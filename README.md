@@ -1,6 +1,6 @@
 # Bus Tire Fitness
 
-A library, and a small command, that judges every tire on a bus by its position and its neighbors. The verdict is **fit**, **watch** (it may run, but needs another look soon) or **off the road**. If swaps and spares can improve the verdict, it gives the plan that changes the fewest wheels. It can also plan a whole depot from one rack of spares.
+A library, and a small command, that judges every tire on a bus by its position and its neighbors. The verdict is **fit**, **watch** (it may run, but needs another look soon) or **off the road**. If swaps and spares can improve the verdict, it gives the plan that changes the fewest wheels, or if you ask, the shortest that leaves the bus fit. It can also plan a whole depot from one rack of spares.
 
 ## Running it
 
@@ -71,6 +71,31 @@ The depot's file has `buses`, with the most needed first, and optional `spares`.
 
 Give a bus or a depot, and not both. `--depot -` reads standard input. The exit code is 1 if any bus is off the road as it stands, and otherwise as for one bus. Every verdict is printed before any search.
 
+## Leaving a bus fit
+The shortest plan that passes often leaves a bus on watch. To do the whole job, add `--fit`:
+
+    tmp/tirefit --limits examples/limits.json --fit examples/half_worn.json
+
+```text
+OFF THE ROAD
+  off the road  2LO  no tire
+
+Plan, for 2 wheels:
+  At 2LO, mount spare S2.
+  At 2LI, mount spare S1. R4 leaves the bus.
+
+Afterward: FIT
+```
+
+Without `--fit`, this bus gets one half-worn spare, beside a deeper tire, and ends on watch. With it, a bus that's off the road gets the shortest plan that leaves it fit, however many more wheels that takes. If there's none, it gets the shortest that passes, or no plan. A bus on watch, or a fit one, is treated as usual.
+
+With `--depot`, rules 1, 2 and 4 above still hold, so **the same buses get back on the road as without `--fit`.** In place of rule 3:
+
+- Those buses are made fit in the file's order. Each ends fit exactly when there's any way for it to, while all of them pass and the earlier ones that end fit still do. So if two can't both be fit, the earlier one is. But it may have to take other spares or a longer plan, if that lets both be.
+- Each plan is the one that its bus would get by itself with `--fit`, for the spares that the others of them leave. So none leaves a bus on watch if its own tires and the unused spares could have made it fit.
+
+Longer plans use more spares, so fewer may be left for the buses on watch.
+
 ## What to enter
 Start from the files in examples/. Lengths are in millimeters, to at most two places, and loads are in whole kilograms. **The example's limits are only an illustration.** Use your fleet's.
 
@@ -113,6 +138,7 @@ pub fn wheels_to_change(bus_json: Str, limits_json: Str) -> Int? {
 ```
 
 - `tirefit.advise` returns the judgment and the plan, and `report.advice_text` puts them into words. Its search can be slow (see Speed), so to show a verdict at once, call `check_bus` first.
+- `tirefit.advise(inspection, limits, aim: :fit)` and `tirefit.advise_depot(depot, limits, aim: :fit)` do what `--fit` does. The aim is a `faults.Standard`, and is `:passes` if you leave it out.
 - `checks.check_tire`, `check_pair`, `check_axle` and `check_bus` judge without planning.
 - `Tire.uneven_wear` tells wear in the center, on both shoulders, on one shoulder, or irregular.
 - `plans.Plan.new` checks changes of your own, and says why if it refuses them.
@@ -121,7 +147,7 @@ pub fn wheels_to_change(bus_json: Str, limits_json: Str) -> Int? {
 `inspections.read` and `depots.read` fail on wrong input, and say where it is. If you build a bus yourself, an `Axle` without its diameters doesn't compile, and making or changing a `Tire` so that it's beyond the bounds is a panic, as a groove below 0 mm is.
 
 ## What's proved, and what isn't
-The proofs start from the measurements once they've been read, and don't cover the words that an answer is put into. They're about calls that return: none says that the search ends, or that nothing panics.
+The proofs start from the measurements once they've been read, and don't cover the words that an answer is put into. They're about calls that return: none says that the search ends, or that nothing panics. All that's proved or checked on every call holds with `--fit` too.
 
 **Proved,** for every input:
 - A tire's tread is its shallowest groove, and every groove has to meet the minimum.
@@ -150,6 +176,7 @@ If the search ever proposed changes that failed those checks, the program would 
 **Only tested:**
 - That a plan is found whenever there is one, that none is shorter, and that it leaves the bus fit if one as short does. The tests compare with trying every lineup, on 5,000 buses of up to 10 wheels, half through `advise` and half through the search alone. 3,000 of them have drawn limits, diameter ranges, repairs, weak or missing ratings, and axles of any role. They also compare 60 buses of 12 and 14 wheels, with up to 2 spares. Two of the search's steps, narrowing a branch and splitting one, are proved to lose no lineup whose tires match. How it's set up, its bounds and its choice of the cheapest lineup aren't proved.
 - That the rack is shared by rules 2 to 4, so that no bus is left off the road for nothing, and that a bus is rightly told whether its spares go to others. The tests compare with trying every set of spares and every lineup, on 1,200 depots of up to 6 buses, 6 wheels and 7 spares. The steps that find each bus's sets of spares, and that choose among them, are also compared with trying everything. Depots of 40 buses are tested for their time, that they give the same report twice, and that each spare is mounted once or left.
+- That `--fit` gives the shortest plan that leaves a bus fit, and otherwise the usual advice. That's compared with trying every lineup, on the 2,560 of those buses that go through `advise`. On the 1,200 depots, the tests also compare which buses end fit with trying every way to share the rack, and check that no plan ends on watch if the unused spares could have made it fit.
 - The printed report. A depot's is tested by example. On 800 drawn buses, a test follows every word of the plan's steps, and expects the bus that was checked and the verdict after "Afterward". On 500, each fault has to get its line, with its wheels and serial numbers. The words for each fault are tested by example.
 - Reading the files, the words and places that refuse one, the spelling of serial numbers and names, and when the exit code is 2 or 3. That a tire within the bounds is accepted is tested on 450 tires at and around them.
 
@@ -162,18 +189,23 @@ The verdict comes at once. The search for a plan is exact, and has no time limit
 | 14 | Up to 2 s | 9 s with 5 spares |
 | 18 | 6 of 400 took over 30 s, and one of those over 3 minutes | Not tried |
 
+With `--fit`, 4,000 drawn buses of up to 10 wheels took under 0.1 s each, and 400 of 14 wheels took up to 3 s.
+
 Those aren't upper bounds. A large stock isn't slow by itself: 14 wheels and 10,000 spares with many matches took under 1 s.
 
-Sharing a rack is exact too, and has no time limit. These times are for whole nights of 40 buses with 6 to 10 wheels, and 30 spares. Eight of the buses have lost anything from one tire to all of them. `PROGRAM=tmp/tirefit test/depot.py 1000` draws the 1,000 nights of each row, and measures them again.
+Sharing a rack is exact too, and has no time limit. These times are for whole nights of 40 buses with 6 to 10 wheels, and 30 spares. Eight of the buses have lost anything from one tire to all of them. `PROGRAM=tmp/tirefit test/depot.py 1000` draws the 1,000 nights of each row, and measures them again. In the last row, the eight have 10 wheels, and need a few spares to pass but many to be fit.
 
-| The rack | Median | Slowest |
-|-|-|-|
-| All alike | 0.02 s | 0.07 s |
-| Five batches | 0.02 s | 0.2 s |
-| Five batches, whose tires are only nearly alike | 0.04 s | 0.5 s |
-| No two alike | 0.3 s | 6.6 s |
+| The rack | Median | Slowest | Median with `--fit` | Slowest with `--fit` |
+|-|-|-|-|-|
+| All alike | 0.01 s | 0.03 s | 0.01 s | 0.05 s |
+| Five batches | 0.01 s | 0.1 s | 0.02 s | 0.1 s |
+| Five batches, whose tires are only nearly alike | 0.02 s | 0.2 s | 0.03 s | 0.2 s |
+| No two alike | 0.2 s | 2.7 s | 0.2 s | 2.4 s |
+| No two alike, and unevenly worn buses | Under 0.01 s | 0.01 s | 0.01 s | 1.7 s |
 
-Those aren't upper bounds either. Beyond an ordinary night, the time is exponential when buses compete for spares, and no two of those are alike.
+Those aren't upper bounds either. On a slower machine, the 2.7 s was 6.6 s. With `--fit`, nights like the last row's took up to 7 s where buses had their 10 wheels on four axles, or on a dual steering axle.
+
+Beyond an ordinary night, the time is exponential when buses compete for spares, and no two of those are alike.
 
 | Beyond an ordinary night | Time |
 |-|-|
@@ -184,3 +216,6 @@ Those aren't upper bounds either. Beyond an ordinary night, the time is exponent
 | The same, with 60 or 100 spares that all differ | 0.3 to 16 s, in three trials |
 | The same, with 200 | Still running when the trial ended at 30 s |
 | Eight buses of 12 or 14 wheels off the road, and 30 spares that all differ | 4 of 12 nights took over 10 s, with up to 600 MB. One was still running when the trial ended at 30 s |
+| With `--fit`: eight unevenly worn buses of 12 or 14 wheels, and 30 spares that all differ | Up to 15 s, in eight trials |
+| With `--fit`: 100 buses that each need two spares to be fit, and 150 spares that are alike | 15 s |
+| The same, with 500 buses and 750 spares | Still running when the trial ended at 30 s |
