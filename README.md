@@ -92,7 +92,7 @@ Without `--fit`, this bus gets one half-worn spare, beside a deeper tire, and en
 With `--depot`, rules 1, 2 and 4 above still hold, so **the same buses get back on the road as without `--fit`.** In place of rule 3:
 
 - Those buses are made fit in the file's order. Each ends fit exactly when there's any way for it to, while all of them pass and the earlier ones that end fit still do. So if two can't both be fit, the earlier one is. But it may have to take other spares or a longer plan, if that lets both be.
-- Each plan is the one that its bus would get by itself with `--fit`, for the spares that the others of them leave. So none leaves a bus on watch if its own tires and the unused spares could have made it fit.
+- Each plan is the shortest that leaves its bus fit, or if there's none, the shortest that passes, for the spares that the others of them leave. So none leaves a bus on watch if its own tires and the unused spares could have made it fit.
 
 Longer plans use more spares, so fewer may be left for the buses on watch.
 
@@ -203,7 +203,7 @@ Sharing a rack is exact too, and has no time limit. These times are for whole ni
 | No two alike | 0.2 s | 2.7 s | 0.2 s | 2.4 s |
 | No two alike, and unevenly worn buses | Under 0.01 s | 0.01 s | 0.01 s | 1.7 s |
 
-Those aren't upper bounds either. On a slower machine, the 2.7 s was 6.6 s. With `--fit`, nights like the last row's took up to 7 s where buses had their 10 wheels on four axles, or on a dual steering axle.
+Those aren't upper bounds either. An earlier measurement of the fourth row, without `--fit`, reached 6.6 s. With `--fit`, nights like the last row's took up to 7 s where buses had their 10 wheels on four axles, or on a dual steering axle.
 
 Beyond an ordinary night, the time is exponential when buses compete for spares, and no two of those are alike.
 
