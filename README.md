@@ -147,35 +147,35 @@ pub fn wheels_to_change(bus_json: Str, limits_json: Str) -> Int? {
 `inspections.read` and `depots.read` fail on wrong input, and say where it is. If you build a bus yourself, an `Axle` without its diameters doesn't compile, and making or changing a `Tire` so that it's beyond the bounds is a panic, as a groove below 0 mm is.
 
 ## What's proved, and what isn't
-The proofs start from the measurements once they've been read, and don't cover the words that an answer is put into. They're about calls that return: none says that the search ends, or that nothing panics. All that's proved or checked on every call holds with `--fit` too.
+The proofs start from the measurements once they've been read, and don't cover the words that an answer is put into. None says that a plan is found when there is one, that the search ends, or that nothing panics. They hold with `--fit` too, but that it leaves a bus fit where it can is only tested.
 
 **Proved,** for every input:
 - A tire's tread is its shallowest groove, and every groove has to meet the minimum.
-- The verdict is off the road exactly when one of the reasons for that above applies, and fit exactly when there is no reason for watch either. standards.stet states those rules.
+- A bus is off the road exactly when one of the reasons under "What to enter" applies, and fit exactly when there's no reason for watch either. standards.stet states those rules.
 - Each fault is listed once, on the right wheels and with the right measurement, limit and pattern of wear, and nothing else is listed. That holds for the bus as it stands and after a plan. For a whole axle, the fault is that of the two tires that differ most. diagnosis.stet states those rules.
 - No bus passes, as it stands or after a plan, unless each tire is within the diameters that were given for its axle.
-- No verdict or plan rests on a tire that's beyond the bounds. They're checked whenever a tire is made or changed, and the proof is that no tire gets past that check.
 - No bus passes if a wheel's share of the load is above its tire's single rating, or above 10,000 kg.
-- A tire is only called worn in the center if a middle groove is shallower than both shoulders, on both shoulders if one is deeper than both, and on one shoulder if its shoulders differ.
-- A wheel is named by itself, with a fault that takes the bus off the road, exactly when it's empty or its tire can't run on that axle.
-- An inspection is refused exactly when a serial number appears twice, and the refusal names one that does.
-- `Plan.new` accepts changes exactly when each puts a tire from the bus or its spares on a real position of its own, and the bus that they give passes with no serial number on it twice. The reason that it gives for a refusal is true.
-- A fit bus gets no plan.
-- A depot is refused exactly when a name or a serial number appears twice. Each of its buses gets the verdict and the faults that it would by itself.
-- The spares that are left are just those that no plan mounts, and the buses that may run afterward are just those that pass once every plan is done.
-- The command doesn't search for a plan until it has written the verdict and the faults, of every bus if it's given a depot.
-- Once both files have been read, the exit code is 1 if any bus is off the road and 0 if none is, unless it's 3.
+- A tire is only called worn in the center if a middle groove is shallower than both shoulders, on both shoulders if a middle groove is deeper than both, and on one shoulder if its shoulders differ.
+- A wheel gets an off-the-road fault of its own exactly when it's empty, or its tire isn't allowed on that axle. A mismatch always names two wheels.
+- A bus and its spares are refused for a repeat exactly when a serial number appears twice, and the refusal names one that does. A depot is refused for a repeat exactly when a name or a serial number appears twice.
+- `Plan.new` accepts your own changes exactly when they use tires from the bus or its spares, name only real positions and none of them twice, and leave the bus passing with no serial number on it twice. The reason that it gives for a refusal is true.
+- A fit bus that's planned by itself gets no plan.
+- Each bus in a depot gets the verdict and the faults that it would by itself.
+- A depot's spares that are left are just those that no plan mounts. The buses that may run afterward are just those that pass once every plan is done.
+- The command writes every bus's verdict and faults before it searches for a plan.
+- Once both files have been read, the exit code is 1 if any bus is off the road and 0 if none is. The only other code that it can then return is 3.
 
-**Checked on every call,** with a proof that no plan can get past the check:
+**Checked on every call,** with a proof that nothing can get past the check:
+- No tire has a single rating above 10,000 kg, a dual rating above its single rating, or a groove deeper than 30 mm. That's checked whenever a tire is made or changed.
 - A plan fills every wheel position, uses each serial number at most once, uses only tires from the bus and its spares, and leaves the whole bus passing.
-- A plan from `advise` changes at least one wheel, and improves the verdict.
-- In a depot, each plan uses only its own bus's tires and the rack, and improves that bus's verdict. No serial number is in two plans. So no tire that a bus runs on after its plan is on another bus, whether or not the other's plan is done.
+- A plan from the command, `advise` or `advise_depot` improves its bus's verdict, so a fit bus in a depot gets none. Changes of your own aren't checked for that.
+- In a depot, each plan uses only its own bus's tires and the rack, and no serial number is in two plans. So no plan needs a tire that's on another bus, whichever of the others are done.
 
 If the search ever proposed changes that failed those checks, the program would stop with an error and exit code 101.
 
 **Only tested:**
 - That a plan is found whenever there is one, that none is shorter, and that it leaves the bus fit if one as short does. The tests compare with trying every lineup, on 5,000 buses of up to 10 wheels, half through `advise` and half through the search alone. 3,000 of them have drawn limits, diameter ranges, repairs, weak or missing ratings, and axles of any role. They also compare 60 buses of 12 and 14 wheels, with up to 2 spares. Two of the search's steps, narrowing a branch and splitting one, are proved to lose no lineup whose tires match. How it's set up, its bounds and its choice of the cheapest lineup aren't proved.
-- That the rack is shared by rules 2 to 4, so that no bus is left off the road for nothing, and that a bus is rightly told whether its spares go to others. The tests compare with trying every set of spares and every lineup, on 1,200 depots of up to 6 buses, 6 wheels and 7 spares. The steps that find each bus's sets of spares, and that choose among them, are also compared with trying everything. Depots of 40 buses are tested for their time, that they give the same report twice, and that each spare is mounted once or left.
+- That the rack is shared by rules 2 to 4, so that no bus is left off the road for nothing, and that a bus is rightly told whether its spares go to others. The tests compare with trying every set of spares and every lineup, on 1,200 depots of up to 6 buses, 6 wheels and 7 spares. The steps that find each bus's sets of spares, and that choose among them, are also compared with trying everything. Some depots of 40 buses are tested to take under 10 s, to give the same report twice, and to mount each spare once or leave it. **Others of that size take minutes, most often with `--fit`** (see REVIEWS.md).
 - That `--fit` gives the shortest plan that leaves a bus fit, and otherwise the usual advice. That's compared with trying every lineup, on the 2,560 of those buses that go through `advise`. On the 1,200 depots, the tests also compare which buses end fit with trying every way to share the rack, and check that no plan ends on watch if the unused spares could have made it fit.
 - The printed report. A depot's is tested by example. On 800 drawn buses, a test follows every word of the plan's steps, and expects the bus that was checked and the verdict after "Afterward". On 500, each fault has to get its line, with its wheels and serial numbers. The words for each fault are tested by example.
 - Reading the files, the words and places that refuse one, the spelling of serial numbers and names, and when the exit code is 2 or 3. That a tire within the bounds is accepted is tested on 450 tires at and around them.
