@@ -89,3 +89,57 @@ Each was tried, and isn't counted as a bug.
 - About 70 odd inputs: values at and past the bounds, huge numbers, exponents, repeated and escaped fields and serial numbers, nulls, a byte order mark, UTF-16, and a file given twice over. Also a file cut short at every byte, odd options, and a full or closed output.
 - The library from another program, with both aims, and with bad changes of my own.
 - Times for 20,000 single buses of up to 10 wheels and 200 spares with `--fit` (all under 0.1 s), about 9,000 ordinary nights, and three buses that compete for 20,000 spares (23 s).
+
+## 2027-01-07, of abd3e13
+A second look, where the review above didn't go. The code is the same, so its two bugs are still open. There's one more, in a depot's time and memory. No wrong verdict, wrong plan or panic was seen.
+
+### Bug 3: two buses that want one tire take minutes and gigabytes, if the rack is large
+**Input.** RED and BLUE have 10 wheels each, with 1L empty and nothing else wrong. The rack has one tire that may steer, NEW, and some assorted retreads, which may not. two.py, below, writes the depot.
+
+    python3 two.py 100 | tmp/tirefit --limits examples/limits.json --depot -
+
+**Right answer.** RED mounts NEW, BLUE is told that its spares go to other buses, and it's 1 of 2. That should take seconds at most, since only one tire can fill either position. The rack is larger than an ordinary night's, so the tickets' 10 s doesn't apply. But a real depot could have it, and being one steering tire short is an everyday thing. README.md warns that competing for unlike spares is slow, but gives 0.3 to 16 s for three buses and 100 spares, and no memory above 600 MB.
+
+**What it did.** It printed the verdicts, and then no plan until this long had passed. The answers that came were right.
+
+| Retreads | Time | Memory |
+|-|-|-|
+| 150 | Still running at 168 s, when it was stopped for its memory | 12 GB |
+| 100 | 71 s | 2.8 GB |
+| 70 | 12 s | 0.6 GB |
+| 50 | 0.7 s | 0.07 GB |
+
+With the 150 retreads, it takes 0.01 s or less if BLUE is left out, or if there's a second tire like NEW. This was the first rack drawn, and wasn't picked to be slow. It also happens unplanned: one of 100 lifelike nights (see below) with 100 spares took 111 s and 4.3 GB. The first row was timed beside two other runs on four cores, and the rest alone.
+
+```python
+import json, random, sys
+r = random.Random(1)
+
+def tire(serial, is_retread, tread=9, diameter=1000):
+    return {"serial": serial, "grooves_mm": [tread] * 4, "diameter_mm": diameter, "is_retread": is_retread,
+            "repairs": [], "single_rating_kg": 3550, "dual_rating_kg": 3250}
+
+def bus(name):
+    tires = [None] + [tire(f"{name}{w}", w > 1) for w in range(1, 10)]
+    axles = [("steer", "single", 6600, tires[:2]), ("drive", "dual", 12000, tires[2:6]),
+             ("trailing", "dual", 12000, tires[6:])]
+    return {"name": name, "axles": [
+        {"role": role, "wheels": wheels, "load_kg": load, "diameter_mm": {"min": 970, "max": 1030}, "tires": on}
+        for role, wheels, load, on in axles]}
+
+retreads = [tire(f"S{n}", True, r.randint(12, 30) / 2, r.randint(988, 1012)) for n in range(int(sys.argv[1]))]
+print(json.dumps({"buses": [bus("RED"), bus("BLUE")], "spares": [tire("NEW", False)] + retreads}))
+```
+
+### For the owner to decide
+Each was tried. NOTES.md allows them all, so they aren't counted as bugs. RED, BLUE and the tires are as in the cases of the ticket for `--fit`.
+- **Should a bus that will stay on watch anyway get the spare that matches?** RED has 2LO empty, and R1's grooves are 12, 9, 9 and 9 mm. The spares are the retreads S1, which matches R4 exactly, and S2, with grooves of 6 mm and a diameter of 1,006 mm. The plan mounts S2, with or without `--fit`. That adds two faults, and leaves the pair right at both of its maximums. If the spares are listed the other way around, it mounts the one that matches.
+- **Should a bus on watch get a spare that another bus could give up at no cost?** RED has 2LO empty, and BLUE is on watch, since B1's grooves are 4.5 mm. The rack has a retread and then a tire that isn't one. RED takes the second, the retread is left over, and BLUE keeps its worn steering tire, with or without `--fit`. If the rack is listed the other way around, each changes one wheel and is FIT.
+- **Should a tire that's most worn in the center be put down to alignment alone?** Grooves of 8.9, 6, 6 and 12 mm get "worn on one shoulder, so check the alignment", with no word of inflation, though the center is 2.9 mm shallower than that shoulder. With 9 for 8.9, it's "worn in the center, so check for overinflation".
+
+### What was tried
+- 3,000 depots built from a known answer, by scrambling the tires of 2 to 8 passing or fit buses and moving some to the rack, with none to spare. They had up to 10 wheels, dual and second steering axles, and up to about 30 spares. Every bus got a plan, and with `--fit` those built from fit buses all ended fit.
+- The same depots with too few spares. Shuffling the rack, mirroring the buses and reordering their rear axles never changed who runs, or who ends fit with `--fit`. Each bus's plan had the length and verdict that it gets by itself with the spares that the others left.
+- Times for lifelike nights of 40 buses, all different, eight with one or two worn-out tires, with and without `--fit`. With 30 spares, 1,000 nights took at most 2.4 s, half of them under other fleets' limits. 300 more had uneven wear on every bus, and the slowest, with `--fit`, took 10 s (compare bug 1). 100 nights with 60 spares took at most 9 s, and 40 of 160 buses and 40 spares at most 6 s. 8,000 single buses under tight or loose limits took under 0.1 s each.
+- Files through links, named pipes and a writer that stalls for 70 s, odd file names, closed input, the report piped back in, a bus given as a depot and the reverse, punctuation in serial numbers, numbers in quotes, huge limits, and 14 patterns of wear.
+- From another program: saving a depot, the limits and a planned bus as JSON and reading them back, and the steps for my own rotations of two to four tires.
