@@ -1,8 +1,7 @@
 # Notes
 
 ## Open questions
-- With `--fit`, should an earlier bus be made fit even if that leaves a later one off the road? The ticket gives a spare to the earlier of two buses that want it "in order to be fit", and doesn't mention rule 16. So rule 16 stands: the same buses get back on the road as without `--fit`, and an earlier one may end on watch for that.
-- With `--fit`, should an earlier bus keep its shortest fit plan, if a longer one would let a later bus be fit too? For now it takes the longer one, as it already does to let a later bus pass. It only keeps a spare from a later bus if they can't both be fit.
+None.
 
 ## Rules that must always hold
 1. The shallowest groove decides whether a tire has enough tread. Deep grooves beside it never make up for it.

@@ -114,6 +114,8 @@ Start from the files in examples/. Lengths are in millimeters, to at most two pl
 
 A tire is wrong input, whether it's mounted or a spare, if its single rating is above 10,000 kg, its dual rating is above its single rating, or any groove is deeper than 30 mm. A value that's exactly at a bound is accepted. The bounds are fixed, and don't apply to diameters, an axle's load or the fleet's limits. **A slip within them is taken as entered, and so is a range of diameters that's too wide.** A groove of 21 mm, typed for 2.1, is believed.
 
+**An axle or a groove that you leave out isn't noticed.** A bus whose rear axle is missing from the file can be FIT, and so can one whose shallowest groove wasn't entered.
+
 | In the fleet's limits | Watch | Off the road |
 |-|-|-|
 | `steer`, `drive`, `trailing` | The shallowest groove is below `watch_tread_mm` | It's below `min_tread_mm`, or the tire is over `max_punctures` or `max_sections`, or is a retread where `allows_retreads` is false |
