@@ -414,6 +414,36 @@ test "the command needs a bus or a depot, and not both" with scenarios {
   })
 }
 
+test "a second depot or a second set of limits is refused, and not read in place of the first"
+    with scenarios {
+  (option, arguments) = each(
+    ("--depot", "--limits limits --depot a --depot b"),
+    ("--depot", "--limits limits --depot=a --depot=b"),
+    ("--depot", "--limits limits --depot b --depot b"),
+    ("--depot", "--depot - --limits limits --fit --depot=b"),
+    ("--limits", "--limits limits --limits lax bus"),
+    ("--limits", "--limits=limits bus --limits=limits"),
+    ("--limits", "--limits limits --limits lax --depot b"),
+  )
+  with_tool(() => {
+    scenarios.write_file("a", depot_file([depot_bus("RED", "R", [(1, "null")])], []))
+    scenarios.write_file("b", depot_file([depot_bus("BLUE", "B")], []))
+    scenarios.write_file("lax", limits_file.replace("3.2", "0"))
+    expect run_command("--limits limits --depot b").exit_code == 0
+
+    result = run_command(arguments)
+    expect result.exit_code == 2 and result.stdout == ""
+    expect result.stderr.lines() is [line] and line.contains(option)
+  })
+}
+
+test "a second bus is refused" with scenarios {
+  with_tool(() => {
+    result = run_command("--limits limits bus bus")
+    expect result.exit_code == 2 and result.stdout == ""
+  })
+}
+
 test "25 spares that are alike go to the first 12 of 13 buses" with scenarios {
   buses = List.filled_by(13, n => depot_bus("BUS{n}", "T{n}-", [(1, "null"), (2, "null")]))
   with_tool(() => {
