@@ -25,6 +25,7 @@ None.
 19. The same input always gives the same report.
 20. With `--fit`, no plan leaves a bus on watch if its own tires and the spares that go unused could have made it fit.
 21. With `--fit`, a bus that gets back on the road ends fit if it can while all the others still get back on it, and the earlier-listed ones that end fit still do. No bus ends on watch so that a later one can be fit.
+22. No file that I name is silently ignored.
 
 ## Other rules that a user would notice
 - A bus on watch passes. So a plan for a bus that's off the road may leave it on watch, and says so.

@@ -27,7 +27,7 @@ Afterward: FIT
 
 `2RO` is the second axle's right outer wheel. A plan's steps are one job, and name each tire by where it is now. The bus is only known to pass once they're all done.
 
-Give `-` for the bus to read it from standard input. The exit code is 0 if the bus may run as it stands, 1 if it's off the road (with or without a plan), 2 for wrong input, and 3 if the report couldn't be written. The verdict and the faults are printed before the search for a plan begins, so a reader that stops early, such as `head`, may cause a 3.
+Give `-` for the bus to read it from standard input. Giving an option twice is wrong input, even with the same file. The exit code is 0 if the bus may run as it stands, 1 if it's off the road (with or without a plan), 2 for wrong input, and 3 if the report couldn't be written. The verdict and the faults are printed before the search for a plan begins, so a reader that stops early, such as `head`, may cause a 3.
 
 ## A whole depot
     tmp/tirefit --limits examples/limits.json --depot examples/depot.json

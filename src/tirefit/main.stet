@@ -65,7 +65,8 @@ fn main() -> u8 {
     }
   }
 
-  options = cli.read<Options>("tirefit") catch e { return cli.report(e) }
+  // Otherwise only an option's last file would be read, and the others silently ignored.
+  options = cli.read<Options>("tirefit", reject_repeats: true) catch e { return cli.report(e) }
   limits = fleet.read(io.read(options.limits.path())) catch e { return complain(2, "limits: {e}") }
   aim: Standard = if options.fit { :fit } else { :passes }
   if options.depot is some(file) { return plan_depot(file, limits, aim) }
