@@ -618,3 +618,111 @@ test "with --fit, eight of 40 buses get two spares each" with scenarios {
       == plans.join("") + totals("40 of 40", List.filled(14, "S").join(", "))
   })
 }
+
+// The bus has an empty position, and stays on watch for its 1L whatever is mounted there.
+fn uneven(prefix: Str) -> List<(Int, Text)> {
+  [(1, casing("{prefix}1").replace("[9, ", "[12, ")), (3, "null")]
+}
+
+fn retread(serial: Str) -> Text { casing(serial, is_retread: true) }
+
+fn poor() -> Text { casing("POOR", "6", 1006, is_retread: true) }
+
+fn uneven_fault(prefix: Str, gap: Str = "") -> Text {
+  "1L ({prefix}1){gap}  grooves differ by 3 mm (watch above 2 mm): worn on one shoulder, so check the alignment"
+}
+
+fn mounts_at_2lo(prefix: Str, spare: Str) -> Text {
+  """
+    Plan, for 1 wheel:
+      At 2LO, mount spare {spare}.
+
+    Afterward: WATCH
+      watch  {uneven_fault(prefix)}
+
+    """
+}
+
+test "a bus that stays on watch gets the spare that adds no faults" with scenarios {
+  spares = each([retread("S1"), poor()], [poor(), retread("S1")])
+  options = each("", "--fit")
+  with_tool(() => {
+    expect judge(alone("R", uneven("R"), spares), options) == CommandResult {
+      exit_code: 1,
+      stdout: """
+        OFF THE ROAD
+          watch         {uneven_fault("R")}
+          off the road  2LO      no tire
+
+        {mounts_at_2lo("R", "S1")}
+        """,
+    }
+  })
+}
+
+test "of two spares that are both on watch for their tread, the deeper is mounted" with scenarios {
+  (deeper, shallower) = (casing("S1", "4.9"), casing("S2", "3.2"))
+  spares = each([deeper, shallower], [shallower, deeper])
+  options = each("", "--fit")
+  with_tool(() => {
+    expect judge(alone("R", [(1, "null"), (2, casing("R2", "4.5"))], spares), options).stdout
+      .ends_with("""
+        Plan, for 1 wheel:
+          At 1L, mount spare S1.
+
+        Afterward: WATCH
+          watch  1L (S1)  shallowest groove is 4.9 mm (watch below 5 mm)
+          watch  1R (R2)  shallowest groove is 4.5 mm (watch below 5 mm)
+
+        """)
+  })
+}
+
+test "in a depot, the worst spare is the one that's left" with scenarios {
+  var spares: List<Text> = each([retread("S1"), retread("S3")], [retread("S3"), retread("S1")])
+  spares.insert(each(0, 1, 2), poor())
+  options = each("", "--fit")
+  buses: List<Text> = [depot_bus("RED", "R", uneven("R")), depot_bus("BLUE", "B", uneven("B"))]
+  expected = [("S1", "S3"), ("S3", "S1")].map(((red, blue)) => {
+    "Bus RED:\n{mounts_at_2lo("R", red)}\nBus BLUE:\n{mounts_at_2lo("B", blue)}\n"
+      + totals("2 of 2", "POOR")
+  })
+
+  with_tool(() => {
+    expect expected.has(outlook(buses, spares, options: options))
+  })
+}
+
+test "a bus takes a poor spare if the better one gets another back on the road" with scenarios {
+  spares = each([casing("S1"), poor()], [poor(), casing("S1")])
+  options = each("", "--fit")
+  buses: List<Text> = [depot_bus("RED", "R", uneven("R")), depot_bus("BLUE", "B", [(1, "null")])]
+  with_tool(() => {
+    expect outlook(buses, spares, options: options) == """
+      Bus RED:
+      Plan, for 1 wheel:
+        At 2LO, mount spare POOR.
+
+      Afterward: WATCH
+        watch  {uneven_fault("R", "             ")}
+        watch  2LO (POOR), 2LI (R4)  diameters in the pair differ by 6 mm (watch above 4 mm)
+        watch  2LO (POOR), 2LI (R4)  treads in the pair differ by 3 mm (watch above 2 mm)
+
+      {mounts("BLUE", "1L", "S1")}{totals("2 of 2", "none")}
+      """
+  })
+}
+
+test "a bus on watch only gets a spare once the others have the better ones" with scenarios {
+  spares = each([retread("S1"), poor()], [poor(), retread("S1")])
+  options = each("", "--fit")
+  worn = casing("G3", "6.5", is_retread: true)
+  buses: List<Text> = [
+    depot_bus("GREEN", "G", [(3, worn), (4, casing("G4", diameter: 996, is_retread: true))]),
+    depot_bus("RED", "R", uneven("R")),
+  ]
+  with_tool(() => {
+    expect outlook(buses, spares, options: options)
+      == "{goes_without("GREEN")}Bus RED:\n{mounts_at_2lo("R", "S1")}\n{totals("2 of 2", "POOR")}"
+  })
+}
