@@ -1,9 +1,12 @@
 // A slow, plain planner that's written from the rules alone, and small buses to try it on.
 import random
 import ./buses { Axle }
+import ./checks
 import ./faults { Standard }
 import ./fleet { Limits, Matching, Role }
 import ./inspections { Inspection }
+import ./plans { Plan }
+import ./report
 import ./samples { axle, tire }
 import ./tires { Depth, Diameter, Millimeters, Tire }
 
@@ -98,6 +101,26 @@ pub fn fewest_changes(inspection: Inspection, limits: Limits, standard: Standard
   }
 
   so_far.values().min()
+}
+
+// Returns the unused spares that would be better than one that the plan mounts, going by the lines
+// that the report would have for the whole bus.
+pub fn better_spares(plan: Plan, unused: [Tire]) -> List<Tire> {
+  lines = report.judgment_text(plan.after, plan.judgment).lines().map(line => copy line)
+  unused.filter(other => {
+    plan.changes.filter(change => plan.inspection.spares.has(change.tire)).any(change => {
+      var axles = copy plan.after
+      axles[change.position.axle].tires[change.position.wheel] = other
+      instead = report.judgment_text(axles, checks.check_bus(axles, plan.limits))
+      is_shallow = lines.any(line => {
+        line.contains("({change.tire.serial})") and line.contains("shallowest groove")
+      })
+
+      is_deeper = is_shallow and shallowest(other) > shallowest(change.tire)
+      count = instead.lines().size
+      not instead.starts_with("OFF") and (count < lines.size or (count == lines.size and is_deeper))
+    })
+  })
 }
 
 // The measurements fall on both sides of the sample limits, and often exactly on them.

@@ -90,6 +90,10 @@ fn checked_advice(depot: Depot, limits: Limits, aim: Standard = :passes) -> List
   expect advice.plan.spares_left()
     == depot.spares.filter(spare => not plans.any(plan => mounts(plan, spare)))
 
+  for plan in plans.filter_map(planned => planned) {
+    expect model.better_spares(plan, advice.plan.spares_left()).is_empty()
+  }
+
   if aim is :fit {
     expect back_on_the_road.filter(index => plans[index]?.judgment.verdict == :fit)
       == made_fit(back_on_the_road, depot, limits)

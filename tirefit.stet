@@ -13,6 +13,7 @@ import ./plans { Change, Plan }
 import ./search
 import ./sharing
 import ./standards
+import ./upgrades
 
 // `plan` is none if the bus is fit, or if no swaps and spares would improve its verdict.
 pub data Advice { judgment: Judgment, plan: Plan? }
@@ -38,6 +39,9 @@ pub fn advise(inspection: Inspection, limits: Limits, aim: Standard = :passes) -
       :off_the_road => plan.judgment.verdict != :off_the_road
     }
   }
+
+  // No spare is mounted while a better one goes unused.
+  claim if result.plan is some(plan) { upgrades.passes_over_none(plan, upgrades.unused_by(plan)) }
 
   judgment = checks.check_bus(inspection.axles, limits)
   changes = search.propose(inspection, limits, judgment.verdict, aim)
@@ -74,6 +78,11 @@ pub fn advise_depot(depot: Depot, limits: Limits, aim: Standard = :passes) -> De
         :off_the_road => plan.judgment.verdict != :off_the_road
       }
     }
+  }
+
+  // No spare is mounted while a better one is left on the rack.
+  claim every planned in result.plan.plans {
+    if planned is some(plan) { upgrades.passes_over_none(plan, result.plan.spares_left()) }
   }
 
   judgments = checks.check_depot(depot, limits)

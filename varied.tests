@@ -146,6 +146,16 @@ pub fn depot(seed: Int) -> (Depot, Limits) {
   (Depot(buses, spares), source.limits())
 }
 
+// Draws a rack that's too large to try every lineup with, so that a plan has many spares to choose
+// from. It suits a bus or a depot with these limits.
+pub fn large_rack(seed: Int, limits: Limits) -> List<Tire> {
+  step: Millimeters = if limits.uneven_wear_mm < 1 { 0.01 } else { 1 }
+  var source = Source { rng: random.new(seed), step, is_well_kept: false }
+  var spares = List<Tire>()
+  for index in 0..source.rng.between(6, 25) { spares.push(source.tire("S{index}")) }
+  spares
+}
+
 // The rules that `without` can take out of play.
 type Rule =
   | diameter_range

@@ -1,0 +1,36 @@
+// A plan mustn't mount a spare while a better one goes unused.
+import ./buses { Position }
+import ./checks
+import ./faults { Standard }
+import ./plans { Change, Plan }
+import ./tires { Tire }
+
+// Says whether another spare would be better than the one that a change mounts. A tire only has
+// faults with those on its axle, so the rest of the bus isn't looked at.
+fn is_better(other: Tire, change: Change, plan: Plan) -> Bool {
+  var axle = copy plan.after[change.position.axle]
+  axle.tires[change.position.wheel] = other
+  findings = checks.check_axle(axle, plan.limits)
+  fault_count = plan.judgment.findings[change.position.axle].size
+  tread = change.tire.tread()
+  is_deeper = tread < plan.limits.for_role(axle.role).watch_tread_mm and other.tread() > tread
+  Standard.passes.allows_findings(findings)
+    and (findings.size < fault_count or (findings.size == fault_count and is_deeper))
+}
+
+pub spec fn passes_over_none(plan: Plan, unused: [Tire]) -> Bool {
+  every change in plan.changes {
+    if plan.inspection.spares.has(change.tire) {
+      every other in unused { not is_better(other, change, plan) }
+    }
+  }
+}
+
+pub fn unused_by(plan: Plan) -> List<Tire> {
+  claim every tire: Tire {
+    result.has(tire)
+      == (plan.inspection.spares.has(tire) and every change in plan.changes { change.tire != tire })
+  }
+
+  plan.inspection.spares.filter(spare => plan.changes.all(change => change.tire != spare))
+}
