@@ -26,13 +26,15 @@ None.
 20. With `--fit`, no plan leaves a bus on watch if its own tires and the spares that go unused could have made it fit.
 21. With `--fit`, a bus that gets back on the road ends fit if it can while all the others still get back on it, and the earlier-listed ones that end fit still do. No bus ends on watch so that a later one can be fit.
 22. No file that I name is silently ignored.
+23. No plan mounts a spare while a better one goes unused. Another is better if, in the same position and with the rest of the plan unchanged, the bus still passes, and either has fewer faults, or has as many while the first spare is on watch for its shallowest groove and the other's is deeper. In a depot, the unused spares are those under "Spares left".
 
 ## Other rules that a user would notice
 - A bus on watch passes. So a plan for a bus that's off the road may leave it on watch, and says so.
 - A short plan is one that changes the fewest wheels. A swap counts as two, and a spare as one.
 - Lengths are in millimeters, to two places, and loads are in whole kilograms.
 - A measurement that's exactly at a limit is within it.
-- Without `--fit`, or if no plan would leave it fit, a bus that's off the road gets the shortest plan that passes. If one that's just as short leaves it fit, that's chosen. Among plans that leave it on watch, the one that's offered may not leave the least to watch.
+- Without `--fit`, or if no plan would leave it fit, a bus that's off the road gets the shortest plan that passes. If one that's just as short leaves it fit, that's chosen. Among plans that leave it on watch, rule 23 only compares those that differ by one spare, so the one that's offered may not leave the least to watch.
+- In a depot, a bus that's off the road gets the better spare, even if that one would have made a bus on watch fit.
 - A bus on watch gets a plan only if that leaves it fit. A fit bus gets none.
 - A plan may move or take off a good tire, to find its neighbor a match.
 - Changes of your own don't have to be the fewest, or improve the verdict, as long as the bus passes afterward. One that names a tire that's already in place is counted, and its step says to leave the tire where it is.

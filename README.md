@@ -27,6 +27,8 @@ Afterward: FIT
 
 `2RO` is the second axle's right outer wheel. A plan's steps are one job, and name each tire by where it is now. The bus is only known to pass once they're all done.
 
+A plan never mounts a spare while a better one goes unused. Another is better if the bus would pass with it in the same position, and have fewer faults. It's also better if there'd be as many, the first would be on watch for its shallowest groove, and the other's is deeper.
+
 Give `-` for the bus to read it from standard input. Giving an option twice is wrong input, even with the same file. The exit code is 0 if the bus may run as it stands, 1 if it's off the road (with or without a plan), 2 for wrong input, and 3 if the report couldn't be written. The verdict and the faults are printed before the search for a plan begins, so a reader that stops early, such as `head`, may cause a 3.
 
 ## A whole depot
@@ -66,7 +68,7 @@ The depot's file has `buses`, with the most needed first, and optional `spares`.
 
 1. A plan uses only its own bus's tires and the rack. A tire that comes off isn't offered to another bus, so the jobs can be done in any order, or skipped.
 2. Buses that are off the road come first, in the file's order. Each gets a plan exactly when there's any way for it to pass along with the earlier ones that got a plan. An earlier bus may have to take another spare or a longer plan, or end on watch, but it never loses its plan.
-3. Each of those plans changes the fewest wheels, and leaves the bus fit if one as short does, for the spares that the others of them leave.
+3. Each of those plans changes the fewest wheels, and leaves the bus fit if one as short does, for the spares that the others of them leave. None mounts a spare while a better one is left.
 4. Buses on watch come last, in the file's order, and get what's still left.
 
 Give a bus or a depot, and not both. `--depot -` reads standard input. The exit code is 1 if any bus is off the road as it stands, and otherwise as for one bus. Every verdict is printed before any search.
@@ -92,7 +94,7 @@ Without `--fit`, this bus gets one half-worn spare, beside a deeper tire, and en
 With `--depot`, rules 1, 2 and 4 above still hold, so **the same buses get back on the road as without `--fit`.** In place of rule 3:
 
 - Those buses are made fit in the file's order. Each ends fit exactly when there's any way for it to, while all of them pass and the earlier ones that end fit still do. So if two can't both be fit, the earlier one is. But it may have to take other spares or a longer plan, if that lets both be.
-- Each plan is the shortest that leaves its bus fit, or if there's none, the shortest that passes, for the spares that the others of them leave. So none leaves a bus on watch if its own tires and the unused spares could have made it fit.
+- Each plan is the shortest that leaves its bus fit, or if there's none, the shortest that passes, for the spares that the others of them leave. So none leaves a bus on watch if its own tires and the unused spares could have made it fit, or mounts a spare while a better one is left.
 
 Longer plans use more spares, so fewer may be left for the buses on watch.
 
@@ -162,6 +164,7 @@ The proofs start from the measurements once they've been read, and don't cover t
 - A bus and its spares are refused for a repeat exactly when a serial number appears twice, and the refusal names one that does. A depot is refused for a repeat exactly when a name or a serial number appears twice.
 - `Plan.new` accepts your own changes exactly when they use tires from the bus or its spares, name only real positions and none of them twice, and leave the bus passing with no serial number on it twice. The reason that it gives for a refusal is true.
 - A fit bus that's planned by itself gets no plan.
+- A bus that's planned by itself isn't given a spare while a better one goes unused. upgrades.stet says what's better, and that's tested against the report's lines on 4,000 drawn buses and 4,200 depots.
 - Each bus in a depot gets the verdict and the faults that it would by itself.
 - A depot's spares that are left are just those that no plan mounts. The buses that may run afterward are just those that pass once every plan is done.
 - The command writes every bus's verdict and faults before it searches for a plan.
@@ -172,6 +175,7 @@ The proofs start from the measurements once they've been read, and don't cover t
 - A plan fills every wheel position, uses each serial number at most once, uses only tires from the bus and its spares, and leaves the whole bus passing.
 - A plan from the command, `advise` or `advise_depot` improves its bus's verdict, so a fit bus in a depot gets none. Changes of your own aren't checked for that.
 - In a depot, each plan uses only its own bus's tires and the rack, and no serial number is in two plans. So no plan needs a tire that's on another bus, whichever of the others are done.
+- In a depot, no plan from the command or `advise_depot` mounts a spare while a better one is left.
 
 If the search ever proposed changes that failed those checks, the program would stop with an error and exit code 101.
 

@@ -10,6 +10,7 @@ import ./packing
 import ./plans { Change, Plan }
 import ./search
 import ./tires { Serial, Tire }
+import ./upgrades
 
 // `short_of_spares` has the buses with no changes that the whole rack would have given some.
 pub data Proposal { changes: List<List<Change>?>, short_of_spares: List<Name> }
@@ -69,13 +70,16 @@ fn Sharing.standard_for(self, bus: BusIndex) -> Standard {
   if @kept_fit.has(bus) { :fit } else { :passes }
 }
 
+fn Sharing.inspection(self, bus: BusIndex, spares: [Tire]) -> Inspection {
+  Inspection(@depot.buses[bus].axles, copy spares) catch _ {
+    panic("a depot repeats no serial number")
+  }
+}
+
 // Returns the plan that a bus would get by itself, if it had just these spares. A bus that's kept
 // fit gets none that would leave it on watch.
 fn Sharing.plan_with(self, bus: BusIndex, spares: [Tire]) -> Plan? {
-  inspection = Inspection(@depot.buses[bus].axles, copy spares) catch _ {
-    panic("a depot repeats no serial number")
-  }
-
+  inspection = @inspection(bus, spares)
   changes = try match @standard_for(bus) {
     :passes => search.propose(inspection, @limits, @verdicts[bus], :passes)
     :fit => search.fewest_changes(
@@ -91,21 +95,19 @@ fn Sharing.plan_with(self, bus: BusIndex, spares: [Tire]) -> Plan? {
 
 fn serials_in(plan: Plan) -> List<Serial> { plan.changes.map(change => change.tire.serial) }
 
-fn used_by_others(plans: Plans, bus: BusIndex) -> Set<Serial> {
+fn Sharing.left_by_others(self, plans: Plans, bus: BusIndex) -> List<Tire> {
   var used = Set<Serial>()
   for other, plan in plans {
     if other != bus { used.extend(serials_in(plan)) }
   }
 
-  used
+  @depot.spares.filter(spare => not used.has(spare.serial))
 }
 
 // Plans a bus with the spares that the others leave. Returns whether that gave it a plan, or one
 // that's better than it had.
 fn Sharing.plan_from_rest(self, edit plans: Plans, bus: BusIndex) -> Bool {
-  used = used_by_others(plans, bus)
-  plan =
-    @plan_with(bus, @depot.spares.filter(spare => not used.has(spare.serial))) else return false
+  plan = @plan_with(bus, @left_by_others(plans, bus)) else return false
   if plans.get(bus) is some(current) and rank(current) <= rank(plan) { return false }
   plans[bus] = plan
   true
@@ -198,6 +200,23 @@ fn Sharing.improve(self, edit plans: Plans) {
       if @plan_from_rest(edit plans, bus) { has_improved = true }
     }
 
+    // A shorter plan for one bus comes before a better spare for another.
+    if has_improved { continue }
+    for bus in plans.keys().sorted() {
+      if @upgrade(edit plans, bus) { has_improved = true }
+    }
+
     if not has_improved { return }
   }
+}
+
+// Trades a plan's spares for better ones that the others leave. Returns whether there were any.
+fn Sharing.upgrade(self, edit plans: Plans, bus: BusIndex) -> Bool {
+  inspection = @inspection(bus, @left_by_others(plans, bus))
+  current = Plan(inspection, @limits, plans[bus].changes) catch _ {
+    panic("no other plan has this one's spares")
+  }
+
+  plans[bus] = upgrades.upgraded(current)
+  plans[bus].changes != current.changes
 }

@@ -46,7 +46,8 @@ pub fn advise(inspection: Inspection, limits: Limits, aim: Standard = :passes) -
   judgment = checks.check_bus(inspection.axles, limits)
   changes = search.propose(inspection, limits, judgment.verdict, aim)
     else return Advice { judgment, plan: none }
-  plan = Plan(inspection, limits, changes) catch _ { panic("the search's changes fail the check") }
+  found = Plan(inspection, limits, changes) catch _ { panic("the search's changes fail the check") }
+  plan = upgrades.upgraded(found)
   if plan.judgment.verdict == judgment.verdict { panic("the search's changes don't help") }
   Advice { judgment, plan }
 }
@@ -91,11 +92,12 @@ pub fn advise_depot(depot: Depot, limits: Limits, aim: Standard = :passes) -> De
     panic("the shared changes fail the check")
   }
 
+  left = plan.spares_left()
   for index, planned in plan.plans {
+    own = planned else continue
     before = judgments[index].verdict
-    if planned is some(own) and (before == :fit or own.judgment.verdict == before) {
-      panic("the shared changes don't help")
-    }
+    if before == :fit or own.judgment.verdict == before { panic("the shared changes don't help") }
+    if upgrades.traded_up(own, left) is not none { panic("a better spare is left on the rack") }
   }
 
   DepotAdvice { judgments, plan, short_of_spares: proposal.short_of_spares }

@@ -1,4 +1,5 @@
-// A plan mustn't mount a spare while a better one goes unused.
+// A plan mustn't mount a spare while a better one goes unused. The search only counts changes, so
+// its spares are traded up afterward.
 import ./buses { Position }
 import ./checks
 import ./faults { Standard }
@@ -33,4 +34,38 @@ pub fn unused_by(plan: Plan) -> List<Tire> {
   }
 
   plan.inspection.spares.filter(spare => plan.changes.all(change => change.tire != spare))
+}
+
+// Returns the plan's changes with one spare traded for a better one, or none if there's no such
+// trade.
+pub fn traded_up(plan: Plan, unused: [Tire]) -> List<Change>? {
+  claim (result is none) == passes_over_none(plan, unused)
+
+  for at, change in plan.changes {
+    if not plan.inspection.spares.has(change.tire) { continue }
+
+    // Taking the deepest saves trading up again and again, a hundredth of a millimeter at a time.
+    better = unused.filter(other => is_better(other, change, plan))
+    var changes = copy plan.changes
+    changes[at].tire = better.max_by(other => other.tread()) else continue
+    return changes
+  }
+
+  none
+}
+
+// Trades up until no spare is better. That ends, since each trade leaves fewer faults, or as many
+// and more tread.
+pub fn upgraded(plan: Plan) -> Plan {
+  claim result.inspection == plan.inspection and result.limits == plan.limits
+  claim passes_over_none(result, unused_by(result))
+
+  var best = copy plan
+  while traded_up(best, unused_by(best)) is some(changes) {
+    invariant best.inspection == plan.inspection and best.limits == plan.limits
+
+    best = Plan(plan.inspection, plan.limits, changes) catch _ { panic("a better spare passes") }
+  }
+
+  best
 }

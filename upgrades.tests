@@ -8,7 +8,7 @@ test "no bus's plan mounts a spare while a better one goes unused" {
   set_time_limit(120s)
   aim = each(Standard.all)
   var watch_count = 0
-  for seed in 0..3000 {
+  for seed in 0..4000 {
     (inspection, limits) = varied.bus(seed)
     spares = varied.large_rack(seed, limits)
     plan = tirefit.advise(Inspection(inspection.axles, spares), limits, aim).plan else continue
@@ -25,7 +25,7 @@ test "no plan in a depot mounts a spare while a better one is left" {
   set_time_limit(120s)
   aim = each(Standard.all)
   var watch_count = 0
-  for seed in 0..1000 {
+  for seed in 0..3000 {
     (depot, limits) = varied.depot(seed)
     advice = tirefit.advise_depot(Depot(depot.buses, varied.large_rack(seed, limits)), limits, aim)
     for plan in advice.plan.plans.filter_map(planned => planned) {
