@@ -122,6 +122,61 @@ def worn_night(seed):
     return buses + [[[tire(9, 1000)] * 2, [tire(9, 1000)] * 4]] * 32, spares
 
 
+def ten_wheels(tires):
+    return [tires[:2], tires[2:6], tires[6:]]
+
+
+def stepped(rng, tread, spread, across, retread_share):
+    """Draws a tire whose tread is in half millimeters, and its diameter in whole ones."""
+    return tire(
+        tread + rng.randint(-2 * spread, 2 * spread) / 2,
+        1000 + rng.randint(-across, across),
+        rng.random() < retread_share,
+    )
+
+
+def tight_night(rng, rack, own, empty, uneven):
+    """Draws 30 spares, and eight buses with so many empty positions and unevenly worn tires."""
+    spares = [stepped(rng, *rack) for _ in range(30)]
+    buses = []
+    for _ in range(8):
+        tires = [stepped(rng, *own[:3], own[3] * (wheel > 1)) for wheel in range(10)]
+        for count, wheel in enumerate(rng.sample(range(10), empty + uneven)):
+            if count < empty:
+                tires[wheel] = None
+            else:
+                tires[wheel]["grooves_mm"][0] += 2.5
+        buses.append(ten_wheels(tires))
+    return buses + [ten_wheels([tire(9, 1000)] * 10)] * 32, spares
+
+
+def short_night(seed):
+    """The buses lack 32 tires, so seven of them need nearly the whole rack."""
+    return tight_night(random.Random(seed), (11, 5, 12, 0.5), (9, 4, 6, 1), 4, 0)
+
+
+def uneven_night(seed):
+    """Each bus lacks one tire, but needs at least four to be fit."""
+    return tight_night(random.Random(seed), (13, 4, 12, 0.7), (9, 2, 9, 0.5), 1, 3)
+
+
+def written(text):
+    """Reads tires such as 9/1011, with r for a retread, u for uneven wear, and - for none."""
+    tires = []
+    for word in text.split():
+        parts = re.fullmatch(r"([\d.]+)/(\d+)(r?)(u?)", word)
+        tires.append(parts and tire(float(parts[1]), int(parts[2]), bool(parts[3])))
+        if parts and parts[4]:
+            tires[-1]["grooves_mm"][0] += 2.5
+    return tires
+
+
+def endings(text):
+    """Returns a letter for each bus that isn't fit: F or W afterward, or - if others get its spares."""
+    found = re.findall(r"Afterward: (\w)|go to other buses", text)
+    return "".join(letter or "-" for letter in found)
+
+
 def run_nights(name, draw):
     """Returns the reports without --fit, once they've been compared with those that have it."""
     seeds = range(int(sys.argv[1]) if sys.argv[1:] else 12)
@@ -163,6 +218,46 @@ sound = [[tire(9, 1000)] * 2, sound_rear]
 one_short = [sound[0], [None] + sound_rear[1:]]
 text, _ = report([one_short] * 8 + [sound] * 32, [tire(6.5, 1000, is_retread=True)] * 30, "--fit")
 assert text.count("Plan, for 2 wheels") == text.count("Afterward: FIT") == 8 and "40 of 40" in text
+
+# On these nights, it's hard to show that one more bus can't be fit.
+for draw, seed, expected in [
+    (short_night, 270, "FFFFFFW-"),
+    (short_night, 24, "FFFFFFW-"),
+    (short_night, 386, "FFFFFFW-"),
+    (short_night, 442, "FFFFWWW-"),
+    (short_night, 103, "FFFFFWF-"),
+    (short_night, 168, "FFFFWFF-"),
+    (short_night, 404, "[FW]{7}-"),
+    (uneven_night, 76, "FFFFFFWW"),
+]:
+    text, _ = report(*draw(seed), "--fit")
+    assert re.fullmatch(expected, endings(text)) and f"{40 - expected.count('-')} of 40" in text, text
+
+# On this one, it's hard to show that the seventh bus can't pass.
+half_bare = [ten_wheels(written(line)) for line in """
+    6.5/1003 10.5/1003 12.5/995r 6/995r 11.5/998r - - 12.5/994r 6/997r -
+    - 7.5/998 7.5/997r - 11.5/1003r - 11/1002r 10.5/996r 10.5/1004r -
+    - - 11/995r - 6/995r 11/1003r 13/995r 11/1000r 8.5/1002r -
+    - 11.5/994 6/1001r - - - - 6/1005r 12/996r 7/1000r
+    - 6.5/1001 9/996r 8.5/1000r - - 11/999r - 8/996r 8/1001r
+    - 11/1006 13/1001r 6.5/999r - 9.5/1000r 9/999r - - -
+    6/996 - 8.5/998r 8/999r 12/998r 5.5/1002r 7.5/995r - - -
+    - 11.5/994 12.5/1005r 11/994r 5.5/996r 9.5/994r - 7.5/1006r 10/1005r -
+""".strip().splitlines()]
+for rack in [
+    """
+        9.5/1009r 13.5/989r 10.5/996r 13/987 14/1002 8/998 11/992r 13.5/989r 6/1013r 11/999r 13/993ru
+        13.5/1009 14.5/987r 7.5/989r 6.5/989r 11/1015r 10/1011r 7.5/1006r 12/1015 14.5/999r 14.5/1015r
+        9.5/1014 10.5/998r 11.5/1003r 8/1006r 10.5/988r 10.5/1007r 9/1011u 16/1009 14.5/1011r
+    """,
+    """
+        10/1008r 13.5/989r 10.5/996r 13/987 13.5/999 8.5/995 11/992r 14.5/991r 6/1013r 10.5/1002r 12/995ru
+        14/1007 14.5/987r 7.5/989r 6.5/989r 11/1015r 10/1011r 7.5/1006r 12/1012 13.5/997r 15/1015r 10/1014
+        10.5/998r 12/1005r 8/1006r 10.5/988r 10.5/1007r 8.5/1008u 15.5/1009 13.5/1010r
+    """,
+]:
+    text, _ = report(half_bare + [sound] * 32, written(rack))
+    assert re.fullmatch("[FW]{6}-[FW]", endings(text)) and "39 of 40" in text, text
 
 for name, kind in RACKS.items():
     assert any("go to other buses" in text for text in run_nights(name, lambda seed: night(seed, *kind)))
