@@ -160,6 +160,14 @@ def uneven_night(seed):
     return tight_night(random.Random(seed), (13, 4, 12, 0.7), (9, 2, 9, 0.5), 1, 3)
 
 
+def mixed_night(seed):
+    """Draws how alike the tires are, and how many the buses need, as well as the tires."""
+    rng = random.Random(seed)
+    rack = rng.randint(9, 13), rng.randint(1, 6), rng.randint(3, 15), rng.uniform(0, 0.8)
+    own = 9, rng.randint(0, 4), rng.randint(0, 10), rng.choice([0, 0.5, 1])
+    return tight_night(rng, rack, own, rng.randint(1, 4), rng.randint(0, 4))
+
+
 def written(text):
     """Reads tires such as 9/1011, with r for a retread, u for uneven wear, and - for none."""
     tires = []
@@ -177,9 +185,9 @@ def endings(text):
     return "".join(letter or "-" for letter in found)
 
 
-def run_nights(name, draw):
+def run_nights(name, draw, count=12):
     """Returns the reports without --fit, once they've been compared with those that have it."""
-    seeds = range(int(sys.argv[1]) if sys.argv[1:] else 12)
+    seeds = range(int(sys.argv[1]) if sys.argv[1:] else count)
     usual, aimed = ([report(*draw(seed), *options) for seed in seeds] for options in [[], ["--fit"]])
     for options, runs in [([], usual), (["--fit"], aimed)]:
         assert report(*draw(0), *options)[0] == runs[0][0]
@@ -263,3 +271,8 @@ for name, kind in RACKS.items():
     assert any("go to other buses" in text for text in run_nights(name, lambda seed: night(seed, *kind)))
 
 assert any("Afterward: WATCH" in text for text in run_nights("unevenly worn buses", worn_night))
+
+# The seeds start after those of the nights above.
+run_nights("buses that lack four tires", lambda seed: short_night(1000 + seed))
+run_nights("buses that need four tires to be fit", lambda seed: uneven_night(1000 + seed), 60)
+run_nights("any mix", mixed_night, 30)
