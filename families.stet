@@ -9,6 +9,7 @@
 const max_trimmed_nodes = 10_000
 
 pub type Item = u32
+pub type Price = Int
 
 // A part of a diagram, as an index into its nodes.
 pub type Part = u32
