@@ -65,6 +65,59 @@ pub fn Family.within(self, items: Set<Item>) -> Family {
   builder.finish(parts[@root])
 }
 
+// Returns the items that are in any of the sets.
+pub fn Family.items(self) -> Set<Item> { Set.of(@nodes[2..].map(node => node.item)) }
+
+// Returns the set that costs least, or none if there's no set. `prices` has one for each item.
+pub fn Family.cheapest(self, prices: [Price]) -> List<Item>? {
+  if @root == impossible { return none }
+  var costs = List.filled(@nodes.size, 0)
+  costs[impossible] = Price.max_value()
+  for part in 2..@nodes.size {
+    node = @nodes[part]
+    costs[part] = min(costs[node.skipped], prices[node.item] + costs[node.taken])
+  }
+
+  var set = List<Item>(), part = @root
+  while part != complete {
+    node = @nodes[part]
+    if costs[node.skipped] == costs[part] {
+      part = node.skipped
+    } else {
+      set.push(node.item)
+      part = node.taken
+    }
+  }
+
+  set
+}
+
+// Returns a set from each family, with no item in both. It tries each two nodes at most once.
+pub fn disjoint_pair(a: Family, b: Family) -> List<List<Item>>? {
+  var tried = Set<(Part, Part)>()
+  pair_from(a, b, (a.root, b.root), edit tried)
+}
+
+// allow(may-not-terminate): each call is on earlier nodes, whose items are larger.
+fn pair_from(
+  a: Family,
+  b: Family,
+  parts: (Part, Part),
+  edit tried: Set<(Part, Part)>,
+) -> List<List<Item>>? {
+  if parts == (complete, complete) { return List.filled(2, List<Item>()) }
+  if parts.0 == impossible or parts.1 == impossible or not tried.add(parts) { return none }
+
+  (left, right) = split(a.nodes[parts.0], b.nodes[parts.1], parts)
+  for taker, rest in [(left.taken, right.skipped), (left.skipped, right.taken)] {
+    var sets = pair_from(a, b, rest, edit tried) else continue
+    sets[taker].insert(0, left.item)
+    return sets
+  }
+
+  pair_from(a, b, (left.skipped, right.skipped), edit tried)
+}
+
 // The nodes of some diagrams, and what each operation has already returned for two parts.
 pub type Builder {
   nodes: Set<Node>,
@@ -122,13 +175,16 @@ fn Builder.add(edit self, family: Family) -> Part {
   parts[family.root]
 }
 
-// Splits two parts by the smallest item that either has.
 fn Builder.split(self, a: Part, b: Part) -> (Node, Node) {
-  (left, right) = (@nodes.key_at(a), @nodes.key_at(b))
+  split(@nodes.key_at(a), @nodes.key_at(b), (a, b))
+}
+
+// Splits two parts, which have these nodes, by the smallest item that either has.
+fn split(left: Node, right: Node, parts: (Part, Part)) -> (Node, Node) {
   item = min(left.item, right.item)
   (
-    if left.item == item { left } else { Node { item, skipped: a, taken: impossible } },
-    if right.item == item { right } else { Node { item, skipped: b, taken: impossible } },
+    if left.item == item { left } else { Node { item, skipped: parts.0, taken: impossible } },
+    if right.item == item { right } else { Node { item, skipped: parts.1, taken: impossible } },
   )
 }
 

@@ -1,5 +1,5 @@
 import random { Rng }
-import ./masks { Mask, disjoint_unions, family_of, sets_of, smallest }
+import ./masks { Mask, disjoint_unions, family_of, mask_of, sets_of, smallest }
 
 // Draws up to 11 sets of 9 items. Most are small, so that many pairs have no item in common.
 fn drawn_sets(edit rng: Rng) -> List<Mask> {
@@ -35,6 +35,37 @@ test "an item that's dropped from a join still can't be in both sets" {
 
     expect sets_of(joined.trimmed())
       == smallest(disjoint_unions(left, right).map(set => set / 4 % 32))
+  }
+}
+
+test "no set costs less than the cheapest" {
+  var rng = random.new(4)
+  for _ in 0..2000 {
+    family = family_of(drawn_sets(edit rng))
+    var prices = List<Price>()
+    for _ in 0..9 { prices.push(rng.between(-3, 9)) }
+    costs = sets_of(family).map(set => {
+      List.filled_by(9, item => prices[item] * ((set >> item) & 1)).sum()
+    })
+
+    cheapest = family.cheapest(prices)
+    expect cheapest.map(set => set.sum(item => prices[item])) == costs.min()
+    if cheapest is some(set) { expect sets_of(family).has(mask_of(set)) }
+  }
+}
+
+test "two sets that share no item are found whenever there are any" {
+  var rng = random.new(5)
+  for _ in 0..2000 {
+    (left, right) = (drawn_sets(edit rng), drawn_sets(edit rng))
+    found = disjoint_pair(family_of(left), family_of(right))
+    expect (found is none) == disjoint_unions(left, right).is_empty()
+    if found is some(sets) {
+      expect sets.map(set => mask_of(set)) is [a, b]
+        and left.has(a)
+        and right.has(b)
+        and (a & b) == 0
+    }
   }
 }
 
