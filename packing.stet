@@ -1,172 +1,189 @@
 // Gives each of several families one of its sets, so that no item is in two of them.
 //
-// The search hands out the items in order. Before each, it puts a price on those that are left, and
-// raises the prices of those in demand. If the families' cheapest sets cost more than all the items
+// The search puts a price on each item. If the families' cheapest sets cost more than all the items
 // do, there's a shortage. That's so for any prices, which therefore only decide how soon it's seen.
+// blends.stet finds the best ones. If they show no shortage, the search tries giving one item to
+// one family, and then denying it.
 //
 // Prices can't see an odd item being left over, as where three families each need two of a kind
 // from two batches of three. Joining the families does, and is quick where items come in batches,
 // but far too slow where no two are alike. So if the search drags on, the two smallest families
-// are joined, and it starts again. Once none are small, it runs to its end.
-import ./families { Family, Item, Part, complete, impossible }
-
-type Price = Int
+// are joined, and it starts again. If their join isn't small, it starts again with more patience.
+import ./blends { Blend, Offer }
+import ./families { Family, Item, Price }
 
 // These only affect the speed.
-const usual_patience = 300         // the states that are tried before two families are joined
+const usual_patience = 300         // the branches that are tried before starting again
 const usual_max_pairs = 3_000_000  // two families are small if their nodes make at most so many
-const first_rounds = 100           // of prices
-const later_rounds = 10            // of prices, after each choice
-const highest_price: Price = 1 << 24
-const lowest_price: Price = 1 << 8
+const max_growth = 4               // a join is small if it has at most so many times their nodes
+const max_rounds_per_item = 50     // of prices in one branch, in case they never settle
 
-// Returns a set of the items for each family, or none if there's no way to choose them.
-// allow(may-not-terminate): each call has fewer families.
+type Outcome = found(List<List<Item>>) | shortage | undecided
+
+// Returns a set for each family, or none if there's no way to choose them.
+// allow(may-not-terminate): each call has fewer buyers.
 pub fn disjoint_sets(
-  families: [Family],
-  items: [Item],
+  buyers: [Family],
   patience: Size = usual_patience,
   max_pairs: Size = usual_max_pairs,
 ) -> List<List<Item>>? {
-  order = List.filled_by(families.size, at => at).sorted_by(at => families[at].nodes.size)
-  can_join = order is [x, y, _, ..] and families[x].nodes.size * families[y].nodes.size <= max_pairs
+  var market = Market(copy buyers), max_branches = patience
+  var outcome = market.search(max_branches)
+  if outcome is :undecided { outcome = by_joining(buyers, patience, max_pairs) }
+  while outcome is :undecided {
+    max_branches = 2 * max_branches + 1
+    outcome = market.search(max_branches)
+  }
 
-  buyers = families.map(family => Buyer(family.within(Set.of(items))))
-  roots = buyers.map(buyer => buyer.family.root)
-  var market = Market { buyers, max_tried: if can_join { patience } else { none } }
-  if market.sets_for(roots, Prices(items), first_rounds) is some(sets) { return sets }
-  if not market.has_stopped() { return none }
+  if outcome is :found(sets) { sets } else { none }
+}
 
-  // The two smallest take one set between them, which is then divided.
-  (a, b) = (families[order[0]], families[order[1]])
-  fewer = [a.join(b).trimmed()] + order[2..].map(at => families[at])
-  found = try disjoint_sets(fewer, items, patience, max_pairs)
-  halves = disjoint_sets([a, b], found[0]) else panic("a join's set is made of one from each")
+// The two smallest families take one set between them, which is then divided.
+// allow(may-not-terminate): each call has fewer buyers.
+fn by_joining(buyers: [Family], patience: Size, max_pairs: Size) -> Outcome {
+  order = List.filled_by(buyers.size, at => at).sorted_by(at => buyers[at].nodes.size)
+  [x, y, ..] = order else return :undecided
+  (a, b) = (buyers[x], buyers[y])
+  if a.nodes.size * b.nodes.size > max_pairs { return :undecided }
+  if buyers.size == 2 {
+    return :found(families.disjoint_pair(buyers[0], buyers[1]) else return :shortage)
+  }
 
-  var sets = List.filled(families.size, List<Item>())
+  both = a.join(b).trimmed()
+  if both.nodes.size > max_growth * (a.nodes.size + b.nodes.size) { return :undecided }
+
+  fewer = [both] + order[2..].map(at => buyers[at])
+  found = disjoint_sets(fewer, patience, max_pairs) else return :shortage
+  share = Set.of(found[0])
+  halves = families.disjoint_pair(a.within(share), b.within(share))
+    else panic("a join's set is made of one from each")
+
+  var sets = List.filled(buyers.size, List<Item>())
   for rank, set in halves + found[1..] { sets[order[rank]] = set }
+  :found(sets)
+}
+
+// Each family is a buyer. For each item, `dead_ends` counts the rulings on it that have led to a
+// shortage. They're kept when the search starts again, so that it makes better choices.
+type Market { buyers: List<Family>, items: Set<Item>, dead_ends: List<Size> }
+
+fn Market.new(take buyers: List<Family>) -> Market {
+  var items = Set<Item>()
+  for family in buyers { items.add_all(family.items()) }
+  item_count = items.map(item => Int(item) + 1).max() else 0
+  Market { buyers, items, dead_ends: List.filled(item_count, 0) }
+}
+
+// An item is either given to a buyer, whose set then has to have it, or denied to that buyer.
+type Ruling { buyer: Size, item: Item, is_given: Bool }
+
+fn Ruling.allows(self, offer: Offer) -> Bool {
+  has_item = offer.set.has(@item)
+  if offer.buyer == @buyer { has_item == @is_given } else { not (has_item and @is_given) }
+}
+
+// A part of the search that's still to do, and the blend of the part that it came from.
+type Branch { rulings: List<Ruling>, blend: Blend }
+
+fn Market.search(edit self, max_branches: Size) -> Outcome {
+  var branches: List<Branch> = [Branch { rulings: [], blend: Blend(@buyers.size, copy @items) }]
+  for _ in 0..max_branches {
+    var branch = branches.pop() else break
+    if @dealt(branch) is some(sets) { return :found(sets) }
+    offers = @settle(edit branch) else {
+      if branch.rulings.last() is some(last) { @dead_ends[last.item] += 1 }
+      continue
+    }
+
+    (buyer, item) =
+      @most_in_doubt(branch, offers) else return :found(offers.map(offer => offer.set))
+    for is_given in [false, true] {
+      branches.push(Branch {
+        ..branch,
+        rulings: branch.rulings + [Ruling { buyer, item, is_given }],
+      })
+    }
+  }
+
+  if branches.is_empty() { :shortage } else { :undecided }
+}
+
+// Lets each buyer in turn take the set that's most like its blend, of those that are left. This is
+// only a shortcut, so it ignores the rulings.
+fn Market.dealt(self, branch: Branch) -> List<List<Item>>? {
+  full_price = 1000
+  var sets = List<List<Item>>(), taken = Set<Item>()
+  for buyer, family in @buyers {
+    var prices = List.filled(@dead_ends.size, full_price)
+    for item, fraction in branch.blend.fractions(buyer) {
+      prices[item] -= (fraction * F64(full_price)).to_int_clamped(0, full_price)
+    }
+
+    for item in taken { prices[item] = full_price * (@items.size + 1) }
+    set = try family.cheapest(prices)
+    if set.any(item => taken.has(item)) { return none }
+    taken.extend(set)
+    sets.push(set)
+  }
+
   sets
 }
 
-// The prices of the items that haven't been handed out.
-type Prices { items: List<Item>, of_item: List<Price> }
+// Improves a branch's blend until its prices settle. Returns each buyer's cheapest set at those
+// prices, or none if there's a shortage.
+fn Market.settle(self, edit branch: Branch) -> List<Offer>? {
+  rulings = branch.rulings
+  branch.blend.withdraw(offer => rulings.all(ruling => ruling.allows(offer)))
+  var prices = List.filled(@dead_ends.size, 0), round = 0
+  loop {
+    for item in @items { prices[item] = branch.blend.price(item) }
+    var offers = List<Offer>()
+    for buyer in 0..@buyers.size { offers.push(try @cheapest(buyer, prices, rulings)) }
+    if offers.sum(offer => offer.set.sum(item => prices[item])) > prices.sum() { return none }
 
-fn Prices.new(items: [Item]) -> Prices {
-  item_count = items.map(item => Int(item) + 1).max() else 0
-  Prices { items: copy items, of_item: List.filled(item_count, highest_price) }
-}
-
-fn Prices.total(self) -> Price { @items.sum(item => @of_item[item]) }
-
-// The steps get smaller with each round, so that the prices settle.
-fn Prices.raise(edit self, set: [Item], round: Size) {
-  divisor = (11 * (round + 1)).isqrt()
-  for item in set { @of_item[item] += @of_item[item] / divisor }
-
-  top = set.map(item => @of_item[item]).max() else return
-  if top > highest_price {
-    for item in @items {
-      @of_item[item] = max(@of_item[item] * highest_price / top, lowest_price)
+    round += 1
+    if round > max_rounds_per_item * @items.size or not branch.blend.improve(offers) {
+      return offers
     }
   }
 }
 
-// A family, with the cost of each part's cheapest set as of some round of prices.
-type Buyer { family: Family, costs: List<(Size, Price)>, round: Size = 0 }
-
-fn Buyer.new(take family: Family) -> Buyer {
-  Buyer { costs: List.filled(family.nodes.size, (0, 0)), family }
-}
-
-fn Buyer.least_cost(edit self, part: Part, prices: Prices) -> Price {
-  @round += 1
-  @cost(part, prices)
-}
-
-// allow(may-not-terminate): each call is on an earlier node, whose item is larger.
-fn Buyer.cost(edit self, part: Part, prices: Prices) -> Price {
-  if part == impossible { return Price.max_value() }
-  if part == complete { return 0 }
-  if @costs[part].0 == @round { return @costs[part].1 }
-
-  node = @family.nodes[part]
-  cost = min(@cost(node.skipped, prices), prices.of_item[node.item] + @cost(node.taken, prices))
-  @costs[part] = (@round, cost)
-  cost
-}
-
-fn Buyer.cheapest_set(edit self, start: Part, prices: Prices) -> List<Item> {
-  @round += 1
-  var set = List<Item>(), part = start
-  while part != complete {
-    node = @family.nodes[part]
-    if @cost(node.skipped, prices) == @cost(part, prices) {
-      part = node.skipped
-    } else {
-      set.push(node.item)
-      part = node.taken
+// Returns a buyer's cheapest set that the rulings allow, or none if they allow none.
+fn Market.cheapest(self, buyer: Size, prices: [Price], rulings: [Ruling]) -> Offer? {
+  // Breaking a ruling costs more than any set does.
+  fine = prices.sum() + 1
+  var own: List<Price> = copy prices
+  for ruling in rulings {
+    if ruling.buyer == buyer and ruling.is_given {
+      own[ruling.item] -= fine
+    } else if ruling.buyer == buyer or ruling.is_given {
+      own[ruling.item] += fine
     }
   }
 
-  set
+  offer = Offer { buyer, set: try @buyers[buyer].cheapest(own) }
+  if rulings.all(ruling => ruling.allows(offer)) { offer } else { none }
 }
 
-// A state has the part of each buyer's family that it still needs a set from.
-type Market { buyers: List<Buyer>, max_tried: Size?, tried: Set<List<Part>> = Set() }
+// Returns the buyer and the item to rule on next, or none if each buyer has been given every item
+// of its offer, so that the offers have none in common.
+//
+// It's the item that's nearest to being in half of a buyer's blend, with more weight on those that
+// have had dead ends. A knot in one corner of the rack is then found once, and not again for each
+// way to share the rest.
+fn Market.most_in_doubt(self, branch: Branch, offers: [Offer]) -> (Size, Item)? {
+  var doubts = List<(F64, Size, Item)>()
+  for offer in offers {
+    var fractions = branch.blend.fractions(offer.buyer)
+    for item in offer.set { _ = fractions.get_or_insert(item, 0.0) }
+    for item, fraction in fractions {
+      if branch.rulings.any(ruling => ruling.buyer == offer.buyer and ruling.item == item) {
+        continue
+      }
 
-fn Market.has_stopped(self) -> Bool { @tried.size == @max_tried }
-
-// Returns none if there are no sets for this state, or if the market has stopped.
-// allow(may-not-terminate): each call has one item fewer to hand out.
-fn Market.sets_for(
-  edit self,
-  state: [Part],
-  take prices: Prices,
-  rounds: Size,
-) -> List<List<Item>>? {
-  if state.has(impossible) or @tried.has(state) or @has_stopped() { return none }
-
-  nodes = List.filled_by(state.size, at => @buyers[at].family.nodes[state[at]])
-  first = nodes.map(node => node.item).min() else return List<List<Item>>()
-  prices.items.retain(item => item >= first)
-
-  // The items that are left follow from the state, so it needn't be tried twice.
-  @tried.add(state)
-
-  for round in 0..rounds {
-    var spent = 0
-    for at, edit buyer in @buyers { spent += buyer.least_cost(state[at], prices) }
-    if spent > prices.total() { return none }
-
-    // Each buyer sees what the last did to the prices, or else all would want the same items.
-    var sets = List<List<Item>>()
-    for at, edit buyer in @buyers {
-      sets.push(buyer.cheapest_set(state[at], prices))
-      prices.raise(sets[at], round)
-    }
-
-    wanted = sets.flat_map(set => set)
-    if Set.of(wanted).size == wanted.size { return sets }
-  }
-
-  // The first item goes to each buyer that can use it, starting with the one that gains most.
-  var skipped = copy state, takers = List<(Price, Size)>()
-  for at, edit buyer in @buyers {
-    if nodes[at].item == first {
-      skipped[at] = nodes[at].skipped
-      takers.push(
-        (buyer.least_cost(nodes[at].taken, prices) - buyer.cost(nodes[at].skipped, prices), at)
-      )
+      doubts.push((fraction * (1.0 - fraction) * F64(@dead_ends[item] + 1), offer.buyer, item))
     }
   }
 
-  for (_, at) in takers.sorted() {
-    var next = copy skipped
-    next[at] = nodes[at].taken
-    var sets = @sets_for(next, copy prices, later_rounds) else continue
-    sets[at].insert(0, first)
-    return sets
-  }
-
-  @sets_for(skipped, prices, later_rounds)
+  doubts.max_by(doubt => doubt.0).map(((_, buyer, item)) => (buyer, item))
 }

@@ -1,7 +1,7 @@
 // Shares a depot's rack among its buses. It only proposes, and depot_plans.stet decides.
 import ./checks
 import ./depots { Depot, Name }
-import ./families { Family, Item }
+import ./families { Family }
 import ./faults { Standard, Verdict }
 import ./fleet { Limits }
 import ./inspections { Inspection }
@@ -181,9 +181,8 @@ fn Sharing.share_exactly(edit self, buses: [BusIndex]) -> Plans? {
     }
   }
 
-  every_spare = List.filled_by(@rack.spares.size, item => Item(item))
   var plans = Plans()
-  for at, share in try packing.disjoint_sets(demands.map(key => @spare_sets[key]), every_spare) {
+  for at, share in try packing.disjoint_sets(demands.map(key => @spare_sets[key])) {
     plans[buses[at]] = @plan_with(buses[at], share.map(item => @rack.spares[item]))
       else panic("each of a bus's sets is enough for it")
   }
