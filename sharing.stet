@@ -124,8 +124,7 @@ fn Sharing.make_fit(edit self, edit plans: Plans, bus: BusIndex) {
   _ = trial.swap_remove(bus)
   if @plan_from_rest(edit trial, bus) {
     plans = trial
-  } else if not @has_too_few_spares(plans.keys())
-      and @plan_with(bus, @depot.spares) is some(first_choice)
+  } else if @plan_with(bus, @depot.spares) is some(first_choice)
       and @make_room(trial, bus, first_choice) is some(rearranged) {
     plans = rearranged
   } else {
@@ -133,8 +132,8 @@ fn Sharing.make_fit(edit self, edit plans: Plans, bus: BusIndex) {
   }
 }
 
-// Making buses fit often empties the rack. Counting shows that at once, where `make_room` would
-// first work out every bus's sets of spares.
+// The rack often just runs out. Counting shows that at once, with no need to work out every bus's
+// sets of spares.
 fn Sharing.has_too_few_spares(self, buses: [BusIndex]) -> Bool {
   needed =
     buses.sum(bus => needs.least_spares(@depot.buses[bus].axles, @limits, @standard_for(bus)))
@@ -149,6 +148,8 @@ fn Sharing.has_too_few_spares(self, buses: [BusIndex]) -> Bool {
 // those. If they can't all manage with the whole rack, neither can all the buses. So a bus that can
 // make do stays out of the slow search.
 fn Sharing.make_room(edit self, plans: Plans, newcomer: BusIndex, first_choice: Plan) -> Plans? {
+  if @has_too_few_spares(plans.keys() + [newcomer]) { return none }
+
   var rivals = Plans.of_pairs([(newcomer, first_choice)])
   loop {
     taken = Set.of(rivals.values().flat_map(plan => serials_in(plan)))
