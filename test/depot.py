@@ -221,6 +221,16 @@ assert planned([no_rear] * 7 + [no_front], [near(rng, *batch, 1) for batch in ba
 # A warehouse of retreads doesn't hide that only three of its tires can steer.
 assert planned([no_front] * 3, [tire(9, 1000, is_retread=True)] * 1000 + [tire(9, 1000)] * 3) == [0]
 
+# Nor does one of assorted retreads slow down two buses that want the one tire that can.
+no_1l = ten_wheels([None, tire(9, 1000)] + sound_rear * 2)
+for count in [100, 150, 200]:
+    rng = random.Random(1)
+    retreads = [tire(rng.randint(12, 30) / 2, rng.randint(988, 1012), True) for _ in range(count)]
+    for options in [[], ["--fit"]]:
+        text, _ = report([no_1l] * 2, [tire(9, 1000)] + retreads, *options)
+        assert "Bus B0:\nPlan, for 1 wheel:\n  At 1L, mount spare S0.\n" in text, text
+        assert endings(text) == "F-" and "1 of 2" in text, text
+
 # Eight buses each take a pair of half-worn spares, where one spare would have left them on watch.
 sound = [[tire(9, 1000)] * 2, sound_rear]
 one_short = [sound[0], [None] + sound_rear[1:]]
