@@ -168,6 +168,20 @@ def mixed_night(seed):
     return tight_night(rng, rack, own, rng.randint(1, 4), rng.randint(0, 4))
 
 
+def steering_night(seed):
+    """Draws 100 to 200 assorted retreads, and too few tires that can steer. Any two of those match."""
+    rng = random.Random(seed)
+    buses = []
+    for _ in range(8):
+        front = rng.choice([[None, None], [None, near(rng, 9, 1000, 1)]])
+        rear = [rng.choice([None] + [near(rng, 9, 1000, 1.5, True)] * 7) for _ in range(8)]
+        buses.append(ten_wheels(front + rear))
+    spares = [stepped(rng, 11, 5, 12, 1) for _ in range(rng.randint(100, 200))]
+    spares += [near(rng, 9, 1000, 1) for _ in range(rng.randint(2, 7))]
+    rng.shuffle(spares)
+    return buses + [ten_wheels([tire(9, 1000)] * 10)] * 32, spares
+
+
 def written(text):
     """Reads tires such as 9/1011, with r for a retread, u for uneven wear, and - for none."""
     tires = []
@@ -286,3 +300,13 @@ assert any("Afterward: WATCH" in text for text in run_nights("unevenly worn buse
 run_nights("buses that lack four tires", lambda seed: short_night(1000 + seed))
 run_nights("buses that need four tires to be fit", lambda seed: uneven_night(1000 + seed), 60)
 run_nights("any mix", mixed_night, 30)
+
+# The steering tires go to the first buses that they're enough for.
+for seed, text in enumerate(run_nights("a large rack with few steering tires", steering_night, 30)):
+    buses, spares = steering_night(seed)
+    left, expected = sum(not each["is_retread"] for each in spares), []
+    for number, (front, *_) in enumerate(buses[:8]):
+        if front.count(None) <= left:
+            left -= front.count(None)
+            expected.append(f"B{number}")
+    assert list(rescued(text)) == expected, text
