@@ -1,11 +1,12 @@
-// Works out every set of spares that's enough for a bus to meet a standard. With that, a rack can
-// be shared without looking at a wheel again.
+// Works out which axles a bus is short of spares for, and every set of spares that's enough for
+// those to meet a standard. With that, a rack can be shared without looking at a wheel again.
 import ./buses { Axle, Axles }
 import ./checks
 import ./faults { Standard }
 import ./families { Builder, Family, Item, Part, complete, impossible }
 import ./fleet { Limits, Neighbors }
 import ./inspections
+import ./search
 import ./tires { Measure, Tire }
 
 // The spares, in order of one measure. Tires that could share an axle are then close together,
@@ -37,9 +38,16 @@ fn count_matches(tires: [Tire], measure: Measure, limits: Limits) -> Int {
   count
 }
 
-// Returns the sets as indexes into `spares`.
-pub fn Rack.spare_sets(self, axles: Axles, limits: Limits, standard: Standard) -> Family {
-  stock = in_order(@spares + inspections.mounted_tires(axles), @measure)
+// Returns the sets that would fill these axles, along with the bus's own tires. They're indexes
+// into `spares`.
+pub fn Rack.spare_sets(
+  self,
+  axles: [Axle],
+  own: [Tire],
+  limits: Limits,
+  standard: Standard,
+) -> Family {
+  stock = in_order(@spares + own, @measure)
 
   // Axles only affect each other by the tires that they use up. The first one has the fewest ways
   // to be filled, so it's kept for the slow join, in which the bus's own tires are dropped.
@@ -48,6 +56,25 @@ pub fn Rack.spare_sets(self, axles: Axles, limits: Limits, standard: Standard) -
 
   front = tire_sets(axles[0], stock, limits, standard)
   front.join_as(rear, item => @spares.find(stock[item]).map(index => Item(index))).trimmed()
+}
+
+// Returns the indexes of some axles that these tires can't all fill, for a bus that they can't. It
+// has those that are `known`, and only as many others as it takes.
+pub fn short_axles(
+  axles: Axles,
+  known: [Size],
+  stock: [Tire],
+  limits: Limits,
+  standard: Standard,
+) -> List<Size> {
+  var short: List<Size> = List.filled_by(axles.size, at => at)
+  for axle in reverse 0..axles.size {
+    if known.has(axle) { continue }
+    others = short.filter(at => at != axle)
+    if not search.can_fill(others.map(at => axles[at]), stock, limits, standard) { short = others }
+  }
+
+  short
 }
 
 // No set that's enough has fewer spares than this. It's one for each wheel, less the bus's own

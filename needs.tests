@@ -8,6 +8,10 @@ fn spares_in(set: Mask, rack: [Tire]) -> List<Tire> {
   List.filled_by(rack.size, i => i).filter(i => (set & (1 << i)) != 0).map(i => rack[i])
 }
 
+fn whole_bus_sets(rack: Rack, axles: Axles, fleet_limits: Limits, standard: Standard) -> Family {
+  rack.spare_sets(axles, inspections.mounted_tires(axles), fleet_limits, standard)
+}
+
 test "the sets are the smallest with which trying every lineup meets the standard" {
   set_time_limit(120s)
   standard = each(Standard.all)
@@ -25,7 +29,7 @@ test "the sets are the smallest with which trying every lineup meets the standar
       model.fewest_changes(alone, fleet_limits, standard) is not none
     })
 
-    found = masks.sets_of(rack.spare_sets(axles, fleet_limits, standard))
+    found = masks.sets_of(whole_bus_sets(rack, axles, fleet_limits, standard))
     expect found == masks.smallest(enough)
     sizes = found.map(set => spares_in(set, rack.spares).size)
     expect sizes.all(size => size >= least_spares(axles, fleet_limits, standard))
@@ -37,19 +41,20 @@ test "the sets are the smallest with which trying every lineup meets the standar
 
 test "a bus takes one spare that matches the tire that it has, or two that match each other" {
   rack = [tire("S0", [6]), tire("S1", [12]), tire("S2", [13]), tire("S3", [20])]
-  sets = Rack(rack, limits).spare_sets([axle(:steer, [none, tire("A", [5])])], limits, :passes)
+  sets = whole_bus_sets(Rack(rack, limits), [axle(:steer, [none, tire("A", [5])])], limits, :passes)
   expect masks.sets_of(sets) == [masks.mask_of([0]), masks.mask_of([1, 2])]
 }
 
 test "a bare bus can take any of 300 spares that are nearly alike" {
   rack = List.filled_by(300, i => tire("S{i}", [9], 1000 + tires.Millimeters.units(i)))
   bare = [axle(:steer, [none, none]), axle(:drive, [none, none, none, none])]
-  expect Rack(rack, limits).spare_sets(bare, limits, :passes).nodes.size == 2 + 6 * 295
+  expect whole_bus_sets(Rack(rack, limits), bare, limits, :passes).nodes.size == 2 + 6 * 295
 }
 
 test "a bus with no tires and no rack has no way to pass" {
-  expect masks.sets_of(Rack([], limits).spare_sets([axle(:steer, [none, none])], limits, :passes))
-    .is_empty()
+  expect masks.sets_of(
+    whole_bus_sets(Rack([], limits), [axle(:steer, [none, none])], limits, :passes)
+  ).is_empty()
 }
 
 test "a rack is put in order of the measure that tells its spares apart" {
@@ -63,4 +68,25 @@ test "a tire that could run on another axle doesn't call for a spare" {
   axles = [axle(:steer, [none, tire("A", [3])]), axle(:drive, [tire("B", [2]), tire("C", [1])])]
   expect least_spares(axles, limits, :passes) == 2
   expect least_spares(axles, limits, :fit) == 3
+}
+
+test "an axle that's left out lends its tires, and needs no spares" {
+  (front, rear) = (axle(:steer, [none, tire("A")]), axle(:drive, [tire("B"), none]))
+  own = inspections.mounted_tires([front, rear])
+  expect masks.sets_of(Rack([tire("S")], limits).spare_sets([front], own, limits, :passes)) == [0]
+}
+
+test "only the axles that are the trouble are found short" {
+  axles: Axles = [
+    axle(:steer, [none, none]),
+    axle(:drive, [none, none]),
+    axle(:drive, [none, none]),
+  ]
+  retreads = List.filled_by(6, n => Tire { ..tire("R{n}"), is_retread: true })
+  expect short_axles(axles, [], retreads + [tire("A")], limits, :passes) == [0]
+  expect short_axles(axles, [2], retreads + [tire("A")], limits, :passes) == [0, 2]
+
+  // There are two pairs of tires that match, and only one of them can steer.
+  stock = retreads[..2] + [tire("A", [20]), tire("B", [20])]
+  expect short_axles(axles, [0], stock, limits, :passes) == [0, 1, 2]
 }

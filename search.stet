@@ -70,16 +70,30 @@ pub fn fewest_changes(
   max_changes: Size,
 ) -> List<Change>? {
   stock = inspections.mounted_tires(inspection.axles) + inspection.spares
+  changes_from(stock, inspection.axles, limits, standard, max_changes)
+}
 
+// Says whether these tires could fill some of a bus's axles, whatever becomes of the others.
+pub fn can_fill(axles: [Axle], stock: [Tire], limits: Limits, standard: Standard) -> Bool {
+  changes_from(stock, axles, limits, standard, axles.sum(axle => axle.tires.size)) is not none
+}
+
+fn changes_from(
+  stock: [Tire],
+  axles: [Axle],
+  limits: Limits,
+  standard: Standard,
+  max_changes: Size,
+) -> List<Change>? {
   // An axle needs at least the changes that it would if it had the pick of every tire. Without that
   // bound, each way to mend one axle would be tried with each way to mend the others.
   var floors = List<Size>()
-  for axle in inspection.axles {
+  for axle in axles {
     (alone, start) = prepare([axle], [0], stock, limits, standard)
     floors.push(alone.count_changes(try alone.best_lineup(start, max_changes)))
   }
 
-  (search, candidates) = prepare(inspection.axles, floors, stock, limits, standard)
+  (search, candidates) = prepare(axles, floors, stock, limits, standard)
   lineup = try search.best_lineup(candidates, max_changes)
   var changes = List<Change>()
   for index, slot in search.slots {

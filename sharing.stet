@@ -20,13 +20,16 @@ type BusIndex = Size
 
 type Plans = Map<BusIndex, Plan>
 
+// The axles that a bus has been short of spares for, and the sets of spares that would fill them.
+type Need { axles: List<Size>, spare_sets: Family }
+
 type Sharing {
   depot: Depot,
   limits: Limits,
   verdicts: List<Verdict>,
   rack: Rack,
   kept_fit: Set<BusIndex> = Set(),  // the buses off the road whose plans have to leave them fit
-  spare_sets: Map<(BusIndex, Standard), Family> = Map(),  // for those that have had to compete
+  needs: Map<(BusIndex, Standard), Need> = Map(),  // for those that have been short of spares
 }
 
 pub fn propose(depot: Depot, limits: Limits, aim: Standard) -> Proposal {
@@ -174,21 +177,54 @@ fn Sharing.make_room(edit self, plans: Plans, newcomer: BusIndex, first_choice: 
 }
 
 // Returns a plan for each of the buses, or none if no way to share the rack meets their standards.
+//
+// A large rack can fill an axle in millions of ways, but such an axle is seldom the trouble. So
+// spares are only set aside for the axles that have been found short. If those can't all be filled,
+// neither can the buses. Otherwise each bus fills its other axles from what's left. If one can't,
+// another of its axles is short, and it's all tried again.
 fn Sharing.share_exactly(edit self, buses: [BusIndex]) -> Plans? {
-  demands = buses.map(bus => (bus, @standard_for(bus)))
-  for (bus, standard) in demands {
-    if not @spare_sets.has((bus, standard)) {
-      @spare_sets[(bus, standard)] = @rack.spare_sets(@depot.buses[bus].axles, @limits, standard)
+  loop {
+    shares = try @set_aside(buses)
+    var plans = Plans(), taken = Set.of(shares.values().join([]).map(spare => spare.serial))
+    for bus in buses {
+      share = shares.get(bus) else []
+      spares = share + @depot.spares.filter(spare => not taken.has(spare.serial))
+
+      // The share alone is quicker to search, and leaves more for the others.
+      if (@plan_with(bus, share) else @plan_with(bus, spares)) is some(plan) {
+        taken.extend(serials_in(plan))
+        plans[bus] = plan
+      } else {
+        @widen_need(bus, spares)
+      }
     }
+
+    if plans.size == buses.size { return plans }
+  }
+}
+
+// Returns enough spares for each bus that has a need, or none if the rack can't meet them all.
+fn Sharing.set_aside(self, buses: [BusIndex]) -> Map<BusIndex, List<Tire>>? {
+  demands = buses.map(bus => (bus, @standard_for(bus))).filter(demand => @needs.has(demand))
+  var shares = Map<BusIndex, List<Tire>>()
+  for at, set in try packing.disjoint_sets(demands.map(demand => @needs[demand].spare_sets)) {
+    shares[demands[at].0] = set.map(item => @rack.spares[item])
   }
 
-  var plans = Plans()
-  for at, share in try packing.disjoint_sets(demands.map(key => @spare_sets[key])) {
-    plans[buses[at]] = @plan_with(buses[at], share.map(item => @rack.spares[item]))
-      else panic("each of a bus's sets is enough for it")
-  }
+  shares
+}
 
-  plans
+// Adds to the need of a bus that can't meet its standard with these spares.
+fn Sharing.widen_need(edit self, bus: BusIndex, spares: [Tire]) {
+  axles = @depot.buses[bus].axles
+  own = inspections.mounted_tires(axles)
+  standard = @standard_for(bus)
+  known = @needs.get((bus, standard))?.axles else []
+  short = needs.short_axles(axles, known, own + spares, @limits, standard)
+  if short == known { panic("a bus's share is enough for the axles in its need") }
+
+  spare_sets = @rack.spare_sets(short.map(at => axles[at]), own, @limits, standard)
+  @needs[(bus, standard)] = Need { axles: short, spare_sets }
 }
 
 // Gives each bus the best plan for the spares that the others leave. A better plan may free a spare

@@ -292,3 +292,26 @@ test "an earlier bus takes a longer plan that's still fit, so that a later one c
   _ = checked_advice(depot, samples.limits, :fit)
   expect tirefit.advise_depot(depot, samples.limits, :fit).plan.spares_left() == [spares[1]]
 }
+
+// Each bus's last axle only takes the one large spare. The rest of the rack would fill its other
+// axles in far too many ways to list.
+test "buses that want one tire for a rear axle aren't slowed by the rest of a large rack" {
+  var rng = random.new(1), spares: List<Tire> = [tire("LARGE", [12], 1100)]
+  for n in 0..200 {
+    spares.push(
+      tire("S{n}", [tires.Depth(rng.between(6, 15))], tires.Diameter(rng.between(988, 1012)))
+    )
+  }
+
+  buses = List.filled_by(3, n => {
+    large = Axle {
+      ..axle(:drive, [none, tire("T{n}", [12], 1100)]),
+      diameter_mm: DiameterRange { min: 1090, max: 1110 },
+    }
+
+    bus("B{n}", [axle(:steer, List.filled(4, none)), axle(:drive, List.filled(4, none)), large])
+  })
+
+  advice = tirefit.advise_depot(Depot(buses, spares), samples.limits, each(Standard.all))
+  expect advice.plan.plans.map(plan => plan?.changes.size) == [9, none, none]
+}
