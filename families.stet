@@ -68,6 +68,9 @@ pub fn Family.within(self, items: Set<Item>) -> Family {
 // Returns the items that are in any of the sets.
 pub fn Family.items(self) -> Set<Item> { Set.of(@nodes[2..].map(node => node.item)) }
 
+// Returns about how many nodes there are for each item. A join's work goes by the product of these.
+pub fn Family.width(self) -> F64 { F64(@nodes.size) / F64(@items().size + 1) }
+
 // Returns the set that costs least, or none if there's no set. `prices` has one for each item.
 pub fn Family.cheapest(self, prices: [Price]) -> List<Item>? {
   if @root == impossible { return none }

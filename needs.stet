@@ -10,14 +10,15 @@ import ./search
 import ./tires { Measure, Tire }
 
 // The spares, in order of one measure. Tires that could share an axle are then close together,
-// which keeps the diagrams small.
-pub type Rack { pub readonly spares: List<Tire>, measure: Measure }
+// which keeps the diagrams small. A spare's item is its index, and later items are buses' own
+// tires.
+pub type Rack { pub readonly spares: List<Tire>, measure: Measure, item_count: Size }
 
 // The measure is the one on which fewer spares match. The other can be a hundred times slower.
 pub fn Rack.new(spares: [Tire], limits: Limits) -> Rack {
   by_tread = count_matches(spares, :tread, limits) <= count_matches(spares, :diameter, limits)
   measure: Measure = if by_tread { :tread } else { :diameter }
-  Rack { spares: in_order(spares, measure), measure }
+  Rack { spares: in_order(spares, measure), measure, item_count: spares.size }
 }
 
 fn in_order(tires: [Tire], measure: Measure) -> List<Tire> {
@@ -38,24 +39,29 @@ fn count_matches(tires: [Tire], measure: Measure, limits: Limits) -> Int {
   count
 }
 
-// Returns the sets that would fill these axles, along with the bus's own tires. They're indexes
-// into `spares`.
-pub fn Rack.spare_sets(
-  self,
+// Returns the sets that would fill each of a bus's axles, from the rack and the bus's own tires.
+// Those get items that no other call's families have.
+pub fn Rack.axle_sets(
+  edit self,
   axles: [Axle],
   own: [Tire],
   limits: Limits,
   standard: Standard,
-) -> Family {
-  stock = in_order(@spares + own, @measure)
+) -> List<Family> {
+  var stock = Map<Item, Tire>()
+  for at, spare in @spares { stock[Item(at)] = spare }
+  for at, tire in in_order(own, @measure) { stock[Item(@item_count + at)] = tire }
+  @item_count += own.size
+  axles.map(axle => tire_sets(axle, stock, limits, standard))
+}
 
+// Returns the sets of spares that would fill all of those axles at once.
+pub fn Rack.spare_sets(self, axle_sets: [Family]) -> Family {
   // Axles only affect each other by the tires that they use up. The first one has the fewest ways
   // to be filled, so it's kept for the slow join, in which the bus's own tires are dropped.
   var rear = Builder().finish(complete)
-  for axle in axles[1..] { rear = rear.join(tire_sets(axle, stock, limits, standard)) }
-
-  front = tire_sets(axles[0], stock, limits, standard)
-  front.join_as(rear, item => @spares.find(stock[item]).map(index => Item(index))).trimmed()
+  for sets in axle_sets[1..] { rear = rear.join(sets) }
+  axle_sets[0].join_as(rear, item => if item < @spares.size { item } else { none }).trimmed()
 }
 
 // Returns the indexes of some axles that these tires can't all fill, for a bus that they can't. It
@@ -102,10 +108,10 @@ type Filling {
 type Matches { on_axle: List<Bool>, in_pair: List<Bool> }
 
 // Returns the sets of tires that would fill an axle so that it meets the standard.
-fn tire_sets(axle: Axle, stock: [Tire], limits: Limits, standard: Standard) -> Family {
+fn tire_sets(axle: Axle, stock: Map<Item, Tire>, limits: Limits, standard: Standard) -> Family {
   var items = List<Item>()
   for item, tire in stock {
-    if standard.allows_all(checks.check_tire(tire, axle, limits)) { items.push(Item(item)) }
+    if standard.allows_all(checks.check_tire(tire, axle, limits)) { items.push(item) }
   }
 
   tires = items.map(item => stock[item])

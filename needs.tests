@@ -8,8 +8,14 @@ fn spares_in(set: Mask, rack: [Tire]) -> List<Tire> {
   List.filled_by(rack.size, i => i).filter(i => (set & (1 << i)) != 0).map(i => rack[i])
 }
 
-fn whole_bus_sets(rack: Rack, axles: Axles, fleet_limits: Limits, standard: Standard) -> Family {
-  rack.spare_sets(axles, inspections.mounted_tires(axles), fleet_limits, standard)
+fn whole_bus_sets(
+  take rack: Rack,
+  axles: Axles,
+  fleet_limits: Limits,
+  standard: Standard,
+) -> Family {
+  axle_sets = rack.axle_sets(axles, inspections.mounted_tires(axles), fleet_limits, standard)
+  rack.spare_sets(axle_sets)
 }
 
 test "the sets are the smallest with which trying every lineup meets the standard" {
@@ -73,7 +79,9 @@ test "a tire that could run on another axle doesn't call for a spare" {
 test "an axle that's left out lends its tires, and needs no spares" {
   (front, rear) = (axle(:steer, [none, tire("A")]), axle(:drive, [tire("B"), none]))
   own = inspections.mounted_tires([front, rear])
-  expect masks.sets_of(Rack([tire("S")], limits).spare_sets([front], own, limits, :passes)) == [0]
+  var rack = Rack([tire("S")], limits)
+  axle_sets = rack.axle_sets([front], own, limits, :passes)
+  expect masks.sets_of(rack.spare_sets(axle_sets)) == [0]
 }
 
 test "only the axles that are the trouble are found short" {

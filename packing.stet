@@ -13,12 +13,18 @@ import ./blends { Blend, Offer }
 import ./families { Family, Item, Price }
 
 // These only affect the speed.
-const usual_patience = 300         // the branches that are tried before starting again
+pub const usual_patience = 300     // the branches that are tried before starting again
 const usual_max_pairs = 3_000_000  // two families are small if their nodes make at most so many
 const max_growth = 4               // a join is small if it has at most so many times their nodes
 const max_rounds_per_item = 50     // of prices in one branch, in case they never settle
 
-type Outcome = found(List<List<Item>>) | shortage | undecided
+pub type Outcome = found(List<List<Item>>) | shortage | undecided
+
+// Looks for a set for each family, and stops after so many branches.
+pub fn attempt(buyers: [Family], patience: Size) -> Outcome {
+  var market = Market(copy buyers)
+  market.search(patience)
+}
 
 // Returns a set for each family, or none if there's no way to choose them.
 // allow(may-not-terminate): each call has fewer buyers.

@@ -74,8 +74,7 @@ test "sets are found exactly when trying every choice finds some, where prices c
       expect Set.of(sets.flat_map(set => set)).size == 2 * choices.size
     }
 
-    var market = Market(buyers)
-    if market.search(1) is :undecided { outcomes.increment(found is none) }
+    if attempt(buyers, 1) is :undecided { outcomes.increment(found is none) }
   }
 
   expect outcomes.size == 2 and outcomes.all((_, count) => count > 10)

@@ -20,23 +20,37 @@ type BusIndex = Size
 
 type Plans = Map<BusIndex, Plan>
 
-// The axles that a bus has been short of spares for, and the sets of spares that would fill them.
-type Need { axles: List<Size>, spare_sets: Family }
+// The axles that a bus has been short of spares for. There's a family of the tires that would fill
+// each, until they're joined into one family of the spares that would fill them all.
+type Need { axles: List<Size>, families: List<Family> }
+
+// These only affect the speed.
+pub data Tuning {
+  max_width: F64 = 200.0,  // a need's families are joined at once if their widths make no more
+  // the branches that are tried before the rest are joined
+  patience: Size = packing.usual_patience,
+}
 
 type Sharing {
   depot: Depot,
   limits: Limits,
   verdicts: List<Verdict>,
   rack: Rack,
+  tuning: Tuning = Tuning {},
   kept_fit: Set<BusIndex> = Set(),  // the buses off the road whose plans have to leave them fit
   needs: Map<(BusIndex, Standard), Need> = Map(),  // for those that have been short of spares
 }
 
-pub fn propose(depot: Depot, limits: Limits, aim: Standard) -> Proposal {
+pub fn propose(
+  depot: Depot,
+  limits: Limits,
+  aim: Standard,
+  tuning: Tuning = Tuning {},
+) -> Proposal {
   claim result.changes.size == depot.buses.size
 
   verdicts = checks.check_depot(depot, limits).map(judgment => judgment.verdict)
-  var sharing = Sharing { depot, limits, verdicts, rack: Rack(depot.spares, limits) }
+  var sharing = Sharing { depot, limits, verdicts, rack: Rack(depot.spares, limits), tuning }
   var plans = Plans(), is_short = List.filled(verdicts.size, false)
   for bus, verdict in verdicts {
     if verdict != :off_the_road or sharing.plan_from_rest(edit plans, bus) { continue }
@@ -204,14 +218,36 @@ fn Sharing.share_exactly(edit self, buses: [BusIndex]) -> Plans? {
 }
 
 // Returns enough spares for each bus that has a need, or none if the rack can't meet them all.
-fn Sharing.set_aside(self, buses: [BusIndex]) -> Map<BusIndex, List<Tire>>? {
+//
+// Joining a bus's axles can take seconds, so they first compete as if each were a bus. That usually
+// decides it. But where the rack is only just enough, or only just not, prices can't see that a
+// bus's axles want the same tire of its own, and the search drags on until they're joined.
+fn Sharing.set_aside(edit self, buses: [BusIndex]) -> Map<BusIndex, List<Tire>>? {
   demands = buses.map(bus => (bus, @standard_for(bus))).filter(demand => @needs.has(demand))
+  sets = match packing.attempt(@families_for(demands), @tuning.patience) {
+    :found(found) => found
+    :shortage => return none
+    :undecided => {
+      for demand in demands {
+        edit need = @needs[demand]
+        if need.families.size > 1 { need.families = [@rack.spare_sets(need.families)] }
+      }
+
+      try packing.disjoint_sets(@families_for(demands))
+    }
+  }
+
   var shares = Map<BusIndex, List<Tire>>()
-  for at, set in try packing.disjoint_sets(demands.map(demand => @needs[demand].spare_sets)) {
-    shares[demands[at].0] = set.map(item => @rack.spares[item])
+  for at, bus in demands.flat_map(demand => List.filled(@needs[demand].families.size, demand.0)) {
+    spares = sets[at].filter(item => item < @rack.spares.size).map(item => @rack.spares[item])
+    shares.get_or_insert(bus, []).extend(spares)
   }
 
   shares
+}
+
+fn Sharing.families_for(self, demands: [(BusIndex, Standard)]) -> List<Family> {
+  demands.flat_map(demand => copy @needs[demand].families)
 }
 
 // Adds to the need of a bus that can't meet its standard with these spares.
@@ -223,8 +259,10 @@ fn Sharing.widen_need(edit self, bus: BusIndex, spares: [Tire]) {
   short = needs.short_axles(axles, known, own + spares, @limits, standard)
   if short == known { panic("a bus's share is enough for the axles in its need") }
 
-  spare_sets = @rack.spare_sets(short.map(at => axles[at]), own, @limits, standard)
-  @needs[(bus, standard)] = Need { axles: short, spare_sets }
+  var families = @rack.axle_sets(short.map(at => axles[at]), own, @limits, standard), width = 1.0
+  for family in families { width *= family.width() }
+  if width <= @tuning.max_width { families = [@rack.spare_sets(families)] }
+  @needs[(bus, standard)] = Need { axles: short, families }
 }
 
 // Gives each bus the best plan for the spares that the others leave. A better plan may free a spare

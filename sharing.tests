@@ -1,6 +1,7 @@
 // Checks the advice for a depot against the rules for sharing, by trying every set of spares.
 import random
 import ./buses { Axle, Axles, DiameterRange }
+import ./depot_plans { DepotPlan }
 import ./masks { Mask }
 import ./model
 import ./samples { axle, bus, tire }
@@ -162,6 +163,25 @@ test "the rack is shared by the rules" {
     "watch: short",
     "watch: as alone",
   ]))
+}
+
+// These racks are so small that a bus's axles are usually joined at once. Here they're joined at
+// the first doubt, or hardly ever.
+test "the same buses pass and end fit, whenever their axles are joined" {
+  set_time_limit(120s)
+  tuning = Tuning { max_width: 0.0, patience: each(0, 1000) }
+  for seed in 0..600 {
+    (depot, limits) = varied.depot(seed)
+    verdicts = checks.check_depot(depot, limits).map(judgment => judgment.verdict)
+    plans = DepotPlan(depot, limits, propose(depot, limits, :fit, tuning).changes).plans
+    passing = List
+      .filled_by(plans.size, bus => bus)
+      .filter(bus => verdicts[bus] == :off_the_road and plans[bus] is not none)
+    back_on_the_road = rescued(depot, limits)
+    expect passing == back_on_the_road
+    expect back_on_the_road.filter(bus => plans[bus]?.judgment.verdict == :fit)
+      == made_fit(back_on_the_road, depot, limits)
+  }
 }
 
 // `stet test --for` keeps trying new seeds here.
