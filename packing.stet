@@ -8,11 +8,12 @@
 // Prices can't see an odd item being left over, as where three families each need two of a kind
 // from two batches of three. Joining the families does, and is quick where items come in batches,
 // but far too slow where no two are alike. So if the search drags on, the two smallest families
-// are joined, and it starts again. If their join isn't small, it starts again with more patience.
+// are joined, and it starts again. If their join isn't small, it starts again with twice the
+// effort, which allows both a longer search and a larger join.
 import ./blends { Blend, Offer }
 import ./families { Family, Item, Price }
 
-// These only affect the speed.
+// These only affect the speed. The first three are multiplied by the effort.
 pub const usual_patience = 300     // the branches that are tried before starting again
 const usual_max_pairs = 3_000_000  // two families are small if their nodes make at most so many
 const max_growth = 4               // a join is small if it has at most so many times their nodes
@@ -33,30 +34,31 @@ pub fn disjoint_sets(
   patience: Size = usual_patience,
   max_pairs: Size = usual_max_pairs,
 ) -> List<List<Item>>? {
-  var market = Market(copy buyers), max_branches = patience
-  var outcome = market.search(max_branches)
-  if outcome is :undecided { outcome = by_joining(buyers, patience, max_pairs) }
-  while outcome is :undecided {
-    max_branches = 2 * max_branches + 1
-    outcome = market.search(max_branches)
+  var market = Market(copy buyers), effort = 1
+  loop {
+    var outcome = market.search((patience + 1) * effort - 1)
+    if outcome is :undecided { outcome = by_joining(buyers, patience, max_pairs, effort) }
+    match outcome {
+      :found(sets) => return sets
+      :shortage => return none
+      :undecided => effort *= 2
+    }
   }
-
-  if outcome is :found(sets) { sets } else { none }
 }
 
 // The two smallest families take one set between them, which is then divided.
 // allow(may-not-terminate): each call has fewer buyers.
-fn by_joining(buyers: [Family], patience: Size, max_pairs: Size) -> Outcome {
+fn by_joining(buyers: [Family], patience: Size, max_pairs: Size, effort: Size) -> Outcome {
   order = List.filled_by(buyers.size, at => at).sorted_by(at => buyers[at].nodes.size)
   [x, y, ..] = order else return :undecided
   (a, b) = (buyers[x], buyers[y])
-  if a.nodes.size * b.nodes.size > max_pairs { return :undecided }
+  if a.nodes.size * b.nodes.size > max_pairs * effort { return :undecided }
   if buyers.size == 2 {
     return :found(families.disjoint_pair(buyers[0], buyers[1]) else return :shortage)
   }
 
   both = a.join(b).trimmed()
-  if both.nodes.size > max_growth * (a.nodes.size + b.nodes.size) { return :undecided }
+  if both.nodes.size > max_growth * effort * (a.nodes.size + b.nodes.size) { return :undecided }
 
   fewer = [both] + order[2..].map(at => buyers[at])
   found = disjoint_sets(fewer, patience, max_pairs) else return :shortage

@@ -168,6 +168,15 @@ def mixed_night(seed):
     return tight_night(rng, rack, own, rng.randint(1, 4), rng.randint(0, 4))
 
 
+def bare_night(seed):
+    """Each bus may lack up to six tires, and have the rest unevenly worn."""
+    rng = random.Random(seed)
+    rack = 11, 5, 12, rng.choice([0.5, 0.8, 0.95])
+    own = 9, rng.randint(0, 4), rng.randint(0, 8), rng.choice([0.5, 1])
+    empty = rng.randint(1, 6)
+    return tight_night(rng, rack, own, empty, min(rng.randint(0, 6), 10 - empty))
+
+
 def steering_night(seed):
     """Draws 100 to 200 assorted retreads, and too few tires that can steer. Any two of those match."""
     rng = random.Random(seed)
@@ -300,6 +309,11 @@ assert any("Afterward: WATCH" in text for text in run_nights("unevenly worn buse
 run_nights("buses that lack four tires", lambda seed: short_night(1000 + seed))
 run_nights("buses that need four tires to be fit", lambda seed: uneven_night(1000 + seed), 60)
 run_nights("any mix", mixed_night, 30)
+run_nights("buses that lack up to six tires", bare_night)
+
+# Prices can't see why one more bus can't pass, until large families have been joined.
+text, _ = report(*bare_night(47))
+assert endings(text) == "WWWW-W--", text
 
 # The steering tires go to the first buses that they're enough for.
 for seed, text in enumerate(run_nights("a large rack with few steering tires", steering_night, 30)):
