@@ -24,12 +24,9 @@ type Plans = Map<BusIndex, Plan>
 // each, until they're joined into one family of the spares that would fill them all.
 type Need { axles: List<Size>, families: List<Family> }
 
-// These only affect the speed.
-pub data Tuning {
-  max_width: F64 = 200.0,  // a need's families are joined at once if their widths make no more
-  // the branches that are tried before the rest are joined
-  patience: Size = packing.usual_patience,
-}
+// These only affect the speed. A need's families are joined at once if the product of their widths
+// is at most `max_width`, and otherwise once a search has tried `patience` branches.
+pub data Tuning { max_width: F64 = 200.0, patience: Size = packing.usual_patience }
 
 type Sharing {
   depot: Depot,
