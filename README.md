@@ -181,7 +181,7 @@ If the search ever proposed changes that failed those checks, the program would 
 
 **Only tested:**
 - That a plan is found whenever there is one, that none is shorter, and that it leaves the bus fit if one as short does. The tests compare with trying every lineup, on 5,000 buses of up to 10 wheels, half through `advise` and half through the search alone. 3,000 of them have drawn limits, diameter ranges, repairs, weak or missing ratings, and axles of any role. They also compare 60 buses of 12 and 14 wheels, with up to 2 spares. Two of the search's steps, narrowing a branch and splitting one, are proved to lose no lineup whose tires match. How it's set up, its bounds and its choice of the cheapest lineup aren't proved.
-- That the rack is shared by rules 2 to 4, so that no bus is left off the road for nothing, and that a bus is rightly told whether its spares go to others. The tests compare with trying every set of spares and every lineup, on 1,200 depots of up to 6 buses, 6 wheels and 7 spares. The steps that find each bus's sets of spares, and that choose among them, are also compared with trying everything. Some depots of 40 buses are tested to take under 10 s, to give the same report twice, and to mount each spare once or leave it. **Others of that size take minutes, most often with `--fit`** (see REVIEWS.md).
+- That the rack is shared by rules 2 to 4, so that no bus is left off the road for nothing, and that a bus is rightly told whether its spares go to others. The tests compare with trying every set of spares and every lineup, on 1,200 depots of up to 6 buses, 6 wheels and 7 spares. The steps that find each bus's sets of spares, and that choose among them, are also compared with trying everything. About 200 depots of 40 buses, of the kinds under Speed, are tested to take under 10 s, and to mount each spare once or leave it. One of each kind has to give the same report twice.
 - That `--fit` gives the shortest plan that leaves a bus fit, and otherwise the usual advice. That's compared with trying every lineup, on the 2,560 of those buses that go through `advise`. On the 1,200 depots, the tests also compare which buses end fit with trying every way to share the rack, and check that no plan ends on watch if the unused spares could have made it fit.
 - The printed report. A depot's is tested by example. On 800 drawn buses, a test follows every word of the plan's steps, and expects the bus that was checked and the verdict after "Afterward". On 500, each fault has to get its line, with its wheels and serial numbers. The words for each fault are tested by example.
 - Reading the files, the words and places that refuse one, the spelling of serial numbers and names, and when the exit code is 2 or 3. That a tire within the bounds is accepted is tested on 450 tires at and around them.
@@ -191,37 +191,43 @@ The verdict comes at once. The search for a plan is exact, and has no time limit
 
 | Wheels | Drawn buses, with up to 200 spares | Buses that were built to be slow |
 |-|-|-|
-| Up to 10 | Under 0.1 s | 1 s with 30 spares. 14 s with 1,000, if a pair's diameters have to be equal and hardly any are |
-| 14 | Up to 2 s | 9 s with 5 spares |
-| 18 | 6 of 400 took over 30 s, and one of those over 3 minutes | Not tried |
+| Up to 10 | 4,000 took under 0.1 s each | 1 s with 30 spares. 14 s with 1,000, if a pair's diameters have to be equal and hardly any are |
+| 14 | 400 took under 1 s each | 9 s with 5 spares |
+| 18 | 2 of 400 took over 10 s, and the slowest 26 s | Not tried, but a drawn one has taken over 3 minutes |
 
-With `--fit`, 4,000 drawn buses of up to 10 wheels took under 0.1 s each, and 400 of 14 wheels took up to 3 s.
+With `--fit`, the drawn buses of up to 14 wheels were within the same times. The last column is from earlier trials of the same search.
 
 Those aren't upper bounds. A large stock isn't slow by itself: 14 wheels and 10,000 spares with many matches took under 1 s.
 
-Sharing a rack is exact too, and has no time limit. These times are for whole nights of 40 buses with 6 to 10 wheels, and 30 spares. Eight of the buses have lost anything from one tire to all of them. `PROGRAM=tmp/tirefit test/depot.py 1000` draws the 1,000 nights of each row, and measures them again. In the last row, the eight have 10 wheels, and need a few spares to pass but many to be fit.
+Sharing a rack is exact too, and has no time limit. These times are for whole nights of 40 buses with 6 to 10 wheels, eight of them off the road. `PROGRAM=tmp/tirefit test/depot.py 1000` draws the 1,000 nights of each row, and measures them again. In the first four rows, the eight have lost anything from one tire to all of them. In the rest they have 10 wheels, and the spares are assorted.
 
-| The rack | Median | Slowest | Median with `--fit` | Slowest with `--fit` |
+| The night | Median | Slowest | Median with `--fit` | Slowest with `--fit` |
 |-|-|-|-|-|
-| All alike | 0.01 s | 0.03 s | 0.01 s | 0.05 s |
-| Five batches | 0.01 s | 0.1 s | 0.02 s | 0.1 s |
-| Five batches, whose tires are only nearly alike | 0.02 s | 0.2 s | 0.03 s | 0.2 s |
-| No two alike | 0.2 s | 2.7 s | 0.2 s | 2.4 s |
-| No two alike, and unevenly worn buses | Under 0.01 s | 0.01 s | 0.01 s | 1.7 s |
+| 30 spares, all alike | 0.01 s | 0.1 s | 0.02 s | 0.1 s |
+| 30 spares in five batches | 0.01 s | 0.3 s | 0.02 s | 0.4 s |
+| The same, but a batch's tires are only nearly alike | 0.01 s | 0.2 s | 0.02 s | 0.5 s |
+| 30 spares, no two alike | 0.01 s | 0.1 s | 0.02 s | 0.4 s |
+| 30 spares, and unevenly worn buses | Under 0.01 s | 0.01 s | 0.01 s | 0.8 s |
+| 30 spares, and each bus lacks four tires | 0.08 s | 0.2 s | 0.3 s | 1.7 s |
+| 30 spares, and each bus lacks one tire, but needs four to be fit | 0.01 s | 0.01 s | 0.2 s | 1.4 s |
+| 30 spares, and any mix of wear and missing tires | 0.01 s | 0.4 s | 0.05 s | 1.2 s |
+| 30 spares, and each bus lacks up to six tires | 0.01 s | 3.3 s | 0.04 s | 3.3 s |
+| 100 to 200 retreads, and too few tires that can steer | 0.02 s | 0.1 s | 0.02 s | 0.1 s |
 
-Those aren't upper bounds either. An earlier measurement of the fourth row, without `--fit`, reached 6.6 s. With `--fit`, nights like the last row's took up to 7 s where buses had their 10 wheels on four axles, or on a dual steering axle.
+Those aren't upper bounds either. The slowest nights are those where the rack is only just enough, or only just not.
 
-Beyond an ordinary night, the time is exponential when buses compete for spares, and no two of those are alike.
+**What's still slow** is a dozen or more buses that between them need nearly all of a large, assorted rack, a hundred or more that compete to be fit, and long buses. No bus gets its plan until they all have.
 
 | Beyond an ordinary night | Time |
 |-|-|
-| 4,000 buses, 8 of them off the road, and 30 spares | Under 1 s |
-| 1,000 buses, 200 of them off the road, and 30 spares | 4 to 12 s |
-| 200 spares, with enough to go around | 0.1 s |
-| Three buses that compete, with 1,000 or 5,000 spares that are alike | 0.2 s or 5 s |
-| The same, with 60 or 100 spares that all differ | 0.3 to 16 s, in three trials |
-| The same, with 200 | Still running when the trial ended at 30 s |
-| Eight buses of 12 or 14 wheels off the road, and 30 spares that all differ | 4 of 12 nights took over 10 s, with up to 600 MB. One was still running when the trial ended at 30 s |
-| With `--fit`: eight unevenly worn buses of 12 or 14 wheels, and 30 spares that all differ | Up to 15 s, in eight trials |
-| With `--fit`: 100 buses that each need two spares to be fit, and 150 spares that are alike | 15 s |
+| 4,000 buses, 8 of them off the road, and 30 spares | Under 0.1 s |
+| 1,000 buses, 200 of them off the road, and 30 spares | Up to 1.1 s, in 12 trials |
+| Two buses that want the one steering tire, among 200 assorted retreads | Under 0.01 s, and under 20 MB |
+| Three buses that compete for steering tires, among 5,000 retreads | Under 0.1 s |
+| With `--fit`: eight buses that need up to 10 tires each, and 60, 100 or 200 assorted spares | Up to 0.6 s, in 600 trials |
+| Eight buses of 12 or 14 wheels off the road, and 30 assorted spares | Up to 1.1 s, or 8 s with `--fit`, in 36 trials |
+| 16 buses that each lack four tires, and 60 assorted spares | Up to 2 s, in 12 trials |
+| The same, with `--fit` | 7 of 12 took over 10 s. Three were still running when the trial ended at 30 s, with up to 1 GB |
+| 26 such buses and 100 spares, without `--fit` | 20 to 28 s, in four trials |
+| With `--fit`: 100 buses that each need two spares to be fit, and 150 spares that are alike | 12 s |
 | The same, with 500 buses and 750 spares | Still running when the trial ended at 30 s |
