@@ -62,8 +62,6 @@ pub fn upgraded(plan: Plan) -> Plan {
 
   var best = copy plan
   while traded_up(best, unused_by(best)) is some(changes) {
-    invariant best.inspection == plan.inspection and best.limits == plan.limits
-
     best = Plan(plan.inspection, plan.limits, changes) catch _ { panic("a better spare passes") }
   }
 
