@@ -9,10 +9,38 @@ import ./inspections
 import ./search
 import ./tires { Measure, Tire }
 
+// What a bus needs from the rack, for the axles that it has been short of spares for. The work of
+// joining them goes by `width`, which is the product of their families' widths.
+pub type Need { pub readonly axles: List<Size>, pub readonly width: F64, sets: Sets }
+
+// There's a family of the tires that would fill each axle, whether they're spares or the bus's own.
+// Joining those gives one family, of the spares that would fill them all.
+type Sets = by_axle(List<Family>) | joined(Family)
+
+// Returns the families that each have to be given one of their sets, for the need to be met.
+pub fn Need.buyers(self) -> List<Family> {
+  match @sets {
+    :by_axle(axle_sets) => axle_sets
+    :joined(spare_sets) => [spare_sets]
+  }
+}
+
+pub fn Need.buyer_count(self) -> Size {
+  match @sets {
+    :by_axle(axle_sets) => axle_sets.size
+    :joined(_) => 1
+  }
+}
+
+// Makes the bus one buyer, if it isn't already.
+pub fn Need.join(edit self, rack: Rack) {
+  if @sets is :by_axle(axle_sets) { @sets = :joined(rack.spare_sets(axle_sets)) }
+}
+
 // The spares, in order of one measure. Tires that could share an axle are then close together,
 // which keeps the diagrams small. A spare's item is its index, and later items are buses' own
 // tires.
-pub type Rack { pub readonly spares: List<Tire>, measure: Measure, item_count: Size }
+pub type Rack { spares: List<Tire>, measure: Measure, item_count: Size }
 
 // The measure is the one on which fewer spares match. The other can be a hundred times slower.
 pub fn Rack.new(spares: [Tire], limits: Limits) -> Rack {
@@ -39,9 +67,31 @@ fn count_matches(tires: [Tire], measure: Measure, limits: Limits) -> Int {
   count
 }
 
+fn Rack.is_spare(self, item: Item) -> Bool { item < @spares.size }
+
+// Returns the spares among these items, and leaves out a bus's own tires.
+pub fn Rack.spares_among(self, items: [Item]) -> List<Tire> {
+  items.filter(item => @is_spare(item)).map(item => @spares[item])
+}
+
+// Returns what a bus needs for its `short` axles, with each of them as a buyer.
+pub fn Rack.need_for(
+  edit self,
+  axles: Axles,
+  short: [Size],
+  limits: Limits,
+  standard: Standard,
+) -> Need {
+  own = inspections.mounted_tires(axles)
+  axle_sets = @axle_sets(short.map(at => axles[at]), own, limits, standard)
+  var width = 1.0
+  for family in axle_sets { width *= family.width() }
+  Need { axles: copy short, width, sets: :by_axle(axle_sets) }
+}
+
 // Returns the sets that would fill each of a bus's axles, from the rack and the bus's own tires.
 // Those get items that no other call's families have.
-pub fn Rack.axle_sets(
+fn Rack.axle_sets(
   edit self,
   axles: [Axle],
   own: [Tire],
@@ -56,12 +106,12 @@ pub fn Rack.axle_sets(
 }
 
 // Returns the sets of spares that would fill all of those axles at once.
-pub fn Rack.spare_sets(self, axle_sets: [Family]) -> Family {
+fn Rack.spare_sets(self, axle_sets: [Family]) -> Family {
   // Axles only affect each other by the tires that they use up. The first one has the fewest ways
   // to be filled, so it's kept for the slow join, in which the bus's own tires are dropped.
   var rear = Builder().finish(complete)
   for sets in axle_sets[1..] { rear = rear.join(sets) }
-  axle_sets[0].join_as(rear, item => if item < @spares.size { item } else { none }).trimmed()
+  axle_sets[0].join_as(rear, item => if @is_spare(item) { item } else { none }).trimmed()
 }
 
 // Returns the indexes of some axles that these tires can't all fill, for a bus that they can't. It

@@ -14,8 +14,9 @@ fn whole_bus_sets(
   fleet_limits: Limits,
   standard: Standard,
 ) -> Family {
-  axle_sets = rack.axle_sets(axles, inspections.mounted_tires(axles), fleet_limits, standard)
-  rack.spare_sets(axle_sets)
+  var need = rack.need_for(axles, List.filled_by(axles.size, at => at), fleet_limits, standard)
+  need.join(rack)
+  need.buyers()[0]
 }
 
 test "the sets are the smallest with which trying every lineup meets the standard" {
@@ -82,6 +83,23 @@ test "an axle that's left out lends its tires, and needs no spares" {
   var rack = Rack([tire("S")], limits)
   axle_sets = rack.axle_sets([front], own, limits, :passes)
   expect masks.sets_of(rack.spare_sets(axle_sets)) == [0]
+}
+
+test "each axle of a need is a buyer until it's joined, and then the bus is" {
+  axles: Axles = [axle(:steer, [none, tire("A")]), axle(:drive, [tire("B"), none])]
+  spares = [tire("S"), tire("T")]
+  var rack = Rack(spares, limits), need = rack.need_for(axles, [0, 1], limits, :passes)
+  expect need.buyers().size == 2 and need.buyer_count() == 2
+
+  // An axle's sets may have the bus's own tires too.
+  items = need.buyers()[0].items().keys().sorted()
+  expect items.size == 4 and rack.spares_among(items) == spares
+
+  for _ in 0..2 {
+    need.join(rack)
+    expect need.buyers().map(buyer => masks.sets_of(buyer)) == [[masks.mask_of([0, 1])]]
+    expect need.buyer_count() == 1
+  }
 }
 
 test "only the axles that are the trouble are found short" {

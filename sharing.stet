@@ -5,7 +5,7 @@ import ./families { Family }
 import ./faults { Standard, Verdict }
 import ./fleet { Limits }
 import ./inspections { Inspection }
-import ./needs { Rack }
+import ./needs { Need, Rack }
 import ./packing
 import ./plans { Change, Plan }
 import ./search
@@ -20,12 +20,8 @@ type BusIndex = Size
 
 type Plans = Map<BusIndex, Plan>
 
-// The axles that a bus has been short of spares for. There's a family of the tires that would fill
-// each, until they're joined into one family of the spares that would fill them all.
-type Need { axles: List<Size>, families: List<Family> }
-
-// These only affect the speed. A need's families are joined at once if the product of their widths
-// is at most `max_width`, and otherwise once a search has tried `patience` branches.
+// These only affect the speed. A need is joined at once if its width is at most `max_width`, and
+// otherwise once a search has tried `patience` branches.
 pub data Tuning { max_width: F64 = 200.0, patience: Size = packing.usual_patience }
 
 type Sharing {
@@ -215,36 +211,40 @@ fn Sharing.share_exactly(edit self, buses: [BusIndex]) -> Plans? {
 }
 
 // Returns enough spares for each bus that has a need, or none if the rack can't meet them all.
-//
-// Joining a bus's axles can take seconds, so they first compete as if each were a bus. That usually
-// decides it. But where the rack is only just enough, or only just not, prices can't see that a
-// bus's axles want the same tire of its own, and the search drags on until they're joined.
 fn Sharing.set_aside(edit self, buses: [BusIndex]) -> Map<BusIndex, List<Tire>>? {
   demands = buses.map(bus => (bus, @standard_for(bus))).filter(demand => @needs.has(demand))
-  sets = match packing.attempt(@families_for(demands), @tuning.patience) {
+  sets = match packing.attempt(@buyers(demands, has_dragged_on: false), @tuning.patience) {
     :found(found) => found
     :shortage => return none
-    :undecided => {
-      for demand in demands {
-        edit need = @needs[demand]
-        if need.families.size > 1 { need.families = [@rack.spare_sets(need.families)] }
-      }
-
-      try packing.disjoint_sets(@families_for(demands))
-    }
+    :undecided => try packing.disjoint_sets(@buyers(demands, has_dragged_on: true))
   }
 
   var shares = Map<BusIndex, List<Tire>>()
-  for at, bus in demands.flat_map(demand => List.filled(@needs[demand].families.size, demand.0)) {
-    spares = sets[at].filter(item => item < @rack.spares.size).map(item => @rack.spares[item])
-    shares.get_or_insert(bus, []).extend(spares)
+  owners = demands.flat_map(demand => List.filled(@needs[demand].buyer_count(), demand.0))
+  for at, bus in owners {
+    shares.get_or_insert(bus, []).extend(@rack.spares_among(sets[at]))
   }
 
   shares
 }
 
-fn Sharing.families_for(self, demands: [(BusIndex, Standard)]) -> List<Family> {
-  demands.flat_map(demand => copy @needs[demand].families)
+// Joins the needs that are due to be, and returns all of their buyers, in order.
+//
+// Joining a bus's axles can take seconds, so unless it's cheap, they first compete as if each were
+// a bus. That usually decides it. But where the rack is only just enough, or only just not, prices
+// can't see that a bus's axles want the same tire of its own, and the search drags on.
+fn Sharing.buyers(
+  edit self,
+  demands: [(BusIndex, Standard)],
+  has_dragged_on: Bool,
+) -> List<Family> {
+  for demand in demands {
+    edit need = @needs[demand]
+    is_cheap = need.width <= @tuning.max_width
+    if is_cheap or (has_dragged_on and need.axles.size > 1) { need.join(@rack) }
+  }
+
+  demands.flat_map(demand => @needs[demand].buyers())
 }
 
 // Adds to the need of a bus that can't meet its standard with these spares.
@@ -255,11 +255,7 @@ fn Sharing.widen_need(edit self, bus: BusIndex, spares: [Tire]) {
   known = @needs.get((bus, standard))?.axles else []
   short = needs.short_axles(axles, known, own + spares, @limits, standard)
   if short == known { panic("a bus's share is enough for the axles in its need") }
-
-  var families = @rack.axle_sets(short.map(at => axles[at]), own, @limits, standard), width = 1.0
-  for family in families { width *= family.width() }
-  if width <= @tuning.max_width { families = [@rack.spare_sets(families)] }
-  @needs[(bus, standard)] = Need { axles: short, families }
+  @needs[(bus, standard)] = @rack.need_for(axles, short, @limits, standard)
 }
 
 // Gives each bus the best plan for the spares that the others leave. A better plan may free a spare
