@@ -111,7 +111,16 @@ pub fn Depot.inspection(self, bus: Size) -> Inspection {
 
   claim result.axles == @buses[bus].axles and result.spares == @spares
 
-  Inspection(@buses[bus].axles, @spares) catch _ { panic("a depot repeats no serial number") }
+  @inspection_with(bus, @spares)
+}
+
+// The same, with only some of the rack.
+internal fn Depot.inspection_with(self, bus: Size, spares: [Tire]) -> Inspection {
+  require bus < @buses.size
+
+  claim result.axles == @buses[bus].axles and result.spares == spares
+
+  Inspection(@buses[bus].axles, copy spares) catch _ { panic("a depot repeats no serial number") }
 }
 
 fn all_tires(buses: [Bus], spares: [Tire]) -> List<Tire> {

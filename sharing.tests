@@ -1,7 +1,10 @@
 // Checks the advice for a depot against the rules for sharing, by trying every set of spares.
 import random
 import ./buses { Axle, Axles, DiameterRange }
+import ./checks
 import ./depot_plans { DepotPlan }
+import ./faults { Verdict }
+import ./inspections { Inspection }
 import ./masks { Mask }
 import ./model
 import ./samples { axle, bus, tire }
@@ -242,13 +245,12 @@ test "however the rack was shared, each plan ends as the best for what the other
   set_time_limit(120s)
   for seed in 0..1500 {
     (depot, limits) = varied.depot(seed)
-    verdicts = checks.check_depot(depot, limits).map(judgment => judgment.verdict)
-    sharing = Sharing { depot, limits, verdicts, rack: Rack(depot.spares, limits) }
+    sharing = Sharing(depot, limits)
 
     var rng = random.new(seed), plans = Plans()
     hands = depot.spares.group_by(_ => rng.below(depot.buses.size))
     for index, hand in hands {
-      if sharing.plan_with(index, hand) is some(plan) { plans[index] = plan }
+      if sharing.planner.plan(sharing.demand_of(index), hand) is some(plan) { plans[index] = plan }
     }
 
     planned = plans.keys()
