@@ -18,12 +18,17 @@ pub data Demand { bus: BusIndex, standard: Standard }
 pub type Planner {
   pub readonly depot: Depot,
   pub readonly limits: Limits,
-  pub readonly verdicts: List<Verdict>,  // for each bus, as it stands
+  verdicts: List<Verdict>,  // for each bus, as it stands
 }
 
 pub fn Planner.new(depot: Depot, limits: Limits) -> Planner {
   verdicts = checks.check_depot(depot, limits).map(judgment => judgment.verdict)
   Planner { depot, limits, verdicts }
+}
+
+// Returns the buses that have this verdict, in the depot's order.
+pub fn Planner.buses_with(self, verdict: Verdict) -> List<BusIndex> {
+  List<BusIndex>.filled_by(@verdicts.size, bus => bus).filter(bus => @verdicts[bus] == verdict)
 }
 
 // Returns the plan that a bus would get by itself, if it had just these spares. A bus that has to

@@ -1,4 +1,5 @@
-// Shares a depot's rack among its buses. It only proposes, and depot_plans.stet decides.
+// Decides which of a depot's buses are served from the rack, and in what order. It only proposes,
+// and depot_plans.stet decides. Buses that compete for spares are left to exact_sharing.stet.
 import ./depots { Depot, Name }
 import ./exact_sharing { ExactSharing, Tuning }
 import ./faults { Standard }
@@ -16,6 +17,7 @@ type Sharing {
   planner: Planner,
   exact: ExactSharing,
   kept_fit: Set<BusIndex> = Set(),  // the buses off the road whose plans have to leave them fit
+  short_of_spares: Set<BusIndex> = Set(),
 }
 
 fn Sharing.new(depot: Depot, limits: Limits, tuning: Tuning = Tuning {}) -> Sharing {
@@ -32,38 +34,77 @@ pub fn propose(
 ) -> Proposal {
   claim result.changes.size == depot.buses.size
 
-  var sharing = Sharing(depot, limits, tuning)
-  verdicts = sharing.planner.verdicts
-  var plans = Plans(), is_short = List.filled(verdicts.size, false)
-  for bus, verdict in verdicts {
-    if verdict != :off_the_road or sharing.plan_from_rest(edit plans, bus) { continue }
-    first_choice = sharing.first_choice(bus) else continue
-    if sharing.make_room(plans, bus, first_choice) is some(rearranged) {
-      plans = rearranged
-    } else {
-      is_short[bus] = true
-    }
-  }
+  var sharing = Sharing(depot, limits, tuning), plans = Plans()
+  sharing.serve_off_the_road(edit plans)
 
   // It's settled who gets back on the road, so no bus is made fit at the cost of another's plan.
-  if aim is :fit {
-    for bus in plans.keys().sorted() { sharing.make_fit(edit plans, bus) }
-  }
-
+  if aim is :fit { sharing.make_each_fit(edit plans) }
   sharing.improve(edit plans)
+  sharing.serve_on_watch(edit plans)
 
-  for bus, verdict in verdicts {
-    if verdict != :watch or sharing.plan_from_rest(edit plans, bus) { continue }
-    is_short[bus] = sharing.first_choice(bus) is not none
+  Proposal {
+    changes: List.filled_by(depot.buses.size, bus => plans.get(bus).map(plan => copy plan.changes)),
+    short_of_spares: sharing.short_of_spares.keys().sorted().map(bus => depot.buses[bus].name),
   }
+}
 
-  var short_of_spares = List<Name>()
-  for index, bus in depot.buses {
-    if is_short[index] { short_of_spares.push(bus.name) }
+// Gives each bus that's off the road a plan, if it can pass along with the earlier ones that have.
+fn Sharing.serve_off_the_road(edit self, edit plans: Plans) {
+  for bus in @planner.buses_with(:off_the_road) {
+    if @plan_from_rest(edit plans, bus) { continue }
+    first_choice = @first_choice(bus) else continue
+    if @make_room(plans, bus, first_choice) is some(rearranged) {
+      plans = rearranged
+    } else {
+      @short_of_spares.add(bus)
+    }
   }
+}
 
-  changes = List.filled_by(depot.buses.size, bus => plans.get(bus).map(plan => copy plan.changes))
-  Proposal { changes, short_of_spares }
+// Gives each bus a plan that leaves it fit, and keeps it fit from then on, if every other bus that
+// has a plan can still meet its standard.
+fn Sharing.make_each_fit(edit self, edit plans: Plans) {
+  for bus in plans.keys().sorted() {
+    @kept_fit.add(bus)
+    var trial = copy plans
+    _ = trial.swap_remove(bus)
+    if @plan_from_rest(edit trial, bus) {
+      plans = trial
+    } else if @first_choice(bus) is some(first_choice)
+        and @make_room(trial, bus, first_choice) is some(rearranged) {
+      plans = rearranged
+    } else {
+      _ = @kept_fit.swap_remove(bus)
+    }
+  }
+}
+
+// Gives each bus the best plan for the spares that the others leave. A better plan may free a spare
+// for another, so this goes on until none gets better.
+fn Sharing.improve(self, edit plans: Plans) {
+  loop {
+    var has_improved = false
+    for bus in plans.keys().sorted() {
+      if @plan_from_rest(edit plans, bus) { has_improved = true }
+    }
+
+    // A shorter plan for one bus comes before a better spare for another.
+    if has_improved { continue }
+    for bus in plans.keys().sorted() {
+      if @upgrade(edit plans, bus) { has_improved = true }
+    }
+
+    if not has_improved { return }
+  }
+}
+
+// Gives each bus on watch a plan from the spares that are still left. No other plan changes.
+fn Sharing.serve_on_watch(edit self, edit plans: Plans) {
+  for bus in @planner.buses_with(:watch) {
+    if not @plan_from_rest(edit plans, bus) and @first_choice(bus) is not none {
+      @short_of_spares.add(bus)
+    }
+  }
 }
 
 fn Sharing.demand_of(self, bus: BusIndex) -> Demand {
@@ -95,22 +136,6 @@ fn Sharing.plan_from_rest(self, edit plans: Plans, bus: BusIndex) -> Bool {
 
 // A lower rank is better.
 fn rank(plan: Plan) -> (Size, Bool) { (plan.changes.size, plan.judgment.verdict != :fit) }
-
-// Gives a bus a plan that leaves it fit, and keeps it fit from then on, if every other bus that has
-// a plan can still meet its standard. Otherwise nothing changes.
-fn Sharing.make_fit(edit self, edit plans: Plans, bus: BusIndex) {
-  @kept_fit.add(bus)
-  var trial = copy plans
-  _ = trial.swap_remove(bus)
-  if @plan_from_rest(edit trial, bus) {
-    plans = trial
-  } else if @first_choice(bus) is some(first_choice)
-      and @make_room(trial, bus, first_choice) is some(rearranged) {
-    plans = rearranged
-  } else {
-    _ = @kept_fit.swap_remove(bus)
-  }
-}
 
 // The rack often just runs out. Counting shows that at once, with no need to work out every bus's
 // sets of spares.
@@ -154,25 +179,6 @@ fn Sharing.make_room(edit self, plans: Plans, newcomer: BusIndex, first_choice: 
     if stuck.is_empty() { return trial }
     demands = (rivals.keys() + stuck).map(bus => @demand_of(bus))
     rivals = try @exact.plans_for(demands, @planner)
-  }
-}
-
-// Gives each bus the best plan for the spares that the others leave. A better plan may free a spare
-// for another, so this goes on until none gets better.
-fn Sharing.improve(self, edit plans: Plans) {
-  loop {
-    var has_improved = false
-    for bus in plans.keys().sorted() {
-      if @plan_from_rest(edit plans, bus) { has_improved = true }
-    }
-
-    // A shorter plan for one bus comes before a better spare for another.
-    if has_improved { continue }
-    for bus in plans.keys().sorted() {
-      if @upgrade(edit plans, bus) { has_improved = true }
-    }
-
-    if not has_improved { return }
   }
 }
 
