@@ -96,7 +96,7 @@ pub fn Family.cheapest(self, prices: [Price]) -> List<Item>? {
 }
 
 // Returns a set from each family, with no item in both. It tries each two nodes at most once.
-pub fn disjoint_pair(a: Family, b: Family) -> List<List<Item>>? {
+pub fn disjoint_pair(a: Family, b: Family) -> (List<Item>, List<Item>)? {
   var tried = Set<(Part, Part)>()
   pair_from(a, b, (a.root, b.root), edit tried)
 }
@@ -107,15 +107,17 @@ fn pair_from(
   b: Family,
   parts: (Part, Part),
   edit tried: Set<(Part, Part)>,
-) -> List<List<Item>>? {
-  if parts == (complete, complete) { return List.filled(2, List<Item>()) }
+) -> (List<Item>, List<Item>)? {
+  if parts == (complete, complete) { return ([], []) }
   if parts.0 == impossible or parts.1 == impossible or not tried.add(parts) { return none }
 
   (left, right) = split(a.nodes[parts.0], b.nodes[parts.1], parts)
-  for taker, rest in [(left.taken, right.skipped), (left.skipped, right.taken)] {
-    var sets = pair_from(a, b, rest, edit tried) else continue
-    sets[taker].insert(0, left.item)
-    return sets
+  if pair_from(a, b, (left.taken, right.skipped), edit tried) is some((first, second)) {
+    return ([left.item] + first, second)
+  }
+
+  if pair_from(a, b, (left.skipped, right.taken), edit tried) is some((first, second)) {
+    return (first, [right.item] + second)
   }
 
   pair_from(a, b, (left.skipped, right.skipped), edit tried)

@@ -60,11 +60,9 @@ test "two sets that share no item are found whenever there are any" {
     (left, right) = (drawn_sets(edit rng), drawn_sets(edit rng))
     found = disjoint_pair(family_of(left), family_of(right))
     expect (found is none) == disjoint_unions(left, right).is_empty()
-    if found is some(sets) {
-      expect sets.map(set => mask_of(set)) is [a, b]
-        and left.has(a)
-        and right.has(b)
-        and (a & b) == 0
+    if found is some((first, second)) {
+      (a, b) = (mask_of(first), mask_of(second))
+      expect left.has(a) and right.has(b) and (a & b) == 0
     }
   }
 }

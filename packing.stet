@@ -28,6 +28,9 @@ pub fn attempt(buyers: [Family], patience: Size) -> Outcome {
 }
 
 // Returns a set for each family, or none if there's no way to choose them.
+//
+// The loop ends because each round may try twice the branches, and a search only has so many: none
+// rules twice on the same buyer and item.
 // allow(may-not-terminate): each call has fewer buyers.
 pub fn disjoint_sets(
   buyers: [Family],
@@ -36,8 +39,16 @@ pub fn disjoint_sets(
 ) -> List<List<Item>>? {
   var market = Market(copy buyers), effort = 1
   loop {
-    var outcome = market.search((patience + 1) * effort - 1)
-    if outcome is :undecided { outcome = by_joining(buyers, patience, max_pairs, effort) }
+    // This is `patience` in the first round, and still grows if that's 0.
+    max_branches = (patience + 1) * effort - 1
+    var outcome = market.search(max_branches)
+    if outcome is :undecided {
+      outcome = match buyers {
+        [a, b] => by_pairing(a, b, max_pairs, effort)
+        else => by_joining(buyers, patience, max_pairs, effort)
+      }
+    }
+
     match outcome {
       :found(sets) => return sets
       :shortage => return none
@@ -46,16 +57,24 @@ pub fn disjoint_sets(
   }
 }
 
+fn are_small(a: Family, b: Family, max_pairs: Size, effort: Size) -> Bool {
+  a.nodes.size * b.nodes.size <= max_pairs * effort
+}
+
+// If there are just two families, one set of their join is enough, so the join isn't built.
+fn by_pairing(a: Family, b: Family, max_pairs: Size, effort: Size) -> Outcome {
+  if not are_small(a, b, max_pairs, effort) { return :undecided }
+  (first, second) = families.disjoint_pair(a, b) else return :shortage
+  :found([first, second])
+}
+
 // The two smallest families take one set between them, which is then divided.
 // allow(may-not-terminate): each call has fewer buyers.
 fn by_joining(buyers: [Family], patience: Size, max_pairs: Size, effort: Size) -> Outcome {
   order = List.filled_by(buyers.size, at => at).sorted_by(at => buyers[at].nodes.size)
   [x, y, ..] = order else return :undecided
   (a, b) = (buyers[x], buyers[y])
-  if a.nodes.size * b.nodes.size > max_pairs * effort { return :undecided }
-  if buyers.size == 2 {
-    return :found(families.disjoint_pair(buyers[0], buyers[1]) else return :shortage)
-  }
+  if not are_small(a, b, max_pairs, effort) { return :undecided }
 
   both = a.join(b).trimmed()
   if both.nodes.size > max_growth * effort * (a.nodes.size + b.nodes.size) { return :undecided }
@@ -63,11 +82,11 @@ fn by_joining(buyers: [Family], patience: Size, max_pairs: Size, effort: Size) -
   fewer = [both] + order[2..].map(at => buyers[at])
   found = disjoint_sets(fewer, patience, max_pairs) else return :shortage
   share = Set.of(found[0])
-  halves = families.disjoint_pair(a.within(share), b.within(share))
+  (first, second) = families.disjoint_pair(a.within(share), b.within(share))
     else panic("a join's set is made of one from each")
 
   var sets = List.filled(buyers.size, List<Item>())
-  for rank, set in halves + found[1..] { sets[order[rank]] = set }
+  for rank, set in [first, second] + found[1..] { sets[order[rank]] = set }
   :found(sets)
 }
 
