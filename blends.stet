@@ -3,6 +3,7 @@
 //
 // It gives every buyer the same amount, and as much as it can. Its prices show which items hold
 // that back. They're only advice, so a rounding error here can't change whether sets are found.
+// exact_sharing.stet says what buyers and items stand for, and where this fits in.
 import ./families { Item, Price }
 
 const tiny = 0.000_000_1            // anything less is taken for a rounding error

@@ -1,4 +1,25 @@
 // The exact search for a way to share the rack, among buses that compete for it.
+//
+// This is how its modules fit together, from the top down:
+//
+// 1. sharing.stet serves the buses in order, each with the spares that the others leave. Only when
+//    that fails does it come here, with the buses that are in each other's way.
+// 2. This module finds which of their axles are short of spares, has spares set aside for those,
+//    and then plans each bus with its share.
+// 3. needs.stet works out every set of tires that would fill such an axle, or all of a bus's.
+// 4. families.stet stores those sets, of which there may be millions, as one small diagram.
+// 5. packing.stet picks a set from each family, so that no tire is in two, or shows that it can't.
+// 6. blends.stet works out the prices that guide its picks.
+//
+// The last three know nothing of buses, and have words of their own:
+//
+// - An item is a tire. It's either a spare or one of a bus's own, and needs.stet numbers them.
+// - A buyer is one of a bus's short axles, or the bus itself once they've been joined.
+// - A family has the sets of items that would each be enough for one buyer.
+// - To join families is to make one whose sets are each enough for all of their buyers.
+//
+// For example, two buses lack a front tire, and spare 0 suits both, but spare 1 only the first.
+// Their families have the sets {0} and {1}, and just {0}. So the first gets 1, and the second 0.
 import ./families { Family }
 import ./inspections
 import ./needs { Need, Rack }

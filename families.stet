@@ -1,4 +1,5 @@
-// A family of sets, such as the sets of spares that would each be enough for a bus.
+// A family of sets, such as the sets of spares that would each be enough for a bus. An item is a
+// tire's number. exact_sharing.stet says where this fits in.
 //
 // There can be millions of them, so they're kept as a zero-suppressed decision diagram. Each node
 // splits the sets into those that have one item and those that don't, and equal parts are stored

@@ -1,5 +1,6 @@
 // Works out which axles a bus is short of spares for, and every set of spares that's enough for
 // those to meet a standard. With that, a rack can be shared without looking at a wheel again.
+// exact_sharing.stet says where this fits in.
 import ./buses { Axle, Axles }
 import ./checks
 import ./faults { Standard }

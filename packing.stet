@@ -1,4 +1,5 @@
-// Gives each of several families one of its sets, so that no item is in two of them.
+// Gives each of several families one of its sets, so that no item is in two of them. Each family is
+// a buyer. exact_sharing.stet says what buyers and items stand for, and where this fits in.
 //
 // The search puts a price on each item. If the families' cheapest sets cost more than all the items
 // do, there's a shortage. That's so for any prices, which therefore only decide how soon it's seen.
@@ -8,8 +9,8 @@
 // Prices can't see an odd item being left over, as where three families each need two of a kind
 // from two batches of three. Joining the families does, and is quick where items come in batches,
 // but far too slow where no two are alike. So if the search drags on, the two smallest families
-// are joined, and it starts again. If their join isn't small, it starts again with twice the
-// effort, which allows both a longer search and a larger join.
+// are joined, and it starts again. If they or their join aren't small, it starts again with twice
+// the effort, which allows both a longer search and a larger join.
 import ./blends { Blend, Offer }
 import ./families { Family, Item, Price }
 
@@ -90,8 +91,8 @@ fn by_joining(buyers: [Family], patience: Size, max_pairs: Size, effort: Size) -
   :found(sets)
 }
 
-// Each family is a buyer. For each item, `dead_ends` counts the rulings on it that have led to a
-// shortage. They're kept when the search starts again, so that it makes better choices.
+// For each item, `dead_ends` counts the rulings on it that have led to a shortage. They're kept
+// when the search starts again, so that it makes better choices.
 type Market { buyers: List<Family>, items: Set<Item>, dead_ends: List<Size> }
 
 fn Market.new(take buyers: List<Family>) -> Market {
