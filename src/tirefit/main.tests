@@ -1,11 +1,18 @@
 // These tests run the real main on a simulated machine.
+import json
 import server/scenarios { CommandResult, run_command }
+import ./entries { Bus, Tire, blue, bus_file, depot_file, green, red, retread, tire }
 
-const limits_file: Str = embed "../../examples/limits.json"
-const bus_file: Str = embed "../../examples/bus.json"
+const example_limits: Str = embed "../../examples/limits.json"
+const example_bus: Str = embed "../../examples/bus.json"
 
 fn with_tool(scene: fn()) {
-  scenarios.run(main, autostart: false, files: [("limits", limits_file), ("bus", bus_file)], scene)
+  scenarios.run(
+    main,
+    autostart: false,
+    files: [("limits", example_limits), ("bus", example_bus)],
+    scene,
+  )
 }
 
 fn judge(bus: Str, options: Str = "") -> CommandResult {
@@ -14,7 +21,7 @@ fn judge(bus: Str, options: Str = "") -> CommandResult {
 
 // The example bus with its faults mended, and B204's grooves as given.
 fn mended_bus(grooves: Str) -> Text {
-  bus_file.replace(`["section"]`, "[]").replace("985", "995").replace("1.5, 3, 4.5, 5", grooves)
+  example_bus.replace(`["section"]`, "[]").replace("985", "995").replace("1.5, 3, 4.5, 5", grooves)
 }
 
 test "a bus that's off the road exits with 1" with scenarios {
@@ -43,9 +50,14 @@ test "a bus that may run exits with 0" with scenarios {
 }
 
 test "the command prints the library's whole report, once" with scenarios {
-  bus = each(bus_file, mended_bus("8, 8"), mended_bus("8, 11"), bus_file.replace("6600", "9000"))
+  bus = each(
+    example_bus,
+    mended_bus("8, 8"),
+    mended_bus("8, 11"),
+    example_bus.replace("6600", "9000"),
+  )
   inspection = inspections.read(bus)
-  answer = tirefit.advise(inspection, fleet.read(limits_file))
+  answer = tirefit.advise(inspection, fleet.read(example_limits))
   with_tool(() => {
     expect judge(bus).stdout == report.advice_text(inspection.axles, answer)
   })
@@ -59,7 +71,7 @@ test "wrong input gets no verdict, and exits with 2" with scenarios {
   with_tool(() => {
     expect run_command("--limits limits x") == refusal(`bus: "x": no such file or folder`)
     expect run_command("--limits x bus") == refusal(`limits: "x": no such file or folder`)
-    expect judge(bus_file.replace("S301", "b 201"))
+    expect judge(example_bus.replace("S301", "b 201"))
       == refusal("bus: serial number B201 appears more than once")
     expect run_command("bus").exit_code == 2
   })
@@ -67,93 +79,54 @@ test "wrong input gets no verdict, and exits with 2" with scenarios {
 
 test "limits that contradict each other are refused" with scenarios {
   with_tool(() => {
-    scenarios.write_file("limits", limits_file.replace("3.2", "5.1"))
-    expect judge(bus_file) == refusal(`limits: "steer": watch_tread_mm is below min_tread_mm`)
-    scenarios.write_file("limits", limits_file.replace("13", "9"))
-    expect judge(bus_file) == refusal(`limits: "axle.diameter_mm": watch is above max`)
+    scenarios.write_file("limits", example_limits.replace("3.2", "5.1"))
+    expect judge(example_bus) == refusal(`limits: "steer": watch_tread_mm is below min_tread_mm`)
+    scenarios.write_file("limits", example_limits.replace("13", "9"))
+    expect judge(example_bus) == refusal(`limits: "axle.diameter_mm": watch is above max`)
   })
-}
-
-fn tire(
-  serial: Str,
-  grooves: Str = "9, 9, 9, 9",
-  diameter: Int = 1000,
-  single: Int = 3550,
-  dual: Int? = 3250,
-) -> Text {
-  dual_field = if dual is some(rating) { `, "dual_rating_kg": ` + "{rating}" } else { "" }
-  """
-    \{"serial": "{serial}", "grooves_mm": [{grooves}], "diameter_mm": {diameter}, "repairs": [],
-      "is_retread": {serial.starts_with("B")}, "single_rating_kg": {single}{dual_field}}
-    """
-}
-
-const usual_range = `"diameter_mm": {"min": 970, "max": 1020},`
-
-// The JSON for each part of a bus, which is fit unless a test changes one.
-data Bus {
-  front_range: Text = usual_range,
-  rear_range: Text = usual_range,
-  front: List<Text> = [tire("A1"), tire("A2")],
-  rear: List<Text> = [tire("B1"), tire("B2"), tire("B3"), tire("B4")],
-  spares: List<Text> = [],
-}
-
-fn Bus.judged(self) -> CommandResult {
-  judge("""
-    \{"axles": [
-      \{"role": "steer", "wheels": "single", "load_kg": 6600, {@front_range}
-        "tires": [{@front.join(", ")}]},
-      \{"role": "drive", "wheels": "dual", "load_kg": 12000, {@rear_range}
-        "tires": [{@rear.join(", ")}]}
-    ], "spares": [{@spares.join(", ")}]}
-    """)
 }
 
 const fit = CommandResult { stdout: "FIT\n" }
 
-fn worn_bus_with_small_spares() -> Bus {
-  Bus {
-    front: [tire("A1", "3, 3, 3, 3"), tire("A2", "3, 3, 3, 3")],
-    spares: [tire("S1", diameter: 760), tire("S2", diameter: 760)],
-  }
-}
+const worn_in_front = red.at("1L", tire("R1", 3)).at("1R", tire("R2", 3))
+const small_spares: List<Tire> = [tire("S1", diameter: 760), tire("S2", diameter: 760)]
 
 test "a bus is refused unless every axle gives its diameters" with scenarios {
-  no_range = each("", `"diameter_mm": null,`)
+  no_range: entries.Range?? = each(none, some(none))
   needed = "needs the min and max diameter of the tires that the axle takes"
+  var worn = copy worn_in_front, sound = copy red
+  for edit axle in worn.axles { axle.diameter_mm = no_range }
+  sound.axles[1].diameter_mm = no_range
+  expect bus_file(sound).contains(`"diameter_mm":null`) == (no_range is not none)
   with_tool(() => {
-    expect Bus {}.judged() == fit
-    worn = Bus { ..worn_bus_with_small_spares(), front_range: no_range, rear_range: no_range }
-    expect worn.judged() == refusal(`bus: "axles[0].diameter_mm": ` + needed)
-    sound = Bus { rear_range: no_range }
-    expect sound.judged() == refusal(`bus: "axles[1].diameter_mm": ` + needed)
+    expect judge(bus_file(red)) == fit
+    expect judge(bus_file(worn, small_spares)) == refusal(`bus: "axles[0].diameter_mm": ` + needed)
+    expect judge(bus_file(sound)) == refusal(`bus: "axles[1].diameter_mm": ` + needed)
   })
 }
 
 test "a plan only mounts spares of a size that the axle takes" with scenarios {
   faults = """
     OFF THE ROAD
-      off the road  1L (A1)  shallowest groove is 3 mm (minimum 3.2 mm)
-      off the road  1R (A2)  shallowest groove is 3 mm (minimum 3.2 mm)
+      off the road  1L (R1)  shallowest groove is 3 mm (minimum 3.2 mm)
+      off the road  1R (R2)  shallowest groove is 3 mm (minimum 3.2 mm)
 
     """
 
   with_tool(() => {
-    var bus = worn_bus_with_small_spares()
-    expect bus.judged() == CommandResult {
+    expect judge(bus_file(worn_in_front, small_spares)) == CommandResult {
       exit_code: 1,
       stdout: "{faults}\nNo plan: no swaps or spares would get the whole bus to pass.\n",
     }
 
-    bus.spares += [tire("S3", diameter: 970), tire("S4", diameter: 970)]
-    expect bus.judged() == CommandResult {
+    spares = small_spares + [tire("S3", diameter: 970), tire("S4", diameter: 970)]
+    expect judge(bus_file(worn_in_front, spares)) == CommandResult {
       exit_code: 1,
       stdout: """
         {faults}
         Plan, for 2 wheels:
-          At 1L, mount spare S4. A1 leaves the bus.
-          At 1R, mount spare S3. A2 leaves the bus.
+          At 1L, mount spare S4. R1 leaves the bus.
+          At 1R, mount spare S3. R2 leaves the bus.
 
         Afterward: FIT
 
@@ -162,89 +135,58 @@ test "a plan only mounts spares of a size that the axle takes" with scenarios {
   })
 }
 
-fn judged_with_b1(dual: Int) -> CommandResult {
-  var bus = Bus {}
-  bus.rear[0] = tire("B1", dual: dual)
-  bus.judged()
-}
-
 test "a dual rating can't be above the single one" with scenarios {
+  too_high = Tire { ..retread("R3"), dual_rating_kg: each(28_000, 3551) }
+  highest = Tire { ..too_high, dual_rating_kg: 3550 }
+  too_low = Tire { ..too_high, dual_rating_kg: 2800 }
   with_tool(() => {
-    expect judged_with_b1(each(28_000, 3551))
+    expect judge(bus_file(red.at("2LO", too_high)))
       == refusal(`bus: "axles[1].tires[0]": dual_rating_kg must be at most single_rating_kg`)
-    expect judged_with_b1(3550) == fit
+    expect judge(bus_file(red.at("2LO", highest))) == fit
 
-    overloaded = judged_with_b1(2800)
+    overloaded = judge(bus_file(red.at("2LO", too_low)))
     expect overloaded.exit_code == 1
       and overloaded.stdout.starts_with(
-        "OFF THE ROAD\n  off the road  2LO (B1)  rated for 2800 kg, but carries 3000 kg\n"
+        "OFF THE ROAD\n  off the road  2LO (R3)  rated for 2800 kg, but carries 3000 kg\n"
       )
   })
 }
 
 test "a single rating can't be above 10,000 kg" with scenarios {
-  dual: Int? = each(2500, none)
+  highest = Tire { ..tire("R1"), single_rating_kg: 10_000, dual_rating_kg: each(2500, none) }
+  too_high = Tire { ..highest, single_rating_kg: each(28_000, 10_001) }
   with_tool(() => {
-    expect Bus {
-      front: [tire("A1", single: each(28_000, 10_001), dual: dual), tire("A2")],
-    }.judged() == refusal(`bus: "axles[0].tires[0].single_rating_kg": must be at most 10000`)
-
-    expect Bus { front: [tire("A1", single: 10_000, dual: dual), tire("A2")] }.judged() == fit
+    expect judge(bus_file(red.at("1L", too_high)))
+      == refusal(`bus: "axles[0].tires[0].single_rating_kg": must be at most 10000`)
+    expect judge(bus_file(red.at("1L", highest))) == fit
   })
 }
 
 test "a groove can't be deeper than 30 mm" with scenarios {
   too_deep = "needs every groove to be at most 30 mm"
   with_tool(() => {
-    expect Bus { front: [tire("A1", "31, 31, 31, 31"), tire("A2", "31, 31, 31, 31")] }.judged()
+    expect judge(bus_file(red.at("1L", tire("R1", 31)).at("1R", tire("R2", 31))))
       == refusal(`bus: "axles[0].tires[0].grooves_mm": ` + too_deep)
-    expect Bus { front: [tire("A1", "30, 30, 30, 30"), tire("A2", "30, 30, 30, 30")] }.judged()
-      == fit
+    expect judge(bus_file(red.at("1L", tire("R1", 30)).at("1R", tire("R2", 30)))) == fit
 
     // The bus is refused even though it doesn't need the spare.
-    expect Bus { spares: [tire("S1", "9, 9, 30.01, 9")] }.judged()
+    expect judge(bus_file(red, [Tire { ..tire("S1"), grooves_mm: [9, 9, 30.01, 9] }]))
       == refusal(`bus: "spares[0].grooves_mm": ` + too_deep)
   })
 }
 
 test "the bounds don't apply to diameters, loads or the fleet's limits" with scenarios {
   with_tool(() => {
-    expect Bus { spares: [tire("S1", diameter: 100_000)] }.judged() == fit
-    heavy = judge(bus_file.replace("12000", "120000"))
+    expect judge(bus_file(red, [tire("S1", diameter: 100_000)])) == fit
+    heavy = judge(example_bus.replace("12000", "120000"))
     expect heavy.exit_code == 1 and heavy.stdout.contains("rated for 3250 kg, but carries 30000 kg")
 
     for length in [`"watch_tread_mm": 5`, `"uneven_wear_mm": 2`, `"max": 3`, `"max": 13`] {
-      scenarios.write_file("limits", limits_file.replace(length, length + "00"))
-      result = Bus {}.judged()
+      scenarios.write_file("limits", example_limits.replace(length, length + "00"))
+      result = judge(bus_file(red))
       expect result.exit_code == 0 and result.stderr == ""
     }
   })
-}
-
-// A tire that's sound, and isn't a retread unless it's asked for.
-fn casing(serial: Str, groove: Str = "9", diameter: Int = 1000, is_retread: Bool = false) -> Text {
-  tire(serial, "{groove}, {groove}, {groove}, {groove}", diameter)
-    .replace(`"is_retread": true`, `"is_retread": false`)
-    .replace(`"is_retread": false`, `"is_retread": ` + "{is_retread}")
-}
-
-// The JSON for a bus in a depot. Its wheels are 1L, 1R, 2LO, 2LI, 2RI and 2RO, numbered from 1.
-// Each has a sound tire, unless `odd` gives it something else.
-fn depot_bus(name: Str, prefix: Str, odd: List<(Int, Text)> = []) -> Text {
-  var tires = List.filled_by(6, i => casing("{prefix}{i + 1}", is_retread: i >= 2))
-  for (wheel, entry) in odd { tires[wheel - 1] = entry }
-  """
-    \{"name": "{name}", "axles": [
-      \{"role": "steer", "wheels": "single", "load_kg": 6600, {usual_range}
-        "tires": [{tires[..2].join(", ")}]},
-      \{"role": "drive", "wheels": "dual", {usual_range} "load_kg": 12000,
-        "tires": [{tires[2..].join(", ")}]}
-    ]}
-    """
-}
-
-fn depot_file(buses: List<Text>, spares: List<Text>) -> Text {
-  "\{\"buses\": [{buses.join(", ")}], \"spares\": [{spares.join(", ")}]}"
 }
 
 fn judge_depot(depot: Str, options: Str = "") -> CommandResult {
@@ -252,7 +194,7 @@ fn judge_depot(depot: Str, options: Str = "") -> CommandResult {
 }
 
 // Returns the report from its first plan on.
-fn outlook(buses: List<Text>, spares: List<Text>, exit_code: u8 = 1, options: Str = "") -> Text {
+fn outlook(buses: List<Bus>, spares: List<Tire>, exit_code: u8 = 1, options: Str = "") -> Text {
   result = judge_depot(depot_file(buses, spares), options)
   expect result.exit_code == exit_code and result.stderr == ""
   result.stdout.cut_text("\n\n").1 else panic("a report ends with its totals")
@@ -272,14 +214,8 @@ fn goes_without(name: Str) -> Text {
 }
 
 test "a depot's report has the verdicts, the plans and the totals" with scenarios {
-  file = depot_file(
-    [
-      depot_bus("RED", "R", [(1, "null")]),
-      depot_bus("BLUE", "B"),
-      depot_bus("GREEN", "G", [(1, "null")]),
-    ],
-    [casing("S1"), casing("S2", diameter: 760)],
-  )
+  buses: List<Bus> = [red.at("1L", none), blue, green.at("1L", none)]
+  file = depot_file(buses, [tire("S1"), tire("S2", diameter: 760)])
   stdout = """
     Bus RED: OFF THE ROAD
       off the road  1L  no tire
@@ -301,23 +237,22 @@ test "a depot's report has the verdicts, the plans and the totals" with scenario
 
     """
 
-  answer = tirefit.advise_depot(depots.read(file), fleet.read(limits_file))
+  answer = tirefit.advise_depot(depots.read(file), fleet.read(example_limits))
   expect report.depot_advice_text(answer) == stdout
   with_tool(() => {
     scenarios.write_file("depot", file)
     expect run_command("--limits limits --depot depot") == CommandResult { exit_code: 1, stdout }
-    expect judge_depot("\{\"buses\": [{depot_bus("blue", "B")}]}")
+    expect judge_depot("\{\"buses\": [{json.encode(entries.bus("blue", "B"))}]}")
       == CommandResult { stdout: "Bus BLUE: FIT\n\n" + totals("1 of 1", "none") }
-    expect outlook([depot_bus("BLUE", "B")], [casing("S2", "12"), casing("s 1")], 0)
-      == totals("1 of 1", "S2, S1")
+    expect outlook([blue], [tire("S2", 12), tire("s 1")], 0) == totals("1 of 1", "S2, S1")
   })
 }
 
 test "an earlier bus ends on watch, so that a later one can run" with scenarios {
-  red = depot_bus("RED", "R", [(3, "null")])
-  spares: List<Text> = [casing("S1"), casing("S2", "6.5", is_retread: true)]
+  red_bus = red.at("2LO", none)
+  spares: List<Tire> = [tire("S1"), retread("S2", 6.5)]
   with_tool(() => {
-    expect outlook([red, depot_bus("BLUE", "B", [(1, "null")])], spares) == """
+    expect outlook([red_bus, blue.at("1L", none)], spares) == """
       Bus RED:
       Plan, for 1 wheel:
         At 2LO, mount spare S2.
@@ -327,17 +262,17 @@ test "an earlier bus ends on watch, so that a later one can run" with scenarios 
 
       {mounts("BLUE", "1L", "S1")}{totals("2 of 2", "none")}
       """
-    expect outlook([red], spares) == mounts("RED", "2LO", "S1") + totals("1 of 1", "S2")
+    expect outlook([red_bus], spares) == mounts("RED", "2LO", "S1") + totals("1 of 1", "S2")
   })
 }
 
 test "an earlier bus takes a longer plan for one that's off the road, but not on watch"
     with scenarios {
-  red = depot_bus("RED", "R", [(3, "null"), (5, casing("R5", diameter: 1003, is_retread: true))])
-  spares: List<Text> = [casing("S1"), casing("S2", diameter: 1007, is_retread: true)]
-  on_watch = depot_bus("BLUE", "B", [(1, casing("B1", "4.5"))])
+  red_bus = red.at("2LO", none).at("2RI", retread("R5", diameter: 1003))
+  spares: List<Tire> = [tire("S1"), retread("S2", diameter: 1007)]
+  on_watch = blue.at("1L", tire("B1", 4.5))
   with_tool(() => {
-    expect outlook([red, depot_bus("BLUE", "B", [(1, "null")])], spares) == """
+    expect outlook([red_bus, blue.at("1L", none)], spares) == """
       Bus RED:
       Plan, for 2 wheels:
         At 2LO, mount R6 from 2RO.
@@ -347,7 +282,7 @@ test "an earlier bus takes a longer plan for one that's off the road, but not on
 
       {mounts("BLUE", "1L", "S1")}{totals("2 of 2", "none")}
       """
-    expect outlook([on_watch, red], spares)
+    expect outlook([on_watch, red_bus], spares)
       == goes_without("BLUE") + mounts("RED", "2LO", "S1") + totals("2 of 2", "S2")
     expect outlook([on_watch], spares, 0)
       == mounts("BLUE", "1L", "S1", "B1") + totals("1 of 1", "S2")
@@ -358,16 +293,12 @@ test "an earlier bus takes a longer plan for one that's off the road, but not on
 }
 
 test "the first bus comes before two later ones, unless nothing would help it" with scenarios {
-  buses: List<Text> = [
-    depot_bus("RED", "R", [(1, "null"), (2, "null")]),
-    depot_bus("BLUE", "B", [(1, "null")]),
-    depot_bus("GREEN", "G", [(1, "null")]),
-  ]
+  buses: List<Bus> = [red.at("1L", none).at("1R", none), blue.at("1L", none), green.at("1L", none)]
   with_tool(() => {
-    both = outlook(buses, [casing("S1"), casing("S2")])
+    both = outlook(buses, [tire("S1"), tire("S2")])
     expect both.starts_with("Bus RED:\nPlan, for 2 wheels:\n")
     expect both.ends_with(goes_without("BLUE") + goes_without("GREEN") + totals("1 of 3", "none"))
-    expect outlook(buses, [casing("S1")])
+    expect outlook(buses, [tire("S1")])
       == "Bus RED:\nNo plan: no swaps or spares would get the whole bus to pass.\n\n"
         + mounts("BLUE", "1L", "S1")
         + goes_without("GREEN")
@@ -376,27 +307,27 @@ test "the first bus comes before two later ones, unless nothing would help it" w
 }
 
 test "a tire that comes off isn't offered to another bus" with scenarios {
-  red = depot_bus("RED", "R", [(1, casing("R1").replace("[]", `["section"]`))])
+  red_bus = red.at("1L", Tire { ..tire("R1"), repairs: ["section"] })
   with_tool(() => {
-    expect outlook([red, depot_bus("BLUE", "B", [(3, "null")])], [casing("S1")])
+    expect outlook([red_bus, blue.at("2LO", none)], [tire("S1")])
       == mounts("RED", "1L", "S1", "R1") + goes_without("BLUE") + totals("1 of 2", "none")
   })
 }
 
 test "a wrong depot is refused whole, in one line that says where" with scenarios {
-  (right, wrong, place) = each(
-    (`"B1"`, `"r 1"`, "buses[1].axles[0].tires[0]"),
-    (`"BLUE"`, `"Red"`, "buses[1]"),
-    (`"name": "BLUE",`, "", "buses[1].name"),
-    (`"BLUE",`, `"BLUE", "spares": [],`, "buses[1]"),
-    (usual_range + ` "load_kg"`, `"load_kg"`, "buses[1].axles[1].diameter_mm"),
-  )
-  (red, blue) = (depot_bus("RED", "R"), depot_bus("BLUE", "B"))
+  var no_range = copy blue
+  no_range.axles[1].diameter_mm = none
+  sound = depot_file([red, blue])
+  too_deep = Tire { ..tire("S1"), grooves_mm: [9, 31, 9, 9] }
   with_tool(() => {
     for (file, path) in [
-      (depot_file([red, blue.replace(right, wrong)], []), place),
-      (depot_file([red, blue], [tire("S1", "9, 31, 9, 9")]), "spares[0].grooves_mm"),
-      (depot_file([], []), "buses"),
+      (depot_file([red, blue.at("1L", tire("r 1"))]), "buses[1].axles[0].tires[0]"),
+      (depot_file([red, entries.bus("Red", "B")]), "buses[1]"),
+      (sound.replace(`"name":"BLUE",`, ""), "buses[1].name"),
+      (sound.replace(`"BLUE",`, `"BLUE","spares":[],`), "buses[1]"),
+      (depot_file([red, no_range]), "buses[1].axles[1].diameter_mm"),
+      (depot_file([red, blue], [too_deep]), "spares[0].grooves_mm"),
+      (depot_file([]), "buses"),
     ] {
       result = judge_depot(file)
       expect result.exit_code == 2 and result.stdout == "" and result.stderr.lines().size == 1
@@ -407,7 +338,7 @@ test "a wrong depot is refused whole, in one line that says where" with scenario
 
 test "the command needs a bus or a depot, and not both" with scenarios {
   with_tool(() => {
-    scenarios.write_file("depot", depot_file([depot_bus("RED", "R")], []))
+    scenarios.write_file("depot", depot_file([red]))
     result = run_command(each("--limits limits", "--limits limits --depot depot bus"))
     expect result.exit_code == 2 and result.stdout == ""
     expect result.stderr.contains("give either BUS or --depot, and not both")
@@ -426,9 +357,9 @@ test "a second depot or a second set of limits is refused, and not read in place
     ("--limits", "--limits limits --limits lax --depot b"),
   )
   with_tool(() => {
-    scenarios.write_file("a", depot_file([depot_bus("RED", "R", [(1, "null")])], []))
-    scenarios.write_file("b", depot_file([depot_bus("BLUE", "B")], []))
-    scenarios.write_file("lax", limits_file.replace("3.2", "0"))
+    scenarios.write_file("a", depot_file([red.at("1L", none)]))
+    scenarios.write_file("b", depot_file([blue]))
+    scenarios.write_file("lax", example_limits.replace("3.2", "0"))
     expect run_command("--limits limits --depot b").exit_code == 0
 
     result = run_command(arguments)
@@ -445,25 +376,18 @@ test "a second bus is refused" with scenarios {
 }
 
 test "25 spares that are alike go to the first 12 of 13 buses" with scenarios {
-  buses = List.filled_by(13, n => depot_bus("BUS{n}", "T{n}-", [(1, "null"), (2, "null")]))
+  buses = List.filled_by(13, n => entries.bus("BUS{n}", "T{n}-").at("1L", none).at("1R", none))
   with_tool(() => {
-    text = outlook(buses, List.filled_by(25, n => casing("S{n}")))
+    text = outlook(buses, List.filled_by(25, n => tire("S{n}")))
     for n in 0..12 { expect text.contains("Bus BUS{n}:\nPlan, for 2 wheels:\n") }
     expect text.contains(goes_without("BUS12") + "Buses that may run afterward: 12 of 13\n")
     expect text.lines().last()?.words().count() == 3
   })
 }
 
-// The file for one of the depot's buses by itself.
-fn alone(prefix: Str, odd: List<(Int, Text)>, spares: List<Text>) -> Text {
-  depot_bus("", prefix, odd).replace(`"name": "",`, "\"spares\": [{spares.join(", ")}],")
-}
+fn half_worn(count: Size) -> List<Tire> { List.filled_by(count, n => retread("S{n + 1}", 6.5)) }
 
-fn half_worn(count: Size) -> List<Text> {
-  List.filled_by(count, n => casing("S{n + 1}", "6.5", is_retread: true))
-}
-
-fn without_2lo(spares: List<Text>) -> Text { alone("R", [(3, "null")], spares) }
+fn without_2lo(spares: List<Tire>) -> Text { bus_file(red.at("2LO", none), spares) }
 
 fn report_without_2lo(outlook_text: Str) -> CommandResult {
   CommandResult {
@@ -507,7 +431,7 @@ test "--fit changes another wheel to leave a bus fit" with scenarios {
 
 test "--fit changes no more wheels than it has to" with scenarios {
   with_tool(() => {
-    expect judge(without_2lo(half_worn(2) + [casing("S3")]), "--fit")
+    expect judge(without_2lo(half_worn(2) + [tire("S3")]), "--fit")
       == report_without_2lo("Plan, for 1 wheel:\n  At 2LO, mount spare S3.\n\nAfterward: FIT\n")
   })
 }
@@ -523,8 +447,8 @@ test "--fit makes no difference if no plan would leave the bus fit" with scenari
 }
 
 test "--fit moves a bus's own tire to give another a match" with scenarios {
-  larger = casing("R6", diameter: 1005, is_retread: true)
-  bus = alone("R", [(3, "null"), (6, larger)], [casing("S1", diameter: 1005, is_retread: true)])
+  larger = retread("R6", diameter: 1005)
+  bus = bus_file(red.at("2LO", none).at("2RO", larger), [retread("S1", diameter: 1005)])
   with_tool(() => {
     expect judge(bus, "--fit") == CommandResult {
       exit_code: 1,
@@ -544,41 +468,41 @@ test "--fit moves a bus's own tire to give another a match" with scenarios {
   })
 }
 
-fn half_worn_g3() -> List<(Int, Text)> { [(3, casing("G3", "6.5", is_retread: true))] }
+const green_on_watch = green.at("2LO", retread("G3", 6.5))
 
 test "--fit makes no difference to a bus that may run" with scenarios {
   options = each("", "--fit")
   faults =
     "WATCH\n  watch  2LO (G3), 2LI (G4)  treads in the pair differ by 2.5 mm (watch above 2 mm)\n"
   with_tool(() => {
-    expect judge(alone("G", half_worn_g3(), half_worn(1)), options) == CommandResult {
+    expect judge(bus_file(green_on_watch, half_worn(1)), options) == CommandResult {
       stdout: "{faults}\nPlan, for 1 wheel:\n  At 2LI, mount spare S1. G4 leaves the bus.\n\nAfterward: FIT\n",
     }
 
-    expect judge(alone("G", half_worn_g3(), []), options) == CommandResult {
+    expect judge(bus_file(green_on_watch), options) == CommandResult {
       stdout: "{faults}\nNo plan: the bus may run, but no swaps or spares would make it fit.\n",
     }
 
-    expect judge(alone("B", [], []), options) == fit
+    expect judge(bus_file(blue), options) == fit
   })
 }
 
 test "--fit takes no value" with scenarios {
   with_tool(() => {
-    result = judge(bus_file, each("--fit=yes", "--fit yes"))
+    result = judge(example_bus, each("--fit=yes", "--fit yes"))
     expect result.exit_code == 2 and result.stdout == ""
   })
 }
 
 // The half-worn spares are alike, so this calls each of them S.
-fn outlook_with_half_worn(buses: List<Text>, spare_count: Size, options: Str) -> Text {
+fn outlook_with_half_worn(buses: List<Bus>, spare_count: Size, options: Str) -> Text {
   var text = outlook(buses, half_worn(spare_count), options: options)
   for n in reverse 1..=spare_count { text = text.replace("S{n}", "S") }
   text
 }
 
 test "with --fit, a depot's earlier bus is made fit first" with scenarios {
-  buses: List<Text> = [depot_bus("RED", "R", [(3, "null")]), depot_bus("BLUE", "B", [(3, "null")])]
+  buses: List<Bus> = [red.at("2LO", none), blue.at("2LO", none)]
   red_is_fit = "Bus RED:\n{gets_a_pair("S", "S", "R4")}\n"
   all_run = totals("2 of 2", "none")
   with_tool(() => {
@@ -594,10 +518,7 @@ test "with --fit, a depot's earlier bus is made fit first" with scenarios {
 }
 
 test "with --fit, a bus on watch still comes last" with scenarios {
-  buses: List<Text> = [
-    depot_bus("GREEN", "G", half_worn_g3()),
-    depot_bus("RED", "R", [(3, "null")]),
-  ]
+  buses: List<Bus> = [green_on_watch, red.at("2LO", none)]
   all_run = totals("2 of 2", "none")
   with_tool(() => {
     expect outlook_with_half_worn(buses, 2, "--fit")
@@ -609,7 +530,8 @@ test "with --fit, a bus on watch still comes last" with scenarios {
 
 test "with --fit, eight of 40 buses get two spares each" with scenarios {
   buses = List.filled_by(40, n => {
-    depot_bus("N{n}", "T{n}-", if n % 5 == 0 { [(3, "null")] } else { [] })
+    sound = entries.bus("N{n}", "T{n}-")
+    if n % 5 == 0 { sound.at("2LO", none) } else { sound }
   })
 
   plans = List.filled_by(8, n => "Bus N{5 * n}:\n{gets_a_pair("S", "S", "T{5 * n}-4")}\n")
@@ -620,13 +542,12 @@ test "with --fit, eight of 40 buses get two spares each" with scenarios {
 }
 
 // The bus has an empty position, and stays on watch for its 1L whatever is mounted there.
-fn uneven(prefix: Str) -> List<(Int, Text)> {
-  [(1, casing("{prefix}1").replace("[9, ", "[12, ")), (3, "null")]
+fn uneven(take bus: Bus) -> Bus {
+  if edit bus.axles[0].tires[0] is some(left) { left.grooves_mm[0] = 12 }
+  bus.at("2LO", none)
 }
 
-fn retread(serial: Str) -> Text { casing(serial, is_retread: true) }
-
-fn poor() -> Text { casing("POOR", "6", 1006, is_retread: true) }
+const poor = retread("POOR", 6, 1006)
 
 fn uneven_fault(prefix: Str, gap: Str = "") -> Text {
   "1L ({prefix}1){gap}  grooves differ by 3 mm (watch above 2 mm): worn on one shoulder, so check the alignment"
@@ -644,10 +565,10 @@ fn mounts_at_2lo(prefix: Str, spare: Str) -> Text {
 }
 
 test "a bus that stays on watch gets the spare that adds no faults" with scenarios {
-  spares = each([retread("S1"), poor()], [poor(), retread("S1")])
+  spares = each([retread("S1"), poor], [poor, retread("S1")])
   options = each("", "--fit")
   with_tool(() => {
-    expect judge(alone("R", uneven("R"), spares), options) == CommandResult {
+    expect judge(bus_file(uneven(red), spares), options) == CommandResult {
       exit_code: 1,
       stdout: """
         OFF THE ROAD
@@ -661,11 +582,11 @@ test "a bus that stays on watch gets the spare that adds no faults" with scenari
 }
 
 test "of two spares that are both on watch for their tread, the deeper is mounted" with scenarios {
-  (deeper, shallower) = (casing("S1", "4.9"), casing("S2", "3.2"))
+  (deeper, shallower) = (tire("S1", 4.9), tire("S2", 3.2))
   spares = each([deeper, shallower], [shallower, deeper])
   options = each("", "--fit")
   with_tool(() => {
-    expect judge(alone("R", [(1, "null"), (2, casing("R2", "4.5"))], spares), options).stdout
+    expect judge(bus_file(red.at("1L", none).at("1R", tire("R2", 4.5)), spares), options).stdout
       .ends_with("""
         Plan, for 1 wheel:
           At 1L, mount spare S1.
@@ -679,12 +600,12 @@ test "of two spares that are both on watch for their tread, the deeper is mounte
 }
 
 test "in a depot, the worst spare is the one that's left" with scenarios {
-  var spares: List<Text> = each([retread("S1"), retread("S3")], [retread("S3"), retread("S1")])
-  spares.insert(each(0, 1, 2), poor())
+  var spares: List<Tire> = each([retread("S1"), retread("S3")], [retread("S3"), retread("S1")])
+  spares.insert(each(0, 1, 2), poor)
   options = each("", "--fit")
-  buses: List<Text> = [depot_bus("RED", "R", uneven("R")), depot_bus("BLUE", "B", uneven("B"))]
-  expected = [("S1", "S3"), ("S3", "S1")].map(((red, blue)) => {
-    "Bus RED:\n{mounts_at_2lo("R", red)}\nBus BLUE:\n{mounts_at_2lo("B", blue)}\n"
+  buses: List<Bus> = [uneven(red), uneven(blue)]
+  expected = [("S1", "S3"), ("S3", "S1")].map(((reds, blues)) => {
+    "Bus RED:\n{mounts_at_2lo("R", reds)}\nBus BLUE:\n{mounts_at_2lo("B", blues)}\n"
       + totals("2 of 2", "POOR")
   })
 
@@ -694,9 +615,9 @@ test "in a depot, the worst spare is the one that's left" with scenarios {
 }
 
 test "a bus takes a poor spare if the better one gets another back on the road" with scenarios {
-  spares = each([casing("S1"), poor()], [poor(), casing("S1")])
+  spares = each([tire("S1"), poor], [poor, tire("S1")])
   options = each("", "--fit")
-  buses: List<Text> = [depot_bus("RED", "R", uneven("R")), depot_bus("BLUE", "B", [(1, "null")])]
+  buses: List<Bus> = [uneven(red), blue.at("1L", none)]
   with_tool(() => {
     expect outlook(buses, spares, options: options) == """
       Bus RED:
@@ -714,13 +635,9 @@ test "a bus takes a poor spare if the better one gets another back on the road" 
 }
 
 test "a bus on watch only gets a spare once the others have the better ones" with scenarios {
-  spares = each([retread("S1"), poor()], [poor(), retread("S1")])
+  spares = each([retread("S1"), poor], [poor, retread("S1")])
   options = each("", "--fit")
-  worn = casing("G3", "6.5", is_retread: true)
-  buses: List<Text> = [
-    depot_bus("GREEN", "G", [(3, worn), (4, casing("G4", diameter: 996, is_retread: true))]),
-    depot_bus("RED", "R", uneven("R")),
-  ]
+  buses: List<Bus> = [green_on_watch.at("2LI", retread("G4", diameter: 996)), uneven(red)]
   with_tool(() => {
     expect outlook(buses, spares, options: options)
       == "{goes_without("GREEN")}Bus RED:\n{mounts_at_2lo("R", "S1")}\n{totals("2 of 2", "POOR")}"
