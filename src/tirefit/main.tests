@@ -2,6 +2,9 @@
 import json
 import server/scenarios { CommandResult, run_command }
 import ./entries { Bus, Tire, blue, bus_file, depot_file, green, red, retread, tire }
+import ./expected {
+  cannot_be_fit, cannot_pass, fit, goes_without, mount, plan, refusal, section, totals,
+}
 
 const example_limits: Str = embed "../../examples/limits.json"
 const example_bus: Str = embed "../../examples/bus.json"
@@ -63,10 +66,6 @@ test "the command prints the library's whole report, once" with scenarios {
   })
 }
 
-fn refusal(message: Str) -> CommandResult {
-  CommandResult { exit_code: 2, stderr: "tirefit: {message}\n" }
-}
-
 test "wrong input gets no verdict, and exits with 2" with scenarios {
   with_tool(() => {
     expect run_command("--limits limits x") == refusal(`bus: "x": no such file or folder`)
@@ -85,8 +84,6 @@ test "limits that contradict each other are refused" with scenarios {
     expect judge(example_bus) == refusal(`limits: "axle.diameter_mm": watch is above max`)
   })
 }
-
-const fit = CommandResult { stdout: "FIT\n" }
 
 const worn_in_front = red.at("1L", tire("R1", 3)).at("1R", tire("R2", 3))
 const small_spares: List<Tire> = [tire("S1", diameter: 760), tire("S2", diameter: 760)]
@@ -114,23 +111,13 @@ test "a plan only mounts spares of a size that the axle takes" with scenarios {
     """
 
   with_tool(() => {
-    expect judge(bus_file(worn_in_front, small_spares)) == CommandResult {
-      exit_code: 1,
-      stdout: "{faults}\nNo plan: no swaps or spares would get the whole bus to pass.\n",
-    }
+    expect judge(bus_file(worn_in_front, small_spares))
+      == CommandResult { exit_code: 1, stdout: "{faults}\n{cannot_pass}" }
 
     spares = small_spares + [tire("S3", diameter: 970), tire("S4", diameter: 970)]
     expect judge(bus_file(worn_in_front, spares)) == CommandResult {
       exit_code: 1,
-      stdout: """
-        {faults}
-        Plan, for 2 wheels:
-          At 1L, mount spare S4. R1 leaves the bus.
-          At 1R, mount spare S3. R2 leaves the bus.
-
-        Afterward: FIT
-
-        """,
+      stdout: "{faults}\n" + plan([mount("1L", "S4", "R1"), mount("1R", "S3", "R2")]),
     }
   })
 }
@@ -200,19 +187,6 @@ fn outlook(buses: List<Bus>, spares: List<Tire>, exit_code: u8 = 1, options: Str
   result.stdout.cut_text("\n\n").1 else panic("a report ends with its totals")
 }
 
-fn totals(running: Str, left: Str) -> Text {
-  "Buses that may run afterward: {running}\nSpares left: {left}\n"
-}
-
-fn mounts(name: Str, wheel: Str, spare: Str, outgoing: Str = "") -> Text {
-  fate = if outgoing == "" { "" } else { " {outgoing} leaves the bus." }
-  "Bus {name}:\nPlan, for 1 wheel:\n  At {wheel}, mount spare {spare}.{fate}\n\nAfterward: FIT\n\n"
-}
-
-fn goes_without(name: Str) -> Text {
-  "Bus {name}:\nNo plan: the spares that it needs go to other buses.\n\n"
-}
-
 test "a depot's report has the verdicts, the plans and the totals" with scenarios {
   buses: List<Bus> = [red.at("1L", none), blue, green.at("1L", none)]
   file = depot_file(buses, [tire("S1"), tire("S2", diameter: 760)])
@@ -252,17 +226,12 @@ test "an earlier bus ends on watch, so that a later one can run" with scenarios 
   red_bus = red.at("2LO", none)
   spares: List<Tire> = [tire("S1"), retread("S2", 6.5)]
   with_tool(() => {
-    expect outlook([red_bus, blue.at("1L", none)], spares) == """
-      Bus RED:
-      Plan, for 1 wheel:
-        At 2LO, mount spare S2.
-
-      Afterward: WATCH
-        watch  2LO (S2), 2LI (R4)  treads in the pair differ by 2.5 mm (watch above 2 mm)
-
-      {mounts("BLUE", "1L", "S1")}{totals("2 of 2", "none")}
-      """
-    expect outlook([red_bus], spares) == mounts("RED", "2LO", "S1") + totals("1 of 1", "S2")
+    expect outlook([red_bus, blue.at("1L", none)], spares)
+      == section("RED", one_half_worn("S2", "R4"))
+        + section("BLUE", plan([mount("1L", "S1")]))
+        + totals("2 of 2", "none")
+    expect outlook([red_bus], spares)
+      == section("RED", plan([mount("2LO", "S1")])) + totals("1 of 1", "S2")
   })
 }
 
@@ -272,23 +241,20 @@ test "an earlier bus takes a longer plan for one that's off the road, but not on
   spares: List<Tire> = [tire("S1"), retread("S2", diameter: 1007)]
   on_watch = blue.at("1L", tire("B1", 4.5))
   with_tool(() => {
-    expect outlook([red_bus, blue.at("1L", none)], spares) == """
-      Bus RED:
-      Plan, for 2 wheels:
-        At 2LO, mount R6 from 2RO.
-        At 2RO, mount spare S2. R6 goes to 2LO.
-
-      Afterward: FIT
-
-      {mounts("BLUE", "1L", "S1")}{totals("2 of 2", "none")}
-      """
+    expect outlook([red_bus, blue.at("1L", none)], spares)
+      == section("RED", plan([
+        "At 2LO, mount R6 from 2RO.",
+        "At 2RO, mount spare S2. R6 goes to 2LO.",
+      ]))
+        + section("BLUE", plan([mount("1L", "S1")]))
+        + totals("2 of 2", "none")
     expect outlook([on_watch, red_bus], spares)
-      == goes_without("BLUE") + mounts("RED", "2LO", "S1") + totals("2 of 2", "S2")
+      == section("BLUE", goes_without)
+        + section("RED", plan([mount("2LO", "S1")]))
+        + totals("2 of 2", "S2")
     expect outlook([on_watch], spares, 0)
-      == mounts("BLUE", "1L", "S1", "B1") + totals("1 of 1", "S2")
-    expect outlook([on_watch], [], 0)
-      == "Bus BLUE:\nNo plan: the bus may run, but no swaps or spares would make it fit.\n\n"
-        + totals("1 of 1", "none")
+      == section("BLUE", plan([mount("1L", "S1", "B1")])) + totals("1 of 1", "S2")
+    expect outlook([on_watch], [], 0) == section("BLUE", cannot_be_fit) + totals("1 of 1", "none")
   })
 }
 
@@ -297,11 +263,13 @@ test "the first bus comes before two later ones, unless nothing would help it" w
   with_tool(() => {
     both = outlook(buses, [tire("S1"), tire("S2")])
     expect both.starts_with("Bus RED:\nPlan, for 2 wheels:\n")
-    expect both.ends_with(goes_without("BLUE") + goes_without("GREEN") + totals("1 of 3", "none"))
+    expect both.ends_with(
+      section("BLUE", goes_without) + section("GREEN", goes_without) + totals("1 of 3", "none")
+    )
     expect outlook(buses, [tire("S1")])
-      == "Bus RED:\nNo plan: no swaps or spares would get the whole bus to pass.\n\n"
-        + mounts("BLUE", "1L", "S1")
-        + goes_without("GREEN")
+      == section("RED", cannot_pass)
+        + section("BLUE", plan([mount("1L", "S1")]))
+        + section("GREEN", goes_without)
         + totals("1 of 3", "none")
   })
 }
@@ -310,7 +278,9 @@ test "a tire that comes off isn't offered to another bus" with scenarios {
   red_bus = red.at("1L", Tire { ..tire("R1"), repairs: ["section"] })
   with_tool(() => {
     expect outlook([red_bus, blue.at("2LO", none)], [tire("S1")])
-      == mounts("RED", "1L", "S1", "R1") + goes_without("BLUE") + totals("1 of 2", "none")
+      == section("RED", plan([mount("1L", "S1", "R1")]))
+        + section("BLUE", goes_without)
+        + totals("1 of 2", "none")
   })
 }
 
@@ -380,7 +350,9 @@ test "25 spares that are alike go to the first 12 of 13 buses" with scenarios {
   with_tool(() => {
     text = outlook(buses, List.filled_by(25, n => tire("S{n}")))
     for n in 0..12 { expect text.contains("Bus BUS{n}:\nPlan, for 2 wheels:\n") }
-    expect text.contains(goes_without("BUS12") + "Buses that may run afterward: 12 of 13\n")
+    expect text.contains(
+      section("BUS12", goes_without) + "Buses that may run afterward: 12 of 13\n"
+    )
     expect text.lines().last()?.words().count() == 3
   })
 }
@@ -396,43 +368,33 @@ fn report_without_2lo(outlook_text: Str) -> CommandResult {
   }
 }
 
-// The plan that puts a half-worn spare beside a tire that isn't.
-fn ends_on_watch(spare: Str, beside: Str) -> Text {
-  """
-    Plan, for 1 wheel:
-      At 2LO, mount spare {spare}.
-
-    Afterward: WATCH
-      watch  2LO ({spare}), 2LI ({beside})  treads in the pair differ by 2.5 mm (watch above 2 mm)
-
-    """
+// The fault of a half-worn tire at 2LO, beside one that isn't.
+fn half_worn_fault(outer: Str, inner: Str) -> Text {
+  "2LO ({outer}), 2LI ({inner})  treads in the pair differ by 2.5 mm (watch above 2 mm)"
 }
 
-fn gets_a_pair(outer: Str, inner: Str, outgoing: Str) -> Text {
-  """
-    Plan, for 2 wheels:
-      At 2LO, mount spare {outer}.
-      At 2LI, mount spare {inner}. {outgoing} leaves the bus.
+fn one_half_worn(spare: Str, beside: Str) -> Text {
+  plan([mount("2LO", spare)], [half_worn_fault(spare, beside)])
+}
 
-    Afterward: FIT
-
-    """
+fn two_half_worn(outer: Str, inner: Str, outgoing: Str) -> Text {
+  plan([mount("2LO", outer), mount("2LI", inner, outgoing)])
 }
 
 test "--fit changes another wheel to leave a bus fit" with scenarios {
   bus = without_2lo(half_worn(2))
   with_tool(() => {
-    expect [gets_a_pair("S1", "S2", "R4"), gets_a_pair("S2", "S1", "R4")]
-      .map(plan => report_without_2lo(plan))
+    expect [two_half_worn("S1", "S2", "R4"), two_half_worn("S2", "S1", "R4")]
+      .map(either => report_without_2lo(either))
       .has(judge(bus, "--fit"))
-    expect ["S1", "S2"].map(spare => report_without_2lo(ends_on_watch(spare, "R4"))).has(judge(bus))
+    expect ["S1", "S2"].map(spare => report_without_2lo(one_half_worn(spare, "R4"))).has(judge(bus))
   })
 }
 
 test "--fit changes no more wheels than it has to" with scenarios {
   with_tool(() => {
     expect judge(without_2lo(half_worn(2) + [tire("S3")]), "--fit")
-      == report_without_2lo("Plan, for 1 wheel:\n  At 2LO, mount spare S3.\n\nAfterward: FIT\n")
+      == report_without_2lo(plan([mount("2LO", "S3")]))
   })
 }
 
@@ -440,9 +402,8 @@ test "--fit makes no difference if no plan would leave the bus fit" with scenari
   options = each("", "--fit")
   with_tool(() => {
     expect judge(without_2lo(half_worn(1)), options)
-      == report_without_2lo(ends_on_watch("S1", "R4"))
-    expect judge(without_2lo([]), options)
-      == report_without_2lo("No plan: no swaps or spares would get the whole bus to pass.\n")
+      == report_without_2lo(one_half_worn("S1", "R4"))
+    expect judge(without_2lo([]), options) == report_without_2lo(cannot_pass)
   })
 }
 
@@ -472,16 +433,13 @@ const green_on_watch = green.at("2LO", retread("G3", 6.5))
 
 test "--fit makes no difference to a bus that may run" with scenarios {
   options = each("", "--fit")
-  faults =
-    "WATCH\n  watch  2LO (G3), 2LI (G4)  treads in the pair differ by 2.5 mm (watch above 2 mm)\n"
+  faults = "WATCH\n  watch  {half_worn_fault("G3", "G4")}\n"
   with_tool(() => {
-    expect judge(bus_file(green_on_watch, half_worn(1)), options) == CommandResult {
-      stdout: "{faults}\nPlan, for 1 wheel:\n  At 2LI, mount spare S1. G4 leaves the bus.\n\nAfterward: FIT\n",
-    }
+    expect judge(bus_file(green_on_watch, half_worn(1)), options)
+      == CommandResult { stdout: "{faults}\n" + plan([mount("2LI", "S1", "G4")]) }
 
-    expect judge(bus_file(green_on_watch), options) == CommandResult {
-      stdout: "{faults}\nNo plan: the bus may run, but no swaps or spares would make it fit.\n",
-    }
+    expect judge(bus_file(green_on_watch), options)
+      == CommandResult { stdout: "{faults}\n{cannot_be_fit}" }
 
     expect judge(bus_file(blue), options) == fit
   })
@@ -503,17 +461,19 @@ fn outlook_with_half_worn(buses: List<Bus>, spare_count: Size, options: Str) -> 
 
 test "with --fit, a depot's earlier bus is made fit first" with scenarios {
   buses: List<Bus> = [red.at("2LO", none), blue.at("2LO", none)]
-  red_is_fit = "Bus RED:\n{gets_a_pair("S", "S", "R4")}\n"
+  red_is_fit = section("RED", two_half_worn("S", "S", "R4"))
   all_run = totals("2 of 2", "none")
   with_tool(() => {
     expect outlook_with_half_worn(buses, 4, "--fit")
-      == "{red_is_fit}Bus BLUE:\n{gets_a_pair("S", "S", "B4")}\n{all_run}"
+      == red_is_fit + section("BLUE", two_half_worn("S", "S", "B4")) + all_run
     expect outlook_with_half_worn(buses, 3, "--fit")
-      == "{red_is_fit}Bus BLUE:\n{ends_on_watch("S", "B4")}\n{all_run}"
+      == red_is_fit + section("BLUE", one_half_worn("S", "B4")) + all_run
 
     // RED could be fit with both spares, but BLUE would then stay off the road.
     expect outlook_with_half_worn(buses, 2, "--fit")
-      == "Bus RED:\n{ends_on_watch("S", "R4")}\nBus BLUE:\n{ends_on_watch("S", "B4")}\n{all_run}"
+      == section("RED", one_half_worn("S", "R4"))
+        + section("BLUE", one_half_worn("S", "B4"))
+        + all_run
   })
 }
 
@@ -522,9 +482,11 @@ test "with --fit, a bus on watch still comes last" with scenarios {
   all_run = totals("2 of 2", "none")
   with_tool(() => {
     expect outlook_with_half_worn(buses, 2, "--fit")
-      == "{goes_without("GREEN")}Bus RED:\n{gets_a_pair("S", "S", "R4")}\n{all_run}"
+      == section("GREEN", goes_without) + section("RED", two_half_worn("S", "S", "R4")) + all_run
     expect outlook_with_half_worn(buses, 2, "")
-      == "{mounts("GREEN", "2LI", "S", "G4")}Bus RED:\n{ends_on_watch("S", "R4")}\n{all_run}"
+      == section("GREEN", plan([mount("2LI", "S", "G4")]))
+        + section("RED", one_half_worn("S", "R4"))
+        + all_run
   })
 }
 
@@ -534,7 +496,7 @@ test "with --fit, eight of 40 buses get two spares each" with scenarios {
     if n % 5 == 0 { sound.at("2LO", none) } else { sound }
   })
 
-  plans = List.filled_by(8, n => "Bus N{5 * n}:\n{gets_a_pair("S", "S", "T{5 * n}-4")}\n")
+  plans = List.filled_by(8, n => section("N{5 * n}", two_half_worn("S", "S", "T{5 * n}-4")))
   with_tool(() => {
     expect outlook_with_half_worn(buses, 30, "--fit")
       == plans.join("") + totals("40 of 40", List.filled(14, "S").join(", "))
@@ -553,17 +515,6 @@ fn uneven_fault(prefix: Str, gap: Str = "") -> Text {
   "1L ({prefix}1){gap}  grooves differ by 3 mm (watch above 2 mm): worn on one shoulder, so check the alignment"
 }
 
-fn mounts_at_2lo(prefix: Str, spare: Str) -> Text {
-  """
-    Plan, for 1 wheel:
-      At 2LO, mount spare {spare}.
-
-    Afterward: WATCH
-      watch  {uneven_fault(prefix)}
-
-    """
-}
-
 test "a bus that stays on watch gets the spare that adds no faults" with scenarios {
   spares = each([retread("S1"), poor], [poor, retread("S1")])
   options = each("", "--fit")
@@ -575,7 +526,7 @@ test "a bus that stays on watch gets the spare that adds no faults" with scenari
           watch         {uneven_fault("R")}
           off the road  2LO      no tire
 
-        {mounts_at_2lo("R", "S1")}
+        {plan([mount("2LO", "S1")], [uneven_fault("R")])}
         """,
     }
   })
@@ -585,17 +536,13 @@ test "of two spares that are both on watch for their tread, the deeper is mounte
   (deeper, shallower) = (tire("S1", 4.9), tire("S2", 3.2))
   spares = each([deeper, shallower], [shallower, deeper])
   options = each("", "--fit")
+  to_watch: List<Text> = [
+    "1L (S1)  shallowest groove is 4.9 mm (watch below 5 mm)",
+    "1R (R2)  shallowest groove is 4.5 mm (watch below 5 mm)",
+  ]
   with_tool(() => {
     expect judge(bus_file(red.at("1L", none).at("1R", tire("R2", 4.5)), spares), options).stdout
-      .ends_with("""
-        Plan, for 1 wheel:
-          At 1L, mount spare S1.
-
-        Afterward: WATCH
-          watch  1L (S1)  shallowest groove is 4.9 mm (watch below 5 mm)
-          watch  1R (R2)  shallowest groove is 4.5 mm (watch below 5 mm)
-
-        """)
+      .ends_with(plan([mount("1L", "S1")], to_watch))
   })
 }
 
@@ -604,13 +551,14 @@ test "in a depot, the worst spare is the one that's left" with scenarios {
   spares.insert(each(0, 1, 2), poor)
   options = each("", "--fit")
   buses: List<Bus> = [uneven(red), uneven(blue)]
-  expected = [("S1", "S3"), ("S3", "S1")].map(((reds, blues)) => {
-    "Bus RED:\n{mounts_at_2lo("R", reds)}\nBus BLUE:\n{mounts_at_2lo("B", blues)}\n"
+  either_way = [("S1", "S3"), ("S3", "S1")].map(((reds, blues)) => {
+    section("RED", plan([mount("2LO", reds)], [uneven_fault("R")]))
+      + section("BLUE", plan([mount("2LO", blues)], [uneven_fault("B")]))
       + totals("2 of 2", "POOR")
   })
 
   with_tool(() => {
-    expect expected.has(outlook(buses, spares, options: options))
+    expect either_way.has(outlook(buses, spares, options: options))
   })
 }
 
@@ -618,19 +566,16 @@ test "a bus takes a poor spare if the better one gets another back on the road" 
   spares = each([tire("S1"), poor], [poor, tire("S1")])
   options = each("", "--fit")
   buses: List<Bus> = [uneven(red), blue.at("1L", none)]
+  to_watch: List<Text> = [
+    uneven_fault("R", "             "),
+    "2LO (POOR), 2LI (R4)  diameters in the pair differ by 6 mm (watch above 4 mm)",
+    "2LO (POOR), 2LI (R4)  treads in the pair differ by 3 mm (watch above 2 mm)",
+  ]
   with_tool(() => {
-    expect outlook(buses, spares, options: options) == """
-      Bus RED:
-      Plan, for 1 wheel:
-        At 2LO, mount spare POOR.
-
-      Afterward: WATCH
-        watch  {uneven_fault("R", "             ")}
-        watch  2LO (POOR), 2LI (R4)  diameters in the pair differ by 6 mm (watch above 4 mm)
-        watch  2LO (POOR), 2LI (R4)  treads in the pair differ by 3 mm (watch above 2 mm)
-
-      {mounts("BLUE", "1L", "S1")}{totals("2 of 2", "none")}
-      """
+    expect outlook(buses, spares, options: options)
+      == section("RED", plan([mount("2LO", "POOR")], to_watch))
+        + section("BLUE", plan([mount("1L", "S1")]))
+        + totals("2 of 2", "none")
   })
 }
 
@@ -640,6 +585,8 @@ test "a bus on watch only gets a spare once the others have the better ones" wit
   buses: List<Bus> = [green_on_watch.at("2LI", retread("G4", diameter: 996)), uneven(red)]
   with_tool(() => {
     expect outlook(buses, spares, options: options)
-      == "{goes_without("GREEN")}Bus RED:\n{mounts_at_2lo("R", "S1")}\n{totals("2 of 2", "POOR")}"
+      == section("GREEN", goes_without)
+        + section("RED", plan([mount("2LO", "S1")], [uneven_fault("R")]))
+        + totals("2 of 2", "POOR")
   })
 }
