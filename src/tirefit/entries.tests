@@ -63,6 +63,21 @@ pub fn Bus.at(take self, position: Str, mounted: Tire?) -> Bus {
   self
 }
 
+pub const worn_in_front = red.at("1L", tire("R1", 3)).at("1R", tire("R2", 3))
+pub const green_on_watch = green.at("2LO", retread("G3", 6.5))
+
+// The bus has an empty position, and stays on watch for its 1L whatever is mounted there.
+pub fn uneven(take entered: Bus) -> Bus {
+  if edit entered.axles[0].tires[0] is some(left) { left.grooves_mm[0] = 12 }
+  entered.at("2LO", none)
+}
+
+// Spares that several tests use.
+pub const small_spares: List<Tire> = [tire("S1", diameter: 760), tire("S2", diameter: 760)]
+pub const poor = retread("POOR", 6, 1006)
+
+pub fn half_worn(count: Size) -> List<Tire> { List.filled_by(count, n => retread("S{n + 1}", 6.5)) }
+
 data BusFile is Json { axles: List<Axle>, spares: List<Tire> }
 data DepotFile is Json { buses: List<Bus>, spares: List<Tire> }
 

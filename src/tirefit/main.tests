@@ -1,13 +1,25 @@
-// These tests run the real main on a simulated machine.
+// These tests run the real main on a simulated machine. They're grouped by subject, after the
+// helpers that run it. entries.tests makes its input, and expected.tests its output.
 import json
 import server/scenarios { CommandResult, run_command }
-import ./entries { Bus, Tire, blue, bus_file, depot_file, green, red, retread, tire }
+import ./entries {
+  Bus, Tire, blue, bus_file, depot_file, green, green_on_watch, half_worn, poor, red, retread,
+  small_spares, tire, uneven, worn_in_front,
+}
 import ./expected {
-  cannot_be_fit, cannot_pass, fit, goes_without, mount, plan, refusal, section, totals,
+  cannot_be_fit, cannot_pass, fit, goes_without, half_worn_fault, mount, one_half_worn, plan,
+  refusal, report_without_2lo, section, totals, two_half_worn, uneven_fault,
 }
 
 const example_limits: Str = embed "../../examples/limits.json"
 const example_bus: Str = embed "../../examples/bus.json"
+
+// The example bus with its faults mended, and B204's grooves as given.
+fn mended_bus(grooves: Str) -> Text {
+  example_bus.replace(`["section"]`, "[]").replace("985", "995").replace("1.5, 3, 4.5, 5", grooves)
+}
+
+fn without_2lo(spares: List<Tire>) -> Text { bus_file(red.at("2LO", none), spares) }
 
 fn with_tool(scene: fn()) {
   scenarios.run(
@@ -22,10 +34,25 @@ fn judge(bus: Str, options: Str = "") -> CommandResult {
   run_command("--limits limits - {options}", input: bus)
 }
 
-// The example bus with its faults mended, and B204's grooves as given.
-fn mended_bus(grooves: Str) -> Text {
-  example_bus.replace(`["section"]`, "[]").replace("985", "995").replace("1.5, 3, 4.5, 5", grooves)
+fn judge_depot(depot: Str, options: Str = "") -> CommandResult {
+  run_command("--limits limits --depot - {options}", input: depot)
 }
+
+// Returns the report from its first plan on.
+fn outlook(buses: List<Bus>, spares: List<Tire>, exit_code: u8 = 1, options: Str = "") -> Text {
+  result = judge_depot(depot_file(buses, spares), options)
+  expect result.exit_code == exit_code and result.stderr == ""
+  result.stdout.cut_text("\n\n").1 else panic("a report ends with its totals")
+}
+
+// The half-worn spares are alike, so this calls each of them S.
+fn outlook_with_half_worn(buses: List<Bus>, spare_count: Size, options: Str) -> Text {
+  var text = outlook(buses, half_worn(spare_count), options: options)
+  for n in reverse 1..=spare_count { text = text.replace("S{n}", "S") }
+  text
+}
+
+// ---- The report and the exit code ----
 
 test "a bus that's off the road exits with 1" with scenarios {
   with_tool(() => {
@@ -66,6 +93,91 @@ test "the command prints the library's whole report, once" with scenarios {
   })
 }
 
+test "a depot's report has the verdicts, the plans and the totals" with scenarios {
+  buses: List<Bus> = [red.at("1L", none), blue, green.at("1L", none)]
+  file = depot_file(buses, [tire("S1"), tire("S2", diameter: 760)])
+  stdout = """
+    Bus RED: OFF THE ROAD
+      off the road  1L  no tire
+    Bus BLUE: FIT
+    Bus GREEN: OFF THE ROAD
+      off the road  1L  no tire
+
+    Bus RED:
+    Plan, for 1 wheel:
+      At 1L, mount spare S1.
+
+    Afterward: FIT
+
+    Bus GREEN:
+    No plan: the spares that it needs go to other buses.
+
+    Buses that may run afterward: 2 of 3
+    Spares left: S2
+
+    """
+
+  answer = tirefit.advise_depot(depots.read(file), fleet.read(example_limits))
+  expect report.depot_advice_text(answer) == stdout
+  with_tool(() => {
+    scenarios.write_file("depot", file)
+    expect run_command("--limits limits --depot depot") == CommandResult { exit_code: 1, stdout }
+    expect judge_depot("\{\"buses\": [{json.encode(entries.bus("blue", "B"))}]}")
+      == CommandResult { stdout: "Bus BLUE: FIT\n\n" + totals("1 of 1", "none") }
+    expect outlook([blue], [tire("S2", 12), tire("s 1")], 0) == totals("1 of 1", "S2, S1")
+  })
+}
+
+// ---- Options ----
+
+test "the command needs a bus or a depot, and not both" with scenarios {
+  with_tool(() => {
+    scenarios.write_file("depot", depot_file([red]))
+    result = run_command(each("--limits limits", "--limits limits --depot depot bus"))
+    expect result.exit_code == 2 and result.stdout == ""
+    expect result.stderr.contains("give either BUS or --depot, and not both")
+  })
+}
+
+test "a second depot or a second set of limits is refused, and not read in place of the first"
+    with scenarios {
+  (option, arguments) = each(
+    ("--depot", "--limits limits --depot a --depot b"),
+    ("--depot", "--limits limits --depot=a --depot=b"),
+    ("--depot", "--limits limits --depot b --depot b"),
+    ("--depot", "--depot - --limits limits --fit --depot=b"),
+    ("--limits", "--limits limits --limits lax bus"),
+    ("--limits", "--limits=limits bus --limits=limits"),
+    ("--limits", "--limits limits --limits lax --depot b"),
+  )
+  with_tool(() => {
+    scenarios.write_file("a", depot_file([red.at("1L", none)]))
+    scenarios.write_file("b", depot_file([blue]))
+    scenarios.write_file("lax", example_limits.replace("3.2", "0"))
+    expect run_command("--limits limits --depot b").exit_code == 0
+
+    result = run_command(arguments)
+    expect result.exit_code == 2 and result.stdout == ""
+    expect result.stderr.lines() is [line] and line.contains(option)
+  })
+}
+
+test "a second bus is refused" with scenarios {
+  with_tool(() => {
+    result = run_command("--limits limits bus bus")
+    expect result.exit_code == 2 and result.stdout == ""
+  })
+}
+
+test "--fit takes no value" with scenarios {
+  with_tool(() => {
+    result = judge(example_bus, each("--fit=yes", "--fit yes"))
+    expect result.exit_code == 2 and result.stdout == ""
+  })
+}
+
+// ---- Files that are refused ----
+
 test "wrong input gets no verdict, and exits with 2" with scenarios {
   with_tool(() => {
     expect run_command("--limits limits x") == refusal(`bus: "x": no such file or folder`)
@@ -85,9 +197,6 @@ test "limits that contradict each other are refused" with scenarios {
   })
 }
 
-const worn_in_front = red.at("1L", tire("R1", 3)).at("1R", tire("R2", 3))
-const small_spares: List<Tire> = [tire("S1", diameter: 760), tire("S2", diameter: 760)]
-
 test "a bus is refused unless every axle gives its diameters" with scenarios {
   no_range: entries.Range?? = each(none, some(none))
   needed = "needs the min and max diameter of the tires that the axle takes"
@@ -99,26 +208,6 @@ test "a bus is refused unless every axle gives its diameters" with scenarios {
     expect judge(bus_file(red)) == fit
     expect judge(bus_file(worn, small_spares)) == refusal(`bus: "axles[0].diameter_mm": ` + needed)
     expect judge(bus_file(sound)) == refusal(`bus: "axles[1].diameter_mm": ` + needed)
-  })
-}
-
-test "a plan only mounts spares of a size that the axle takes" with scenarios {
-  faults = """
-    OFF THE ROAD
-      off the road  1L (R1)  shallowest groove is 3 mm (minimum 3.2 mm)
-      off the road  1R (R2)  shallowest groove is 3 mm (minimum 3.2 mm)
-
-    """
-
-  with_tool(() => {
-    expect judge(bus_file(worn_in_front, small_spares))
-      == CommandResult { exit_code: 1, stdout: "{faults}\n{cannot_pass}" }
-
-    spares = small_spares + [tire("S3", diameter: 970), tire("S4", diameter: 970)]
-    expect judge(bus_file(worn_in_front, spares)) == CommandResult {
-      exit_code: 1,
-      stdout: "{faults}\n" + plan([mount("1L", "S4", "R1"), mount("1R", "S3", "R2")]),
-    }
   })
 }
 
@@ -176,49 +265,172 @@ test "the bounds don't apply to diameters, loads or the fleet's limits" with sce
   })
 }
 
-fn judge_depot(depot: Str, options: Str = "") -> CommandResult {
-  run_command("--limits limits --depot - {options}", input: depot)
+test "a wrong depot is refused whole, in one line that says where" with scenarios {
+  var no_range = copy blue
+  no_range.axles[1].diameter_mm = none
+  sound = depot_file([red, blue])
+  too_deep = Tire { ..tire("S1"), grooves_mm: [9, 31, 9, 9] }
+  with_tool(() => {
+    for (file, path) in [
+      (depot_file([red, blue.at("1L", tire("r 1"))]), "buses[1].axles[0].tires[0]"),
+      (depot_file([red, entries.bus("Red", "B")]), "buses[1]"),
+      (sound.replace(`"name":"BLUE",`, ""), "buses[1].name"),
+      (sound.replace(`"BLUE",`, `"BLUE","spares":[],`), "buses[1]"),
+      (depot_file([red, no_range]), "buses[1].axles[1].diameter_mm"),
+      (depot_file([red, blue], [too_deep]), "spares[0].grooves_mm"),
+      (depot_file([]), "buses"),
+    ] {
+      result = judge_depot(file)
+      expect result.exit_code == 2 and result.stdout == "" and result.stderr.lines().size == 1
+      expect result.stderr.starts_with("tirefit: depot: \"{path}\": ")
+    }
+  })
 }
 
-// Returns the report from its first plan on.
-fn outlook(buses: List<Bus>, spares: List<Tire>, exit_code: u8 = 1, options: Str = "") -> Text {
-  result = judge_depot(depot_file(buses, spares), options)
-  expect result.exit_code == exit_code and result.stderr == ""
-  result.stdout.cut_text("\n\n").1 else panic("a report ends with its totals")
-}
+// ---- Planning one bus ----
 
-test "a depot's report has the verdicts, the plans and the totals" with scenarios {
-  buses: List<Bus> = [red.at("1L", none), blue, green.at("1L", none)]
-  file = depot_file(buses, [tire("S1"), tire("S2", diameter: 760)])
-  stdout = """
-    Bus RED: OFF THE ROAD
-      off the road  1L  no tire
-    Bus BLUE: FIT
-    Bus GREEN: OFF THE ROAD
-      off the road  1L  no tire
-
-    Bus RED:
-    Plan, for 1 wheel:
-      At 1L, mount spare S1.
-
-    Afterward: FIT
-
-    Bus GREEN:
-    No plan: the spares that it needs go to other buses.
-
-    Buses that may run afterward: 2 of 3
-    Spares left: S2
+test "a plan only mounts spares of a size that the axle takes" with scenarios {
+  faults = """
+    OFF THE ROAD
+      off the road  1L (R1)  shallowest groove is 3 mm (minimum 3.2 mm)
+      off the road  1R (R2)  shallowest groove is 3 mm (minimum 3.2 mm)
 
     """
 
-  answer = tirefit.advise_depot(depots.read(file), fleet.read(example_limits))
-  expect report.depot_advice_text(answer) == stdout
   with_tool(() => {
-    scenarios.write_file("depot", file)
-    expect run_command("--limits limits --depot depot") == CommandResult { exit_code: 1, stdout }
-    expect judge_depot("\{\"buses\": [{json.encode(entries.bus("blue", "B"))}]}")
-      == CommandResult { stdout: "Bus BLUE: FIT\n\n" + totals("1 of 1", "none") }
-    expect outlook([blue], [tire("S2", 12), tire("s 1")], 0) == totals("1 of 1", "S2, S1")
+    expect judge(bus_file(worn_in_front, small_spares))
+      == CommandResult { exit_code: 1, stdout: "{faults}\n{cannot_pass}" }
+
+    spares = small_spares + [tire("S3", diameter: 970), tire("S4", diameter: 970)]
+    expect judge(bus_file(worn_in_front, spares)) == CommandResult {
+      exit_code: 1,
+      stdout: "{faults}\n" + plan([mount("1L", "S4", "R1"), mount("1R", "S3", "R2")]),
+    }
+  })
+}
+
+test "a bus that stays on watch gets the spare that adds no faults" with scenarios {
+  spares = each([retread("S1"), poor], [poor, retread("S1")])
+  options = each("", "--fit")
+  with_tool(() => {
+    expect judge(bus_file(uneven(red), spares), options) == CommandResult {
+      exit_code: 1,
+      stdout: """
+        OFF THE ROAD
+          watch         {uneven_fault("R")}
+          off the road  2LO      no tire
+
+        {plan([mount("2LO", "S1")], [uneven_fault("R")])}
+        """,
+    }
+  })
+}
+
+test "of two spares that are both on watch for their tread, the deeper is mounted" with scenarios {
+  (deeper, shallower) = (tire("S1", 4.9), tire("S2", 3.2))
+  spares = each([deeper, shallower], [shallower, deeper])
+  options = each("", "--fit")
+  to_watch: List<Text> = [
+    "1L (S1)  shallowest groove is 4.9 mm (watch below 5 mm)",
+    "1R (R2)  shallowest groove is 4.5 mm (watch below 5 mm)",
+  ]
+  with_tool(() => {
+    expect judge(bus_file(red.at("1L", none).at("1R", tire("R2", 4.5)), spares), options).stdout
+      .ends_with(plan([mount("1L", "S1")], to_watch))
+  })
+}
+
+// ---- Planning one bus with --fit ----
+
+test "--fit changes another wheel to leave a bus fit" with scenarios {
+  bus = without_2lo(half_worn(2))
+  with_tool(() => {
+    expect [two_half_worn("S1", "S2", "R4"), two_half_worn("S2", "S1", "R4")]
+      .map(either => report_without_2lo(either))
+      .has(judge(bus, "--fit"))
+    expect ["S1", "S2"].map(spare => report_without_2lo(one_half_worn(spare, "R4"))).has(judge(bus))
+  })
+}
+
+test "--fit changes no more wheels than it has to" with scenarios {
+  with_tool(() => {
+    expect judge(without_2lo(half_worn(2) + [tire("S3")]), "--fit")
+      == report_without_2lo(plan([mount("2LO", "S3")]))
+  })
+}
+
+test "--fit moves a bus's own tire to give another a match" with scenarios {
+  larger = retread("R6", diameter: 1005)
+  bus = bus_file(red.at("2LO", none).at("2RO", larger), [retread("S1", diameter: 1005)])
+  with_tool(() => {
+    expect judge(bus, "--fit") == CommandResult {
+      exit_code: 1,
+      stdout: """
+        OFF THE ROAD
+          off the road  2LO                 no tire
+          watch         2RI (R5), 2RO (R6)  diameters in the pair differ by 5 mm (watch above 4 mm)
+
+        Plan, for 2 wheels:
+          At 2LO, mount R5 from 2RI.
+          At 2RI, mount spare S1. R5 goes to 2LO.
+
+        Afterward: FIT
+
+        """,
+    }
+  })
+}
+
+test "--fit makes no difference if no plan would leave the bus fit" with scenarios {
+  options = each("", "--fit")
+  with_tool(() => {
+    expect judge(without_2lo(half_worn(1)), options)
+      == report_without_2lo(one_half_worn("S1", "R4"))
+    expect judge(without_2lo([]), options) == report_without_2lo(cannot_pass)
+  })
+}
+
+test "--fit makes no difference to a bus that may run" with scenarios {
+  options = each("", "--fit")
+  faults = "WATCH\n  watch  {half_worn_fault("G3", "G4")}\n"
+  with_tool(() => {
+    expect judge(bus_file(green_on_watch, half_worn(1)), options)
+      == CommandResult { stdout: "{faults}\n" + plan([mount("2LI", "S1", "G4")]) }
+
+    expect judge(bus_file(green_on_watch), options)
+      == CommandResult { stdout: "{faults}\n{cannot_be_fit}" }
+
+    expect judge(bus_file(blue), options) == fit
+  })
+}
+
+// ---- Sharing a depot's rack ----
+
+test "the first bus comes before two later ones, unless nothing would help it" with scenarios {
+  buses: List<Bus> = [red.at("1L", none).at("1R", none), blue.at("1L", none), green.at("1L", none)]
+  with_tool(() => {
+    both = outlook(buses, [tire("S1"), tire("S2")])
+    expect both.starts_with("Bus RED:\nPlan, for 2 wheels:\n")
+    expect both.ends_with(
+      section("BLUE", goes_without) + section("GREEN", goes_without) + totals("1 of 3", "none")
+    )
+    expect outlook(buses, [tire("S1")])
+      == section("RED", cannot_pass)
+        + section("BLUE", plan([mount("1L", "S1")]))
+        + section("GREEN", goes_without)
+        + totals("1 of 3", "none")
+  })
+}
+
+test "25 spares that are alike go to the first 12 of 13 buses" with scenarios {
+  buses = List.filled_by(13, n => entries.bus("BUS{n}", "T{n}-").at("1L", none).at("1R", none))
+  with_tool(() => {
+    text = outlook(buses, List.filled_by(25, n => tire("S{n}")))
+    for n in 0..12 { expect text.contains("Bus BUS{n}:\nPlan, for 2 wheels:\n") }
+    expect text.contains(
+      section("BUS12", goes_without) + "Buses that may run afterward: 12 of 13\n"
+    )
+    expect text.lines().last()?.words().count() == 3
   })
 }
 
@@ -258,22 +470,6 @@ test "an earlier bus takes a longer plan for one that's off the road, but not on
   })
 }
 
-test "the first bus comes before two later ones, unless nothing would help it" with scenarios {
-  buses: List<Bus> = [red.at("1L", none).at("1R", none), blue.at("1L", none), green.at("1L", none)]
-  with_tool(() => {
-    both = outlook(buses, [tire("S1"), tire("S2")])
-    expect both.starts_with("Bus RED:\nPlan, for 2 wheels:\n")
-    expect both.ends_with(
-      section("BLUE", goes_without) + section("GREEN", goes_without) + totals("1 of 3", "none")
-    )
-    expect outlook(buses, [tire("S1")])
-      == section("RED", cannot_pass)
-        + section("BLUE", plan([mount("1L", "S1")]))
-        + section("GREEN", goes_without)
-        + totals("1 of 3", "none")
-  })
-}
-
 test "a tire that comes off isn't offered to another bus" with scenarios {
   red_bus = red.at("1L", Tire { ..tire("R1"), repairs: ["section"] })
   with_tool(() => {
@@ -281,268 +477,6 @@ test "a tire that comes off isn't offered to another bus" with scenarios {
       == section("RED", plan([mount("1L", "S1", "R1")]))
         + section("BLUE", goes_without)
         + totals("1 of 2", "none")
-  })
-}
-
-test "a wrong depot is refused whole, in one line that says where" with scenarios {
-  var no_range = copy blue
-  no_range.axles[1].diameter_mm = none
-  sound = depot_file([red, blue])
-  too_deep = Tire { ..tire("S1"), grooves_mm: [9, 31, 9, 9] }
-  with_tool(() => {
-    for (file, path) in [
-      (depot_file([red, blue.at("1L", tire("r 1"))]), "buses[1].axles[0].tires[0]"),
-      (depot_file([red, entries.bus("Red", "B")]), "buses[1]"),
-      (sound.replace(`"name":"BLUE",`, ""), "buses[1].name"),
-      (sound.replace(`"BLUE",`, `"BLUE","spares":[],`), "buses[1]"),
-      (depot_file([red, no_range]), "buses[1].axles[1].diameter_mm"),
-      (depot_file([red, blue], [too_deep]), "spares[0].grooves_mm"),
-      (depot_file([]), "buses"),
-    ] {
-      result = judge_depot(file)
-      expect result.exit_code == 2 and result.stdout == "" and result.stderr.lines().size == 1
-      expect result.stderr.starts_with("tirefit: depot: \"{path}\": ")
-    }
-  })
-}
-
-test "the command needs a bus or a depot, and not both" with scenarios {
-  with_tool(() => {
-    scenarios.write_file("depot", depot_file([red]))
-    result = run_command(each("--limits limits", "--limits limits --depot depot bus"))
-    expect result.exit_code == 2 and result.stdout == ""
-    expect result.stderr.contains("give either BUS or --depot, and not both")
-  })
-}
-
-test "a second depot or a second set of limits is refused, and not read in place of the first"
-    with scenarios {
-  (option, arguments) = each(
-    ("--depot", "--limits limits --depot a --depot b"),
-    ("--depot", "--limits limits --depot=a --depot=b"),
-    ("--depot", "--limits limits --depot b --depot b"),
-    ("--depot", "--depot - --limits limits --fit --depot=b"),
-    ("--limits", "--limits limits --limits lax bus"),
-    ("--limits", "--limits=limits bus --limits=limits"),
-    ("--limits", "--limits limits --limits lax --depot b"),
-  )
-  with_tool(() => {
-    scenarios.write_file("a", depot_file([red.at("1L", none)]))
-    scenarios.write_file("b", depot_file([blue]))
-    scenarios.write_file("lax", example_limits.replace("3.2", "0"))
-    expect run_command("--limits limits --depot b").exit_code == 0
-
-    result = run_command(arguments)
-    expect result.exit_code == 2 and result.stdout == ""
-    expect result.stderr.lines() is [line] and line.contains(option)
-  })
-}
-
-test "a second bus is refused" with scenarios {
-  with_tool(() => {
-    result = run_command("--limits limits bus bus")
-    expect result.exit_code == 2 and result.stdout == ""
-  })
-}
-
-test "25 spares that are alike go to the first 12 of 13 buses" with scenarios {
-  buses = List.filled_by(13, n => entries.bus("BUS{n}", "T{n}-").at("1L", none).at("1R", none))
-  with_tool(() => {
-    text = outlook(buses, List.filled_by(25, n => tire("S{n}")))
-    for n in 0..12 { expect text.contains("Bus BUS{n}:\nPlan, for 2 wheels:\n") }
-    expect text.contains(
-      section("BUS12", goes_without) + "Buses that may run afterward: 12 of 13\n"
-    )
-    expect text.lines().last()?.words().count() == 3
-  })
-}
-
-fn half_worn(count: Size) -> List<Tire> { List.filled_by(count, n => retread("S{n + 1}", 6.5)) }
-
-fn without_2lo(spares: List<Tire>) -> Text { bus_file(red.at("2LO", none), spares) }
-
-fn report_without_2lo(outlook_text: Str) -> CommandResult {
-  CommandResult {
-    exit_code: 1,
-    stdout: "OFF THE ROAD\n  off the road  2LO  no tire\n\n{outlook_text}",
-  }
-}
-
-// The fault of a half-worn tire at 2LO, beside one that isn't.
-fn half_worn_fault(outer: Str, inner: Str) -> Text {
-  "2LO ({outer}), 2LI ({inner})  treads in the pair differ by 2.5 mm (watch above 2 mm)"
-}
-
-fn one_half_worn(spare: Str, beside: Str) -> Text {
-  plan([mount("2LO", spare)], [half_worn_fault(spare, beside)])
-}
-
-fn two_half_worn(outer: Str, inner: Str, outgoing: Str) -> Text {
-  plan([mount("2LO", outer), mount("2LI", inner, outgoing)])
-}
-
-test "--fit changes another wheel to leave a bus fit" with scenarios {
-  bus = without_2lo(half_worn(2))
-  with_tool(() => {
-    expect [two_half_worn("S1", "S2", "R4"), two_half_worn("S2", "S1", "R4")]
-      .map(either => report_without_2lo(either))
-      .has(judge(bus, "--fit"))
-    expect ["S1", "S2"].map(spare => report_without_2lo(one_half_worn(spare, "R4"))).has(judge(bus))
-  })
-}
-
-test "--fit changes no more wheels than it has to" with scenarios {
-  with_tool(() => {
-    expect judge(without_2lo(half_worn(2) + [tire("S3")]), "--fit")
-      == report_without_2lo(plan([mount("2LO", "S3")]))
-  })
-}
-
-test "--fit makes no difference if no plan would leave the bus fit" with scenarios {
-  options = each("", "--fit")
-  with_tool(() => {
-    expect judge(without_2lo(half_worn(1)), options)
-      == report_without_2lo(one_half_worn("S1", "R4"))
-    expect judge(without_2lo([]), options) == report_without_2lo(cannot_pass)
-  })
-}
-
-test "--fit moves a bus's own tire to give another a match" with scenarios {
-  larger = retread("R6", diameter: 1005)
-  bus = bus_file(red.at("2LO", none).at("2RO", larger), [retread("S1", diameter: 1005)])
-  with_tool(() => {
-    expect judge(bus, "--fit") == CommandResult {
-      exit_code: 1,
-      stdout: """
-        OFF THE ROAD
-          off the road  2LO                 no tire
-          watch         2RI (R5), 2RO (R6)  diameters in the pair differ by 5 mm (watch above 4 mm)
-
-        Plan, for 2 wheels:
-          At 2LO, mount R5 from 2RI.
-          At 2RI, mount spare S1. R5 goes to 2LO.
-
-        Afterward: FIT
-
-        """,
-    }
-  })
-}
-
-const green_on_watch = green.at("2LO", retread("G3", 6.5))
-
-test "--fit makes no difference to a bus that may run" with scenarios {
-  options = each("", "--fit")
-  faults = "WATCH\n  watch  {half_worn_fault("G3", "G4")}\n"
-  with_tool(() => {
-    expect judge(bus_file(green_on_watch, half_worn(1)), options)
-      == CommandResult { stdout: "{faults}\n" + plan([mount("2LI", "S1", "G4")]) }
-
-    expect judge(bus_file(green_on_watch), options)
-      == CommandResult { stdout: "{faults}\n{cannot_be_fit}" }
-
-    expect judge(bus_file(blue), options) == fit
-  })
-}
-
-test "--fit takes no value" with scenarios {
-  with_tool(() => {
-    result = judge(example_bus, each("--fit=yes", "--fit yes"))
-    expect result.exit_code == 2 and result.stdout == ""
-  })
-}
-
-// The half-worn spares are alike, so this calls each of them S.
-fn outlook_with_half_worn(buses: List<Bus>, spare_count: Size, options: Str) -> Text {
-  var text = outlook(buses, half_worn(spare_count), options: options)
-  for n in reverse 1..=spare_count { text = text.replace("S{n}", "S") }
-  text
-}
-
-test "with --fit, a depot's earlier bus is made fit first" with scenarios {
-  buses: List<Bus> = [red.at("2LO", none), blue.at("2LO", none)]
-  red_is_fit = section("RED", two_half_worn("S", "S", "R4"))
-  all_run = totals("2 of 2", "none")
-  with_tool(() => {
-    expect outlook_with_half_worn(buses, 4, "--fit")
-      == red_is_fit + section("BLUE", two_half_worn("S", "S", "B4")) + all_run
-    expect outlook_with_half_worn(buses, 3, "--fit")
-      == red_is_fit + section("BLUE", one_half_worn("S", "B4")) + all_run
-
-    // RED could be fit with both spares, but BLUE would then stay off the road.
-    expect outlook_with_half_worn(buses, 2, "--fit")
-      == section("RED", one_half_worn("S", "R4"))
-        + section("BLUE", one_half_worn("S", "B4"))
-        + all_run
-  })
-}
-
-test "with --fit, a bus on watch still comes last" with scenarios {
-  buses: List<Bus> = [green_on_watch, red.at("2LO", none)]
-  all_run = totals("2 of 2", "none")
-  with_tool(() => {
-    expect outlook_with_half_worn(buses, 2, "--fit")
-      == section("GREEN", goes_without) + section("RED", two_half_worn("S", "S", "R4")) + all_run
-    expect outlook_with_half_worn(buses, 2, "")
-      == section("GREEN", plan([mount("2LI", "S", "G4")]))
-        + section("RED", one_half_worn("S", "R4"))
-        + all_run
-  })
-}
-
-test "with --fit, eight of 40 buses get two spares each" with scenarios {
-  buses = List.filled_by(40, n => {
-    sound = entries.bus("N{n}", "T{n}-")
-    if n % 5 == 0 { sound.at("2LO", none) } else { sound }
-  })
-
-  plans = List.filled_by(8, n => section("N{5 * n}", two_half_worn("S", "S", "T{5 * n}-4")))
-  with_tool(() => {
-    expect outlook_with_half_worn(buses, 30, "--fit")
-      == plans.join("") + totals("40 of 40", List.filled(14, "S").join(", "))
-  })
-}
-
-// The bus has an empty position, and stays on watch for its 1L whatever is mounted there.
-fn uneven(take bus: Bus) -> Bus {
-  if edit bus.axles[0].tires[0] is some(left) { left.grooves_mm[0] = 12 }
-  bus.at("2LO", none)
-}
-
-const poor = retread("POOR", 6, 1006)
-
-fn uneven_fault(prefix: Str, gap: Str = "") -> Text {
-  "1L ({prefix}1){gap}  grooves differ by 3 mm (watch above 2 mm): worn on one shoulder, so check the alignment"
-}
-
-test "a bus that stays on watch gets the spare that adds no faults" with scenarios {
-  spares = each([retread("S1"), poor], [poor, retread("S1")])
-  options = each("", "--fit")
-  with_tool(() => {
-    expect judge(bus_file(uneven(red), spares), options) == CommandResult {
-      exit_code: 1,
-      stdout: """
-        OFF THE ROAD
-          watch         {uneven_fault("R")}
-          off the road  2LO      no tire
-
-        {plan([mount("2LO", "S1")], [uneven_fault("R")])}
-        """,
-    }
-  })
-}
-
-test "of two spares that are both on watch for their tread, the deeper is mounted" with scenarios {
-  (deeper, shallower) = (tire("S1", 4.9), tire("S2", 3.2))
-  spares = each([deeper, shallower], [shallower, deeper])
-  options = each("", "--fit")
-  to_watch: List<Text> = [
-    "1L (S1)  shallowest groove is 4.9 mm (watch below 5 mm)",
-    "1R (R2)  shallowest groove is 4.5 mm (watch below 5 mm)",
-  ]
-  with_tool(() => {
-    expect judge(bus_file(red.at("1L", none).at("1R", tire("R2", 4.5)), spares), options).stdout
-      .ends_with(plan([mount("1L", "S1")], to_watch))
   })
 }
 
@@ -588,5 +522,51 @@ test "a bus on watch only gets a spare once the others have the better ones" wit
       == section("GREEN", goes_without)
         + section("RED", plan([mount("2LO", "S1")], [uneven_fault("R")]))
         + totals("2 of 2", "POOR")
+  })
+}
+
+// ---- Sharing a depot's rack with --fit ----
+
+test "with --fit, a depot's earlier bus is made fit first" with scenarios {
+  buses: List<Bus> = [red.at("2LO", none), blue.at("2LO", none)]
+  red_is_fit = section("RED", two_half_worn("S", "S", "R4"))
+  all_run = totals("2 of 2", "none")
+  with_tool(() => {
+    expect outlook_with_half_worn(buses, 4, "--fit")
+      == red_is_fit + section("BLUE", two_half_worn("S", "S", "B4")) + all_run
+    expect outlook_with_half_worn(buses, 3, "--fit")
+      == red_is_fit + section("BLUE", one_half_worn("S", "B4")) + all_run
+
+    // RED could be fit with both spares, but BLUE would then stay off the road.
+    expect outlook_with_half_worn(buses, 2, "--fit")
+      == section("RED", one_half_worn("S", "R4"))
+        + section("BLUE", one_half_worn("S", "B4"))
+        + all_run
+  })
+}
+
+test "with --fit, a bus on watch still comes last" with scenarios {
+  buses: List<Bus> = [green_on_watch, red.at("2LO", none)]
+  all_run = totals("2 of 2", "none")
+  with_tool(() => {
+    expect outlook_with_half_worn(buses, 2, "--fit")
+      == section("GREEN", goes_without) + section("RED", two_half_worn("S", "S", "R4")) + all_run
+    expect outlook_with_half_worn(buses, 2, "")
+      == section("GREEN", plan([mount("2LI", "S", "G4")]))
+        + section("RED", one_half_worn("S", "R4"))
+        + all_run
+  })
+}
+
+test "with --fit, eight of 40 buses get two spares each" with scenarios {
+  buses = List.filled_by(40, n => {
+    sound = entries.bus("N{n}", "T{n}-")
+    if n % 5 == 0 { sound.at("2LO", none) } else { sound }
+  })
+
+  plans = List.filled_by(8, n => section("N{5 * n}", two_half_worn("S", "S", "T{5 * n}-4")))
+  with_tool(() => {
+    expect outlook_with_half_worn(buses, 30, "--fit")
+      == plans.join("") + totals("40 of 40", List.filled(14, "S").join(", "))
   })
 }
