@@ -169,6 +169,14 @@ test "a second bus is refused" with scenarios {
   })
 }
 
+test "--fit may be given twice" with scenarios {
+  bus = without_2lo(half_worn(2))
+  with_tool(() => {
+    expect judge(bus, "--fit --fit") == judge(bus, "--fit")
+    expect judge(bus, "--fit --fit") == report_without_2lo(two_half_worn("S2", "S1", "R4"))
+  })
+}
+
 test "--fit takes no value" with scenarios {
   with_tool(() => {
     result = judge(example_bus, each("--fit=yes", "--fit yes"))
@@ -185,6 +193,29 @@ test "wrong input gets no verdict, and exits with 2" with scenarios {
     expect judge(example_bus.replace("S301", "b 201"))
       == refusal("bus: serial number B201 appears more than once")
     expect run_command("bus").exit_code == 2
+  })
+}
+
+test "input that isn't JSON is refused, and the limits are read first" with scenarios {
+  with_tool(() => {
+    expect judge("") == refusal("bus: must be JSON, but is empty")
+    expect judge_depot("") == refusal("depot: must be JSON, but is empty")
+
+    scenarios.write_file("limits", "\{")
+    expect judge("\{") == refusal("limits: must be JSON, but ends too soon")
+    expect judge_depot("\{") == refusal("limits: must be JSON, but ends too soon")
+  })
+}
+
+test "a bus's file isn't taken for a depot's, or a depot's for a bus's" with scenarios {
+  with_tool(() => {
+    for (result, start) in [
+      (judge_depot(bus_file(red)), "tirefit: depot: "),
+      (judge(depot_file([red])), "tirefit: bus: "),
+    ] {
+      expect result.exit_code == 2 and result.stdout == ""
+      expect result.stderr.lines() is [line] and line.starts_with(start)
+    }
   })
 }
 
@@ -309,6 +340,18 @@ test "a plan only mounts spares of a size that the axle takes" with scenarios {
   })
 }
 
+test "a spare that can't run in a pair frees a front tire that can" with scenarios {
+  bus = red.at("2LO", none).at("1L", Tire { ..tire("R1"), dual_rating_kg: none })
+  spare = Tire { ..tire("S1"), dual_rating_kg: none }
+  options = each("", "--fit")
+  with_tool(() => {
+    expect judge(bus_file(bus, [spare]), options) == report_without_2lo(plan([
+      "At 1R, mount spare S1. R2 goes to 2LO.",
+      "At 2LO, mount R2 from 1R.",
+    ]))
+  })
+}
+
 test "a bus that stays on watch gets the spare that adds no faults" with scenarios {
   spares = each([retread("S1"), poor], [poor, retread("S1")])
   options = each("", "--fit")
@@ -337,6 +380,30 @@ test "of two spares that are both on watch for their tread, the deeper is mounte
   with_tool(() => {
     expect judge(bus_file(red.at("1L", none).at("1R", tire("R2", 4.5)), spares), options).stdout
       .ends_with(plan([mount("1L", "S1")], to_watch))
+  })
+}
+
+test "the deeper spare is mounted on a trailing axle too" with scenarios {
+  var bus = copy red
+  bus.axles.push(entries.axle("trailing", [retread("R7", 1.5), retread("R8", 3)]))
+  (deeper, shallower) = (retread("S2", 2.9), retread("S1", 1.6))
+  spares = each([deeper, shallower], [shallower, deeper])
+  options = each("", "--fit")
+  with_tool(() => {
+    expect judge(bus_file(bus, spares), options) == CommandResult {
+      exit_code: 1,
+      stdout: """
+        OFF THE ROAD
+          off the road  3L (R7)  shallowest groove is 1.5 mm (minimum 1.6 mm)
+
+        Plan, for 1 wheel:
+          At 3L, mount spare S2. R7 leaves the bus.
+
+        Afterward: WATCH
+          watch  3L (S2)  shallowest groove is 2.9 mm (watch below 3 mm)
+
+        """,
+    }
   })
 }
 
@@ -405,6 +472,30 @@ test "--fit makes no difference to a bus that may run" with scenarios {
 }
 
 // ---- Sharing a depot's rack ----
+
+test "a bus that only needs a swap takes nothing from the rack" with scenarios {
+  bus = red.at("1L", retread("R1")).at("2RO", tire("R6"))
+  options = each("", "--fit")
+  with_tool(() => {
+    expect judge_depot(depot_file([bus], [tire("S1", diameter: 760)]), options) == CommandResult {
+      exit_code: 1,
+      stdout: """
+        Bus RED: OFF THE ROAD
+          off the road  1L (R1)  a retread isn't allowed on this axle
+
+        Bus RED:
+        Plan, for 2 wheels:
+          Swap 1L (R1) with 2RO (R6).
+
+        Afterward: FIT
+
+        Buses that may run afterward: 1 of 1
+        Spares left: S1
+
+        """,
+    }
+  })
+}
 
 test "the first bus comes before two later ones, unless nothing would help it" with scenarios {
   buses: List<Bus> = [red.at("1L", none).at("1R", none), blue.at("1L", none), green.at("1L", none)]
@@ -509,6 +600,20 @@ test "a bus takes a poor spare if the better one gets another back on the road" 
     expect outlook(buses, spares, options: options)
       == section("RED", plan([mount("2LO", "POOR")], to_watch))
         + section("BLUE", plan([mount("1L", "S1")]))
+        + totals("2 of 2", "none")
+  })
+}
+
+test "the earlier of two buses on watch gets the one spare" with scenarios {
+  (red_bus, blue_bus) = (red.at("1L", tire("R1", 4.5)), blue.at("1L", tire("B1", 4.5)))
+  (first, second, outgoing) = each((red_bus, blue_bus, "R1"), (blue_bus, red_bus, "B1"))
+  options = each("", "--fit")
+  with_tool(() => {
+    report_text = judge_depot(depot_file([first, second], [tire("S1")]), options).stdout
+    expect [first, second].all(bus => report_text.contains("Bus {bus.name}: WATCH\n"))
+    expect outlook([first, second], [tire("S1")], 0, options)
+      == section(first.name, plan([mount("1L", "S1", outgoing)]))
+        + section(second.name, goes_without)
         + totals("2 of 2", "none")
   })
 }
