@@ -10,19 +10,9 @@ import subprocess
 import sys
 import time
 
-LIMITS = os.path.join(os.path.dirname(__file__), "..", "examples", "limits.json")
+from entries import EXAMPLE_LIMITS, axle, numbered, tire
+
 LAYOUTS = [[2, 4], [2, 4, 2], [2, 4, 4]]
-
-
-def tire(tread, diameter, is_retread=False):
-    return {
-        "grooves_mm": [round(tread, 2)] * 4,
-        "diameter_mm": round(diameter, 2),
-        "repairs": [],
-        "is_retread": is_retread,
-        "single_rating_kg": 3550,
-        "dual_rating_kg": 3250,
-    }
 
 
 def near(rng, tread, diameter, spread, is_retread=False):
@@ -30,22 +20,19 @@ def near(rng, tread, diameter, spread, is_retread=False):
 
 
 def bus(number, axles):
-    return {"name": f"B{number}", "axles": [{
-        "role": ["steer", "drive", "trailing"][index],
-        "wheels": "dual" if len(tires) == 4 else "single",
-        "load_kg": 3000 * len(tires),
-        "diameter_mm": {"min": 970, "max": 1030},
-        "tires": [each and {**each, "serial": f"T{number}-{index}{wheel}"} for wheel, each in enumerate(tires)],
-    } for index, tires in enumerate(axles)]}
+    return {"name": f"B{number}", "axles": [
+        axle(["steer", "drive", "trailing"][index], numbered(tires, f"T{number}-{index}"), 970, 1030)
+        for index, tires in enumerate(axles)
+    ]}
 
 
 def report(buses, spares, *options):
     """Returns the report and the seconds that it took, once its spares are all accounted for."""
-    rack = [{**each, "serial": f"S{n}"} for n, each in enumerate(spares)]
+    rack = numbered(spares, "S")
     depot = json.dumps({"buses": [bus(n, axles) for n, axles in enumerate(buses)], "spares": rack})
     start = time.monotonic()
     run = subprocess.run(
-        [os.environ["PROGRAM"], "--limits", LIMITS, "--depot", "-", *options],
+        [os.environ["PROGRAM"], "--limits", EXAMPLE_LIMITS, "--depot", "-", *options],
         input=depot, capture_output=True, text=True, timeout=10,
     )
     seconds = time.monotonic() - start

@@ -6,7 +6,7 @@ import select
 import subprocess
 import tempfile
 
-EXAMPLE_LIMITS = os.path.join(os.path.dirname(__file__), "..", "examples", "limits.json")
+from entries import EXAMPLE_LIMITS, axle, exact_tire, numbered
 
 # Each tire's tread and diameter. Any one axle could be mended, but not all five at once.
 AXLES = [
@@ -17,29 +17,13 @@ AXLES = [
     [(10.6, 1023.0), (15.3, 1024.8), (8.6, 1015.2), (6.7, 1009.6)],
 ]
 
-
-def axle(index, tires):
-    return {
-        "role": "drive" if index else "steer",
-        "wheels": "dual" if len(tires) == 4 else "single",
-        "load_kg": 3000 * len(tires),
-        "diameter_mm": {"min": 990, "max": 1040},
-        "tires": [{
-            "serial": f"T{index}{wheel}",
-            "grooves_mm": [tread],
-            "diameter_mm": diameter,
-            "repairs": [],
-            "is_retread": False,
-            "single_rating_kg": 3500,
-            "dual_rating_kg": 3000,
-        } for wheel, (tread, diameter) in enumerate(tires)],
-    }
-
-
 with open(EXAMPLE_LIMITS) as example:
     limits = json.load(example)
 limits["axle"] = {"diameter_mm": {"watch": 25, "max": 40}, "tread_mm": {"watch": 8, "max": 12}}
-bus = {"axles": [axle(index, tires) for index, tires in enumerate(AXLES)]}
+bus = {"axles": [
+    axle("drive" if index else "steer", numbered([exact_tire(*each) for each in tires], f"T{index}"), 990, 1040)
+    for index, tires in enumerate(AXLES)
+]}
 
 
 def expect_at_once(arguments, entry, verdict):
