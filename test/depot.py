@@ -10,13 +10,9 @@ import subprocess
 import sys
 import time
 
+import nights
 from entries import EXAMPLE_LIMITS, axle, numbered, tire
-
-LAYOUTS = [[2, 4], [2, 4, 2], [2, 4, 4]]
-
-
-def near(rng, tread, diameter, spread, is_retread=False):
-    return tire(tread + rng.uniform(-spread, spread), diameter + 2 * rng.uniform(-spread, spread), is_retread)
+from nights import near, ten_wheels
 
 
 def bus(number, axles):
@@ -61,149 +57,21 @@ def rescued(text):
     return {name: verdict == "FIT" for name, verdict in ends if name in off}
 
 
-def scattered(rng):
-    return rng.uniform(5, 16), rng.uniform(990, 1015)
-
-
-# Each kind of rack, as its number of batches, and how far a tire may be from its batch's tread.
-RACKS = {
-    "all alike": (1, 0),
-    "batches": (5, 0),
-    "batches that are nearly alike": (5, 0.5),
-    "no two alike": (30, 0),
-}
-
-
-def night(seed, batch_count, spread):
-    """Draws 40 buses and 30 spares. Eight of the buses have lost from one tire to all of them."""
-    rng = random.Random(seed)
-    batches = [(*scattered(rng), spread, n > 0 and rng.random() < 0.25) for n in range(batch_count)]
-    spares = [near(rng, *batches[n % batch_count]) for n in range(30)]
-
-    buses = []
-    for _ in range(40):
-        kinds = [(count, scattered(rng), rng.choice([0.5, 1, 1.4])) for count in rng.choice(LAYOUTS)]
-        buses.append([[near(rng, *kind, wear) for _ in range(count)] for count, kind, wear in kinds])
-
-    for axles in rng.sample(buses, 8):
-        wheels = [(tires, wheel) for tires in axles for wheel in range(len(tires))]
-        for tires, wheel in rng.sample(wheels, rng.choice([1, 2, 3, 4, 5, 6, len(wheels)])):
-            tires[wheel] = rng.choice([None, tire(1, 984)])
-    return buses, spares
-
-
-def worn_night(seed):
-    """Draws a night whose eight buses have ten wheels. Each needs a few spares to pass, and many to be fit."""
-    rng = random.Random(seed)
-    spread, uneven_share = rng.uniform(2, 6), rng.uniform(0.2, 0.8)
-    spares = [near(rng, 9, 1000, spread, rng.random() < 0.25) for _ in range(30)]
-
-    buses = [[[near(rng, 9, 1000, 1.5) for _ in range(count)] for count in [2, 4, 4]] for _ in range(8)]
-    for axles in buses:
-        wheels = [(tires, wheel) for tires in axles for wheel in range(len(tires))]
-        for tires, wheel in wheels:
-            if rng.random() < uneven_share:
-                tires[wheel]["grooves_mm"][0] = 14
-        for tires, wheel in rng.sample(wheels, rng.randint(1, 4)):
-            tires[wheel] = None
-    return buses + [[[tire(9, 1000)] * 2, [tire(9, 1000)] * 4]] * 32, spares
-
-
-def ten_wheels(tires):
-    return [tires[:2], tires[2:6], tires[6:]]
-
-
-def stepped(rng, tread, spread, across, retread_share):
-    """Draws a tire whose tread is in half millimeters, and its diameter in whole ones."""
-    return tire(
-        tread + rng.randint(-2 * spread, 2 * spread) / 2,
-        1000 + rng.randint(-across, across),
-        rng.random() < retread_share,
-    )
-
-
-def tight_night(rng, rack, own, empty, uneven):
-    """Draws 30 spares, and eight buses with so many empty positions and unevenly worn tires."""
-    spares = [stepped(rng, *rack) for _ in range(30)]
-    buses = []
-    for _ in range(8):
-        tires = [stepped(rng, *own[:3], own[3] * (wheel > 1)) for wheel in range(10)]
-        for count, wheel in enumerate(rng.sample(range(10), empty + uneven)):
-            if count < empty:
-                tires[wheel] = None
-            else:
-                tires[wheel]["grooves_mm"][0] += 2.5
-        buses.append(ten_wheels(tires))
-    return buses + [ten_wheels([tire(9, 1000)] * 10)] * 32, spares
-
-
-def short_night(seed):
-    """The buses lack 32 tires, so seven of them need nearly the whole rack."""
-    return tight_night(random.Random(seed), (11, 5, 12, 0.5), (9, 4, 6, 1), 4, 0)
-
-
-def uneven_night(seed):
-    """Each bus lacks one tire, but needs at least four to be fit."""
-    return tight_night(random.Random(seed), (13, 4, 12, 0.7), (9, 2, 9, 0.5), 1, 3)
-
-
-def mixed_night(seed):
-    """Draws how alike the tires are, and how many the buses need, as well as the tires."""
-    rng = random.Random(seed)
-    rack = rng.randint(9, 13), rng.randint(1, 6), rng.randint(3, 15), rng.uniform(0, 0.8)
-    own = 9, rng.randint(0, 4), rng.randint(0, 10), rng.choice([0, 0.5, 1])
-    return tight_night(rng, rack, own, rng.randint(1, 4), rng.randint(0, 4))
-
-
-def bare_night(seed):
-    """Each bus may lack up to six tires, and have the rest unevenly worn."""
-    rng = random.Random(seed)
-    rack = 11, 5, 12, rng.choice([0.5, 0.8, 0.95])
-    own = 9, rng.randint(0, 4), rng.randint(0, 8), rng.choice([0.5, 1])
-    empty = rng.randint(1, 6)
-    return tight_night(rng, rack, own, empty, min(rng.randint(0, 6), 10 - empty))
-
-
-def steering_night(seed):
-    """Draws 100 to 200 assorted retreads, and too few tires that can steer. Any two of those match."""
-    rng = random.Random(seed)
-    buses = []
-    for _ in range(8):
-        front = rng.choice([[None, None], [None, near(rng, 9, 1000, 1)]])
-        rear = [rng.choice([None] + [near(rng, 9, 1000, 1.5, True)] * 7) for _ in range(8)]
-        buses.append(ten_wheels(front + rear))
-    spares = [stepped(rng, 11, 5, 12, 1) for _ in range(rng.randint(100, 200))]
-    spares += [near(rng, 9, 1000, 1) for _ in range(rng.randint(2, 7))]
-    rng.shuffle(spares)
-    return buses + [ten_wheels([tire(9, 1000)] * 10)] * 32, spares
-
-
-def written(text):
-    """Reads tires such as 9/1011, with r for a retread, u for uneven wear, and - for none."""
-    tires = []
-    for word in text.split():
-        parts = re.fullmatch(r"([\d.]+)/(\d+)(r?)(u?)", word)
-        tires.append(parts and tire(float(parts[1]), int(parts[2]), bool(parts[3])))
-        if parts and parts[4]:
-            tires[-1]["grooves_mm"][0] += 2.5
-    return tires
-
-
 def endings(text):
     """Returns a letter for each bus that isn't fit: F or W afterward, or - if others get its spares."""
     found = re.findall(r"Afterward: (\w)|go to other buses", text)
     return "".join(letter or "-" for letter in found)
 
 
-def run_nights(name, draw, count=12):
+def run_nights(kind):
     """Returns the reports without --fit, once they've been compared with those that have it."""
-    seeds = range(int(sys.argv[1]) if sys.argv[1:] else count)
-    usual, aimed = ([report(*draw(seed), *options) for seed in seeds] for options in [[], ["--fit"]])
+    drawn = kind.nights(int(sys.argv[1]) if sys.argv[1:] else None)
+    usual, aimed = ([report(*night, *options) for night in drawn] for options in [[], ["--fit"]])
     for options, runs in [([], usual), (["--fit"], aimed)]:
-        assert report(*draw(0), *options)[0] == runs[0][0]
+        assert report(*drawn[0], *options)[0] == runs[0][0]
         if sys.argv[1:]:
             times = sorted(seconds for _, seconds in runs)
-            print(f"{name}:", *options, f"median {times[len(times) // 2]:.2f} s, slowest {times[-1]:.2f} s")
+            print(f"{kind.name}:", *options, f"median {times[len(times) // 2]:.2f} s, slowest {times[-1]:.2f} s")
 
     # The same buses get back on the road. The first one whose verdict differs is the better for --fit.
     for (usual_text, _), (aimed_text, _) in zip(usual, aimed):
@@ -249,62 +117,38 @@ assert text.count("Plan, for 2 wheels") == text.count("Afterward: FIT") == 8 and
 
 # On these nights, it's hard to show that one more bus can't be fit.
 for draw, seed, expected in [
-    (short_night, 270, "FFFFFFW-"),
-    (short_night, 24, "FFFFFFW-"),
-    (short_night, 386, "FFFFFFW-"),
-    (short_night, 442, "FFFFWWW-"),
-    (short_night, 103, "FFFFFWF-"),
-    (short_night, 168, "FFFFWFF-"),
-    (short_night, 404, "[FW]{7}-"),
-    (uneven_night, 76, "FFFFFFWW"),
+    (nights.lack_four_night, 270, "FFFFFFW-"),
+    (nights.lack_four_night, 24, "FFFFFFW-"),
+    (nights.lack_four_night, 386, "FFFFFFW-"),
+    (nights.lack_four_night, 442, "FFFFWWW-"),
+    (nights.lack_four_night, 103, "FFFFFWF-"),
+    (nights.lack_four_night, 168, "FFFFWFF-"),
+    (nights.lack_four_night, 404, "[FW]{7}-"),
+    (nights.four_to_be_fit_night, 76, "FFFFFFWW"),
 ]:
     text, _ = report(*draw(seed), "--fit")
     assert re.fullmatch(expected, endings(text)) and f"{40 - expected.count('-')} of 40" in text, text
 
 # On this one, it's hard to show that the seventh bus can't pass.
-half_bare = [ten_wheels(written(line)) for line in """
-    6.5/1003 10.5/1003 12.5/995r 6/995r 11.5/998r - - 12.5/994r 6/997r -
-    - 7.5/998 7.5/997r - 11.5/1003r - 11/1002r 10.5/996r 10.5/1004r -
-    - - 11/995r - 6/995r 11/1003r 13/995r 11/1000r 8.5/1002r -
-    - 11.5/994 6/1001r - - - - 6/1005r 12/996r 7/1000r
-    - 6.5/1001 9/996r 8.5/1000r - - 11/999r - 8/996r 8/1001r
-    - 11/1006 13/1001r 6.5/999r - 9.5/1000r 9/999r - - -
-    6/996 - 8.5/998r 8/999r 12/998r 5.5/1002r 7.5/995r - - -
-    - 11.5/994 12.5/1005r 11/994r 5.5/996r 9.5/994r - 7.5/1006r 10/1005r -
-""".strip().splitlines()]
-for rack in [
-    """
-        9.5/1009r 13.5/989r 10.5/996r 13/987 14/1002 8/998 11/992r 13.5/989r 6/1013r 11/999r 13/993ru
-        13.5/1009 14.5/987r 7.5/989r 6.5/989r 11/1015r 10/1011r 7.5/1006r 12/1015 14.5/999r 14.5/1015r
-        9.5/1014 10.5/998r 11.5/1003r 8/1006r 10.5/988r 10.5/1007r 9/1011u 16/1009 14.5/1011r
-    """,
-    """
-        10/1008r 13.5/989r 10.5/996r 13/987 13.5/999 8.5/995 11/992r 14.5/991r 6/1013r 10.5/1002r 12/995ru
-        14/1007 14.5/987r 7.5/989r 6.5/989r 11/1015r 10/1011r 7.5/1006r 12/1012 13.5/997r 15/1015r 10/1014
-        10.5/998r 12/1005r 8/1006r 10.5/988r 10.5/1007r 8.5/1008u 15.5/1009 13.5/1010r
-    """,
-]:
-    text, _ = report(half_bare + [sound] * 32, written(rack))
+for rack in [nights.DRAWN_RACK, nights.NUDGED_RACK]:
+    text, _ = report(nights.HALF_BARE_BUSES + [sound] * 32, rack)
     assert re.fullmatch("[FW]{6}-[FW]", endings(text)) and "39 of 40" in text, text
 
-for name, kind in RACKS.items():
-    assert any("go to other buses" in text for text in run_nights(name, lambda seed: night(seed, *kind)))
+for kind in nights.BATCHES:
+    assert any("go to other buses" in text for text in run_nights(kind))
 
-assert any("Afterward: WATCH" in text for text in run_nights("unevenly worn buses", worn_night))
+assert any("Afterward: WATCH" in text for text in run_nights(nights.UNEVENLY_WORN))
 
-# The seeds start after those of the nights above.
-run_nights("buses that lack four tires", lambda seed: short_night(1000 + seed))
-run_nights("buses that need four tires to be fit", lambda seed: uneven_night(1000 + seed), 60)
-run_nights("any mix", mixed_night, 30)
-run_nights("buses that lack up to six tires", bare_night)
+for kind in nights.TIGHT:
+    run_nights(kind)
 
 # Prices can't see why one more bus can't pass, until large families have been joined.
-text, _ = report(*bare_night(47))
+text, _ = report(*nights.lack_up_to_six_night(47))
 assert endings(text) == "WWWW-W--", text
 
 # The steering tires go to the first buses that they're enough for.
-for seed, text in enumerate(run_nights("a large rack with few steering tires", steering_night, 30)):
-    buses, spares = steering_night(seed)
+for seed, text in enumerate(run_nights(nights.FEW_STEERING)):
+    buses, spares = nights.few_steering_night(seed)
     left, expected = sum(not each["is_retread"] for each in spares), []
     for number, (front, *_) in enumerate(buses[:8]):
         if front.count(None) <= left:
