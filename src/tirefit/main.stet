@@ -11,7 +11,7 @@ import tirefit/checks
 import tirefit/depots { Depot }
 import tirefit/faults { Standard }
 import tirefit/fleet { Limits }
-import tirefit/inspections
+import tirefit/inspections { Inspection }
 import tirefit/report
 
 // Judges the tires on a bus or a depot's buses, and plans swaps or spares to improve each verdict.
@@ -68,39 +68,52 @@ fn main() -> u8 {
   // Otherwise only an option's last file would be read, and the others silently ignored.
   options = cli.read<Options>("tirefit", reject_repeats: true) catch e { return cli.report(e) }
   limits = fleet.read(io.read(options.limits.path())) catch e { return complain(2, "limits: {e}") }
-  aim: Standard = if options.fit { :fit } else { :passes }
-  if options.depot is some(file) { return plan_depot(file, limits, aim) }
-  plan_bus(options.bus else panic("the options have a bus or a depot"), limits, aim)
-}
+  kind: Kind = if options.depot is none { :bus } else { :depot }
+  file = options.depot else options.bus else panic("the options have a bus or a depot")
+  subject = read_subject(kind, file) catch e { return complain(2, "{kind.name}: {e}") }
 
-fn plan_bus(file: cli.FileOrDash, limits: Limits, aim: Standard) -> u8 {
-  inspection = inspections.read(io.reader_or_stdin(file.path()).read_all()) catch e {
-    return complain(2, "bus: {e}")
-  }
-
-  judgment = checks.check_bus(inspection.axles, limits)
+  (judgment_text, may_run) = subject.judged(limits)
   {
-    io.write_stdout(report.judgment_text(inspection.axles, judgment))
-    io.write_stdout(report.outlook_text(tirefit.advise(inspection, limits, aim)))
+    io.write_stdout(judgment_text)
+    io.write_stdout(subject.outlook_text(limits, aim: if options.fit { :fit } else { :passes }))
   } catch e {
     return complain(3, "the report is incomplete: {e}")
   }
 
-  if judgment.verdict is :off_the_road { 1 } else { 0 }
+  if may_run { 0 } else { 1 }
 }
 
-fn plan_depot(file: cli.FileOrDash, limits: Limits, aim: Standard) -> u8 {
-  depot = depots.read(io.reader_or_stdin(file.path()).read_all()) catch e {
-    return complain(2, "depot: {e}")
-  }
+// What the command is asked to judge.
+type Kind = bus | depot
+type Subject = bus(Inspection) | depot(Depot)
 
-  judgments = checks.check_depot(depot, limits)
-  {
-    io.write_stdout(report.depot_judgment_text(depot, judgments))
-    io.write_stdout(report.depot_outlook_text(tirefit.advise_depot(depot, limits, aim)))
-  } catch e {
-    return complain(3, "the report is incomplete: {e}")
+fn read_subject(kind: Kind, file: cli.FileOrDash) -> Subject {
+  source = io.reader_or_stdin(file.path()).read_all()
+  match kind {
+    :bus => :bus(inspections.read(source))
+    :depot => :depot(depots.read(source))
   }
+}
 
-  if judgments.any(judgment => judgment.verdict is :off_the_road) { 1 } else { 0 }
+// Returns the first part of the report, and whether every bus may run as it stands.
+fn Subject.judged(self, limits: Limits) -> (Text, Bool) {
+  match self {
+    :bus(inspection) => {
+      judgment = checks.check_bus(inspection.axles, limits)
+      (report.judgment_text(inspection.axles, judgment), judgment.verdict != :off_the_road)
+    }
+    :depot(depot) => {
+      judgments = checks.check_depot(depot, limits)
+      may_run = judgments.all(judgment => judgment.verdict != :off_the_road)
+      (report.depot_judgment_text(depot, judgments), may_run)
+    }
+  }
+}
+
+// Searches for plans, and returns the rest of the report.
+fn Subject.outlook_text(self, limits: Limits, aim: Standard) -> Text {
+  match self {
+    :bus(inspection) => report.outlook_text(tirefit.advise(inspection, limits, aim))
+    :depot(depot) => report.depot_outlook_text(tirefit.advise_depot(depot, limits, aim))
+  }
 }
