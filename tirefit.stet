@@ -18,6 +18,15 @@ import ./upgrades
 // `plan` is none if the bus is fit, or if no swaps and spares would improve its verdict.
 pub data Advice { judgment: Judgment, plan: Plan? }
 
+// The plan leaves its bus with a better verdict than it had before.
+spec fn improves(plan: Plan, before: Verdict) -> Bool {
+  match before {
+    :fit => false
+    :watch => plan.judgment.verdict == :fit
+    :off_the_road => plan.judgment.verdict != :off_the_road
+  }
+}
+
 // A bus that's off the road gets the shortest plan that meets the aim. If the aim is `:fit` and no
 // plan meets it, the bus gets the shortest that passes.
 pub fn advise(inspection: Inspection, limits: Limits, aim: Standard = :passes) -> Advice {
@@ -32,13 +41,7 @@ pub fn advise(inspection: Inspection, limits: Limits, aim: Standard = :passes) -
 
   // Nobody is told to work on a fit bus, or to do work that leaves the verdict as it was.
   claim if verdict == :fit { result.plan is none }
-  claim if result.plan is some(plan) {
-    not plan.changes.is_empty() and match verdict {
-      :fit => false
-      :watch => plan.judgment.verdict == :fit
-      :off_the_road => plan.judgment.verdict != :off_the_road
-    }
-  }
+  claim if result.plan is some(plan) { not plan.changes.is_empty() and improves(plan, verdict) }
 
   // No spare is mounted while a better one goes unused.
   claim if result.plan is some(plan) { upgrades.passes_over_none(plan, upgrades.unused_by(plan)) }
@@ -72,13 +75,7 @@ pub fn advise_depot(depot: Depot, limits: Limits, aim: Standard = :passes) -> De
 
   // Nobody is told to work on a fit bus, or to do work that leaves a verdict as it was.
   claim every index, planned in result.plan.plans {
-    if planned is some(plan) {
-      match result.judgments[index].verdict {
-        :fit => false
-        :watch => plan.judgment.verdict == :fit
-        :off_the_road => plan.judgment.verdict != :off_the_road
-      }
-    }
+    if planned is some(plan) { improves(plan, result.judgments[index].verdict) }
   }
 
   // No spare is mounted while a better one is left on the rack.
