@@ -37,12 +37,7 @@ pub fn Planner.plan(self, demand: Demand, spares: [Tire]) -> Plan? {
   inspection = @depot.inspection_with(demand.bus, spares)
   changes = try match demand.standard {
     :passes => search.propose(inspection, @limits, @verdicts[demand.bus], :passes)
-    :fit => search.fewest_changes(
-      inspection,
-      @limits,
-      :fit,
-      inspection.axles.sum(axle => axle.tires.size),
-    )
+    :fit => search.fewest_changes(inspection, @limits, :fit)
   }
 
   Plan(inspection, @limits, changes) catch _ { panic("the search's changes fail the check") }

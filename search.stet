@@ -16,6 +16,9 @@ import ./inspections { Inspection }
 import ./plans { Change }
 import ./tires { Depth, Measure, Tire }
 
+// For a plan that may change any number of wheels.
+const no_limit = Size.largest()
+
 // An index into `Search.stock`.
 type TireIndex = Size
 
@@ -48,15 +51,14 @@ pub fn propose(
   // So a fit bus gets no plan without ever reaching the checks in `advise`, which would panic.
   claim if verdict == :fit { result is none }
 
-  every_wheel = inspection.axles.sum(axle => axle.tires.size)
   match verdict {
     :fit => none
-    :watch => fewest_changes(inspection, limits, :fit, every_wheel)
+    :watch => fewest_changes(inspection, limits, :fit)
     :off_the_road => {
       // Getting back on the road comes first, but the same amount of work may leave the bus fit.
       // If that's the aim, it's worth any amount.
-      passing = try fewest_changes(inspection, limits, :passes, every_wheel)
-      max_changes = if aim is :fit { every_wheel } else { passing.size }
+      passing = try fewest_changes(inspection, limits, :passes)
+      max_changes = if aim is :fit { no_limit } else { passing.size }
       fewest_changes(inspection, limits, :fit, max_changes) else passing
     }
   }
@@ -67,7 +69,7 @@ pub fn fewest_changes(
   inspection: Inspection,
   limits: Limits,
   standard: Standard,
-  max_changes: Size,
+  max_changes: Size = no_limit,
 ) -> List<Change>? {
   stock = inspections.mounted_tires(inspection.axles) + inspection.spares
   changes_from(stock, inspection.axles, limits, standard, max_changes)
@@ -75,7 +77,7 @@ pub fn fewest_changes(
 
 // Says whether these tires could fill some of a bus's axles, whatever becomes of the others.
 pub fn can_fill(axles: [Axle], stock: [Tire], limits: Limits, standard: Standard) -> Bool {
-  changes_from(stock, axles, limits, standard, axles.sum(axle => axle.tires.size)) is not none
+  changes_from(stock, axles, limits, standard, no_limit) is not none
 }
 
 fn changes_from(

@@ -7,8 +7,7 @@ import ./varied
 
 // Compares the search with trying every lineup, and returns the number of changes that they need.
 fn agreed_length(inspection: Inspection, fleet_limits: Limits, standard: Standard) -> Int? {
-  every_wheel = inspection.axles.sum(axle => axle.tires.size)
-  found = fewest_changes(inspection, fleet_limits, standard, every_wheel)
+  found = fewest_changes(inspection, fleet_limits, standard)
   expect found?.size == model.fewest_changes(inspection, fleet_limits, standard)
 
   changes = try found
