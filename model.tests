@@ -1,10 +1,11 @@
 // A slow, plain planner that's written from the rules alone, and small buses to try it on.
 import random
-import ./buses { Axle }
+import ./buses { Axle, Axles }
 import ./checks
 import ./faults { Standard }
 import ./fleet { Limits, Matching, Role }
 import ./inspections { Inspection }
+import ./masks { Mask }
 import ./plans { Plan }
 import ./report
 import ./samples { axle, tire }
@@ -101,6 +102,17 @@ pub fn fewest_changes(inspection: Inspection, limits: Limits, standard: Standard
   }
 
   so_far.values().min()
+}
+
+pub fn spares_in(set: Mask, rack: [Tire]) -> List<Tire> {
+  List.filled_by(rack.size, i => i).filter(i => (set & (1 << i)) != 0).map(i => rack[i])
+}
+
+// Tries every set of spares, and returns the smallest with which a bus can meet the standard.
+pub fn enough_for(axles: Axles, rack: [Tire], limits: Limits, standard: Standard) -> List<Mask> {
+  masks.smallest(List.filled_by(1 << rack.size, set => set).filter(set => {
+    fewest_changes(Inspection(axles, spares_in(set, rack)), limits, standard) is not none
+  }))
 }
 
 // Returns the unused spares that would be better than one that the plan mounts, going by the lines

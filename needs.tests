@@ -1,12 +1,7 @@
-import ./inspections { Inspection }
-import ./masks { Mask }
+import ./masks
 import ./model
 import ./samples { axle, limits, tire }
 import ./varied
-
-fn spares_in(set: Mask, rack: [Tire]) -> List<Tire> {
-  List.filled_by(rack.size, i => i).filter(i => (set & (1 << i)) != 0).map(i => rack[i])
-}
 
 fn whole_bus_sets(
   take rack: Rack,
@@ -31,14 +26,9 @@ test "the sets are the smallest with which trying every lineup meets the standar
     if seed % 2 == 1 { axles[0].tires = axles[0].tires.map(_ => none) }
 
     rack = Rack(inspection.spares, fleet_limits)
-    enough = List.filled_by(1 << rack.spares.size, set => set).filter(set => {
-      alone = Inspection(axles, spares_in(set, rack.spares))
-      model.fewest_changes(alone, fleet_limits, standard) is not none
-    })
-
     found = masks.sets_of(whole_bus_sets(rack, axles, fleet_limits, standard))
-    expect found == masks.smallest(enough)
-    sizes = found.map(set => spares_in(set, rack.spares).size)
+    expect found == model.enough_for(axles, rack.spares, fleet_limits, standard)
+    sizes = found.map(set => model.spares_in(set, rack.spares).size)
     expect sizes.all(size => size >= least_spares(axles, fleet_limits, standard))
     sizes_seen.extend(sizes)
   }

@@ -27,25 +27,12 @@ fn best_outcome(
   (to_pass, if to_be_fit == to_pass { Verdict.fit } else { Verdict.watch })
 }
 
-fn spares_in(set: Mask, depot: Depot) -> List<Tire> {
-  List
-    .filled_by(depot.spares.size, i => i)
-    .filter(i => (set & (1 << i)) != 0)
-    .map(i => depot.spares[i])
-}
-
-// Returns the smallest sets of spares with which a bus can meet the standard.
-fn enough_for(axles: Axles, depot: Depot, limits: Limits, standard: Standard) -> List<Mask> {
-  masks.smallest(List.filled_by(1 << depot.spares.size, set => set).filter(set => {
-    model.fewest_changes(Inspection(axles, spares_in(set, depot)), limits, standard) is not none
-  }))
-}
-
 // Returns the buses that are off the road and can pass along with the earlier ones of those.
 fn rescued(depot: Depot, limits: Limits) -> List<BusIndex> {
   var chosen = List<BusIndex>(), unions: List<Mask> = [0]
   for index, bus in depot.buses {
-    together = masks.disjoint_unions(unions, enough_for(bus.axles, depot, limits, :passes))
+    together =
+      masks.disjoint_unions(unions, model.enough_for(bus.axles, depot.spares, limits, :passes))
     if model.fewest_changes(Inspection(bus.axles, []), limits, :passes) != 0
         and not together.is_empty() {
       chosen.push(index)
@@ -64,7 +51,7 @@ fn made_fit(buses: [BusIndex], depot: Depot, limits: Limits) -> List<BusIndex> {
   for index in buses {
     var next = Set<(List<Bool>, Mask)>()
     for standard in Standard.all {
-      for set in enough_for(depot.buses[index].axles, depot, limits, standard) {
+      for set in model.enough_for(depot.buses[index].axles, depot.spares, limits, standard) {
         for (are_fit, taken) in ways {
           if (taken & set) == 0 { next.add((are_fit + [standard == :fit], taken | set)) }
         }
