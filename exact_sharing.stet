@@ -27,8 +27,9 @@ import ./packing
 import ./planning { BusIndex, Demand, Planner, Plans, serials_in }
 import ./tires { Tire }
 
-// These only affect the speed. A need is joined at once if its width is at most `max_width`, and
-// otherwise once a search has tried `patience` branches.
+// These affect the speed, and which way to share is found, but not whether one is. A need is joined
+// at once if its width is at most `max_width`. A wider one is joined once a search has tried
+// `patience` branches, unless it only has one axle.
 pub data Tuning { max_width: F64 = 200.0, patience: Size = packing.usual_patience }
 
 // `needs` has the demands that have been short of spares. It's kept from one search to the next.

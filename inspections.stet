@@ -41,7 +41,8 @@ pub fn Inspection.has(self, tire: Tire) -> Bool {
 
 data Sheet is Json { axles: Axles, spares: List<Tire> = [] }
 
-// Reads an inspection from JSON. A misspelled field is an error, since it may be a limit.
+// Reads an inspection from JSON. A misspelled field is an error, since the spares or a dual rating
+// would otherwise be taken as left out.
 pub fn read(source: [u8]) -> Inspection fails json.Error | RepeatedSerial {
   Sheet { axles, spares } = json.decode_strict<Sheet>(source) catch e { fail explained(e) }
   Inspection(axles, spares)

@@ -106,7 +106,7 @@ fn Rack.axle_sets(
   axles.map(axle => tire_sets(axle, stock, limits, standard))
 }
 
-// Returns the sets of spares that would fill all of those axles at once.
+// Returns the sets of spares that would fill all of those axles at once, with the bus's own tires.
 fn Rack.spare_sets(self, axle_sets: [Family]) -> Family {
   // Axles only affect each other by the tires that they use up. The first one has the fewest ways
   // to be filled, so it's kept for the slow join, in which the bus's own tires are dropped.

@@ -14,7 +14,8 @@
 import ./blends { Blend, Offer }
 import ./families { Family, Item, Price }
 
-// These only affect the speed. The first three are multiplied by the effort.
+// These affect the speed, and which sets are found, but not whether any are. The first three grow
+// with the effort.
 pub const usual_patience = 300     // the branches that are tried before starting again
 const usual_max_pairs = 3_000_000  // two families are small if their nodes make at most so many
 const max_growth = 4               // a join is small if it has at most so many times their nodes

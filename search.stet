@@ -28,7 +28,8 @@ type Candidates = List<List<TireIndex>>
 // A part of the search that's still to do, and the axle whose mismatch it came from.
 type Branch { candidates: Candidates, split_axle: Size }
 
-// A wheel position, with the tire that it has now, and which tires would put it on watch.
+// A wheel position, with the tire that it has now, and which tires would have a fault of their own
+// there.
 type Slot { position: Position, current: TireIndex?, is_on_watch: List<Bool> }
 
 // The tires in two slots may differ by at most `max_gap`.
@@ -281,7 +282,8 @@ fn Search.narrowed(self, take candidates: Candidates) -> Candidates? {
 }
 
 // Gives each slot a different one of its candidates, with the fewest changes, and then with the
-// fewest tires to watch. Returns none if there aren't enough to go around.
+// fewest tires to watch. Returns none if there aren't enough to go around. upgrades.stet says why
+// that preference is needed, as well as its own trades.
 fn Search.cheapest_lineup(self, candidates: Candidates) -> List<TireIndex>? {
   forbidden = u32.max_value()
   change_cost = u32(@slots.size + 1)  // It outweighs a tire to watch in every slot.

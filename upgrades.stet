@@ -1,5 +1,9 @@
-// A plan mustn't mount a spare while a better one goes unused. The search only counts changes, so
-// its spares are traded up afterward.
+// A plan mustn't mount a spare while a better one goes unused.
+//
+// The search prefers tires that aren't on watch, but it judges each by itself, and doesn't count
+// its faults, look at those that it has with its neighbors, or prefer more tread. So its spares are
+// traded up afterward. That can't take the place of its preference: a trade only puts an unused
+// spare where another was, and the search also picks which wheels change and where each tire goes.
 import ./buses { Position }
 import ./checks
 import ./faults { Standard }
